@@ -1,0 +1,66 @@
+// What a party's people can haul, what they eat, and what hunger does to them.
+import ./route { Region }
+import ./supplies { Supplies }
+
+pub const everyone = 12
+pub const smallest_party = 2
+pub const rations_per_sled = 50  // Each person hauls one sled.
+pub const people_per_tent = 4
+
+const full_strength = 12
+const weak_strength = 4
+
+pub type People = Int where smallest_party <= it <= everyone
+pub type Strength = Int where 0 <= it <= full_strength
+pub type Diet = full | half
+
+pub data Crew { people: People, strength: Strength = full_strength, diet: Diet = :full }
+
+pub fn Crew.capacity(self) -> Int { @people * rations_per_sled }
+
+pub fn Crew.daily_need(self) -> Supplies {
+  Supplies {
+    food: match @diet {
+      :full => @people
+      :half => @people.ceil_div(2)
+    },
+    fuel: @people.ceil_div(people_per_tent),
+  }
+}
+
+pub fn Crew.is_stranded(self) -> Bool { @strength == 0 }
+
+pub fn Crew.is_heavy(self, load: Supplies) -> Bool { load.rations() > @capacity() / 2 }
+
+pub fn Crew.pace(self, region: Region, load: Supplies) -> Size {
+  claim (result == 0) == @is_stranded()
+
+  if @is_stranded() { return 0 }
+  pace = if @is_heavy(load) { region.heavy_pace } else { region.light_pace }
+  if @strength <= weak_strength { pace * 2 / 3 } else { pace }
+}
+
+// Returns what's eaten from the load in one day. Only a well fed day of rest restores strength.
+pub fn Crew.dine(edit self, load: Supplies, is_resting: Bool) -> Supplies {
+  claim load.covers(result) and result.flags == 0
+  claim if @strength > old @strength { result.food == @people and result.fuel > 0 }
+
+  need = @daily_need()
+  meal = need.up_to(load)
+  hunger = if meal.food >= @people { 0 } else if meal.food * 2 >= @people { 1 } else { 3 }
+  cold = if meal.fuel < need.fuel { 2 } else { 0 }
+  change = if hunger + cold == 0 and is_resting { 1 } else { -hunger - cold }
+  @strength = (@strength + change).clamp(0, full_strength)
+  meal
+}
+
+pub fn Crew.condition(self) -> Text {
+  word = match @strength {
+    0 => "stranded"
+    strength if strength <= weak_strength => "weak"
+    strength if strength <= 2 * weak_strength => "worn"
+    else => "fit"
+  }
+
+  "{word} ({@strength}/{full_strength})"
+}
