@@ -10,6 +10,22 @@ pub const people_per_tent = 4
 const full_strength = 12
 const weak_strength = 4
 
+// A party goes by the name of whoever heads it. There are enough for the most parties there can be.
+pub table Name | head: Str {
+  leader       | "Leader"
+  aldous       | "Aldous"
+  brandt       | "Brandt"
+  corrie       | "Corrie"
+  dahl         | "Dahl"
+  evensen      | "Evensen"
+}
+
+expect Name.all.size == everyone / smallest_party
+
+pub fn Name.title(self) -> Text {
+  if self == :leader { "the Leader's party" } else { "{@head}'s party" }
+}
+
 pub type People = Int where smallest_party <= it <= everyone
 pub type Strength = Int where 0 <= it <= full_strength
 pub type Diet = full | half
@@ -53,6 +69,9 @@ pub fn Crew.dine(edit self, load: Supplies, is_resting: Bool) -> Supplies {
   @strength = (@strength + change).clamp(0, full_strength)
   meal
 }
+
+// At the hut there's fresh meat and blubber for the stove, so no rations are used.
+pub fn Crew.live_on_seal(edit self) { @strength = min(@strength + 1, full_strength) }
 
 pub fn Crew.condition(self) -> Text {
   word = match @strength {

@@ -1,14 +1,15 @@
 // Where every ration really is. No other module can make or destroy one.
+import ./crew { Name }
 import ./supplies { Supplies, nothing }
 
 // All that the ship put ashore.
 pub const landed = Supplies { food: 800, fuel: 220, flags: 10 }
 
-// The hut is the first depot.
+// Depots are numbered as they're laid, and the hut is the first.
+pub type DepotId = Size
 pub const hut = 0
 
-// A party's sleds or a depot, by its number.
-pub type Holder = sleds(Int) | depot(Int)
+pub type Holder = sleds(Name) | depot(DepotId)
 
 pub type Stores {
   held: Map<Holder, Supplies>,
@@ -95,9 +96,9 @@ pub fn Stores.accounts(self) -> Accounts {
 
 test "each ration is counted under one heading" {
   var stores = Stores.new()
-  stores.move(Supplies { food: 100, fuel: 20, flags: 10 }, :depot(hut), :sleds(0))
-  stores.move(Supplies { food: 30, flags: 2 }, :sleds(0), :depot(1))
-  stores.eat(Supplies { food: 12, fuel: 3 }, :sleds(0))
+  stores.move(Supplies { food: 100, fuel: 20, flags: 10 }, :depot(hut), :sleds(:leader))
+  stores.move(Supplies { food: 30, flags: 2 }, :sleds(:leader), :depot(1))
+  stores.eat(Supplies { food: 12, fuel: 3 }, :sleds(:leader))
   stores.lose(Supplies { food: 5 }, :depot(1))
   expect stores.accounts() == Accounts {
     carried: Supplies { food: 58, fuel: 17, flags: 8 },

@@ -1,0 +1,125 @@
+// A day on the ice: the march, the meal and the airplane.
+part of expedition
+
+type Activity = march(Mile) | rest
+
+// A stranded party is fetched after this many nights, unless it recovers first.
+const nights_until_rescue = 4
+
+const blizzard_remarks: List<Text> = [
+  "Blizzard. Lay in our bags all day and listened to the canvas.",
+  "Blizzard. Could not see the sleds from the tent door.",
+  "Blizzard. Dug the tents out twice, and darned socks.",
+  "Blizzard. No march, and the same appetite.",
+  "Blizzard. Talked of nothing but dinners we have known.",
+]
+
+fn Expedition.pass_day(edit self, activity: Activity) {
+  @day += 1
+  from = @party(:leader).mile
+  @arrive(:leader, @days_march(:leader, activity))
+  @dine(:leader, @party(:leader).mile == from)
+  @rescue_if_due(:leader)
+}
+
+// Where the party can get to today.
+fn Expedition.days_march(edit self, name: Name, activity: Activity) -> Mile {
+  from = @party(name).mile
+  :march(to) = activity else return from
+  if @is_stormbound(name) { return from }
+  route.advance(from, to, @party(name).crew.pace(route.region_ahead(from, to), @load_of(name)))
+}
+
+// The party writes it down if so.
+fn Expedition.is_stormbound(edit self, name: Name) -> Bool {
+  if @ice.weather(@day, route.region_at(@party(name).mile)) != :blizzard { return false }
+  @write(name, blizzard_remarks[(@day + Int(name)) % blizzard_remarks.size])
+  true
+}
+
+fn Expedition.arrive(edit self, name: Name, mile: Mile) {
+  from = @party(name).mile
+  if mile == from { return }
+  @party(name).mile = mile
+  if route.region_at(mile) != route.region_at(from) {
+    @write(name, border_remark(route.region_at(mile), mile > from))
+  }
+
+  if @ice.has_crevasse(@day, from) { @fall_in_crevasse(name) }
+  if mile == route.pole { @reach_pole(name) }
+}
+
+table border_remark(entered: route.Region, is_outward: Bool) -> Str {
+  :barrier | _     => "Down on the Barrier again. Level going from here to the hut."
+  :glacier | true  => "Onto the Glacier. Blue ice, and it groans all night as it moves."
+  :glacier | false => "Started down the Glacier, roped, with the sleds trying to run away."
+  :plateau | _     => "Up on the Plateau. Thin air, and snow that drags like sand."
+}
+
+fn Expedition.fall_in_crevasse(edit self, name: Name) {
+  spilled = Supplies { food: @load_of(name).food / 12 }
+  @stores.lose(spilled, :sleds(name))
+  @write_news(
+    name,
+    "A sled broke through into a crevasse. Hauled it out, and lost {spilled.describe()}.",
+  )
+}
+
+fn Expedition.reach_pole(edit self, name: Name) {
+  people = @party(name).crew.people
+  @write(name, "THE POLE. {people} of us stood on it, and every way from here is north.")
+  if name == :leader and @pole_visit is none { @pole_visit = PoleVisit { day: @day, people } }
+}
+
+fn Expedition.dine(edit self, name: Name, is_resting: Bool) {
+  load = @load_of(name)
+  edit party = @parties.get(name) else panic("only a party that was formed dines")
+  if party.mile == 0 {
+    party.crew.live_on_seal()
+    return
+  }
+
+  need = party.crew.daily_need()
+  meal = party.crew.dine(load, is_resting)
+  @stores.eat(meal, :sleds(name))
+  if runs_out(load.food, need.food) { party.write_news(@day, "Ate the last of the food.") }
+  if runs_out(load.fuel, need.fuel) { party.write_news(@day, "Burned the last of the fuel.") }
+  if meal != need and not party.crew.is_stranded() {
+    lack = if meal.food < need.food { "Hungry" } else { "Cold, with no way to melt snow" }
+    party.write(@day, "{lack}. We are {party.crew.condition()}.")
+  }
+}
+
+fn runs_out(had: Int, need: Int) -> Bool { 0 < had <= need }
+
+fn Expedition.rescue_if_due(edit self, name: Name) {
+  nights = if @party(name).crew.is_stranded() { @party(name).nights_stranded + 1 } else { 0 }
+  @party(name).nights_stranded = nights
+  if nights == 1 {
+    @write_news(name, "Too weak to haul. Laid out the signal for the airplane.")
+  }
+
+  if nights >= nights_until_rescue { return @fly_out(name, "The airplane has found us.") }
+  if @day >= route.last_day {
+    @call_in(name, "The season is over, and the ship must sail.")
+  }
+}
+
+// Ends a party's journey wherever it is.
+fn Expedition.call_in(edit self, name: Name, reason: Str) {
+  if @party(name).mile == 0 { @come_home(name) } else { @fly_out(name, reason) }
+}
+
+fn Expedition.fly_out(edit self, name: Name, reason: Str) {
+  load = @load_of(name)
+  @stores.lose(load, :sleds(name))
+  @party(name).status = :rescued
+  @write_news(name, "{reason} Flown out, leaving {load.describe()} on the sleds.")
+}
+
+fn Expedition.come_home(edit self, name: Name) {
+  load = @load_of(name)
+  @stores.move(load, :sleds(name), :depot(hut))
+  @party(name).status = :home
+  @write(name, "Home, {@party(name).crew.condition()}, with {load.describe()} on the sleds.")
+}
