@@ -83,3 +83,5 @@ pub fn Crew.condition(self) -> Text {
 
   "{word} ({@strength}/{full_strength})"
 }
+
+pub fn Crew.describe(self) -> Text { "{@people} people, {@condition()}, on {@diet.name} rations" }

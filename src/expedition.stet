@@ -38,10 +38,6 @@ fn Expedition.write(edit self, name: Name, text: Str) { @party(name).write(@day,
 
 fn Expedition.write_news(edit self, name: Name, text: Str) { @party(name).write_news(@day, text) }
 
-fn Expedition.parties_out(self) -> List<Name> {
-  @parties.keys().filter(name => @party(name).status == :out)
-}
-
 // What the player may see while the expedition lasts.
 pub fn Expedition.leader(self) -> read Party { @party(:leader) }
 pub fn Expedition.load(self) -> Supplies { @load_of(:leader) }

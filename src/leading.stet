@@ -52,6 +52,8 @@ fn Expedition.change_diet(edit self, name: Name, diet: crew.Diet) {
   @write(name, "On {diet.name} rations from today.")
 }
 
+pub fn Expedition.add_to_diary(edit self, text: Str) { @write(:leader, text) }
+
 pub fn Expedition.give_up(edit self) {
   @call_in(:leader, "Gave up, and signaled for the airplane.")
 }

@@ -1,0 +1,40 @@
+import server/scenarios { run_command }
+
+fn with_game(scene: fn()) { scenarios.run(main, autostart: false, scene) }
+
+test "a short outing ends with the diary, the stores and a verdict" with scenarios {
+  with_game(() => {
+    run = run_command("--season 158", input: "march 24\nwrite Too cold.\ndance\nhome\nlook\n")
+    expect run.exit_code == 0 and run.stderr == ""
+    expect run.stdout.contains("> dance\nThat isn't a command. Type help for the list.\n")
+    expect run.stdout.ends_with("""
+      THE DIARIES OF THE EXPEDITION
+      Day  Party    Mile
+        2  Leader     24  Camped after 24 miles in 2 days.
+        2  Leader     24  Too cold.
+        4  Leader      0  Camped after 24 miles in 2 days.
+        4  Leader      0  Home, fit (12/12), with 444 food, 111 fuel, 10 flags on the sleds.
+
+      THE STORES   food  fuel flags
+      Carried         0     0     0
+      Stored        764   211    10
+      Eaten          36     9     0
+      Lost            0     0     0
+      Total         800   220    10
+      Landed        800   220    10
+
+      RETREAT. You never saw the Pole, but everyone walked home.
+
+      """)
+  })
+}
+
+test "the end of the input calls the airplane" with scenarios {
+  with_game(() => {
+    expect run_command("", input: "march 50").stdout.ends_with("and 12 had to be flown out.\n")
+  })
+}
+
+test "a season has to be a number" with scenarios {
+  with_game(() => { expect run_command("--season winter").exit_code == 2 })
+}

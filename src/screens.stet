@@ -1,0 +1,106 @@
+// The lines that the player reads.
+import ./commands
+import ./crew
+import ./diary { Entry }
+import ./expedition { Outcome }
+import ./party { Party }
+import ./route { Region }
+import ./stores
+import ./supplies { Supplies }
+
+pub fn opening(seed: Int) -> List<Text> {
+  [
+    "DEPOTS ON THE ICE (season {seed})",
+    "",
+    "You lead {crew.everyone} people. The Pole is {route.pole} miles off, and the ship sails after day {route.last_day}.",
+    "No sled can carry enough to get there and back. Bury food and fuel as you go, send",
+    "support parties home, and leave enough for yourself: they eat from the same depots.",
+    "Type help for the commands and the rules.",
+    "",
+  ]
+}
+
+pub fn help() -> List<Text> {
+  var lines: List<Text> = ["Commands"]
+  lines.append(commands.summary())
+  lines.append([
+    "",
+    "Each person hauls up to {crew.rations_per_sled} rations and eats 1 food a day. Each tent of {crew.people_per_tent} burns 1 fuel.",
+    "Sleds over half full are heavy. Hunger and cold cost strength: weak parties are slow,",
+    "and stranded ones are flown out. About one day in ten is lost to a blizzard.",
+    "",
+    "  Region        From mile   Miles a day, heavy/light",
+  ])
+  for region in Region.all {
+    start = "{region.start}".pad_end(12)
+    lines.push("  {region.title.pad_end(14)}{start}{region.heavy_pace}/{region.light_pace}")
+  }
+
+  lines
+}
+
+pub fn status(day: Int, party: Party, load: Supplies) -> List<Text> {
+  need = party.crew.daily_need()
+  food_days = (load.food / need.food).with_noun("day", "days")
+  fuel_days = (load.fuel / need.fuel).with_noun("day", "days")
+  weight = if party.crew.is_heavy(load) { "heavy" } else { "light" }
+  [
+    "== Day {day}, {whereabouts(party.mile)}. {party.crew.describe()}.",
+    "   Sleds: {load.food} food ({food_days}), {load.fuel} fuel ({fuel_days}), {load.flags.with_noun("flag", "flags")}. {load.rations()}/{party.crew.capacity()}, {weight}.",
+  ]
+}
+
+fn whereabouts(mile: route.Mile) -> Text {
+  if mile == 0 or mile == route.pole { return "at {route.place_name(mile)}" }
+  "mile {mile} on {route.region_at(mile).title}"
+}
+
+pub fn own_entry(entry: Entry) -> Text { "Day {entry.day}, mile {entry.mile}: {entry.text}" }
+
+pub fn ending(outcome: Outcome) -> List<Text> {
+  var lines: List<Text> = ["", "THE DIARIES OF THE EXPEDITION", "Day  Party    Mile"]
+  for entry in outcome.diary {
+    lines.push(
+      "{cell(entry.day, 3)}  {entry.author.head.pad_end(8)}{cell(entry.mile, 5)}  {entry.text}"
+    )
+  }
+
+  accounts = outcome.accounts
+  lines.append([
+    "",
+    "THE STORES   food  fuel flags",
+    account_row("Carried", accounts.carried),
+    account_row("Stored", accounts.stored),
+    account_row("Eaten", accounts.eaten),
+    account_row("Lost", accounts.lost),
+    account_row("Total", accounts.total()),
+    account_row("Landed", stores.landed),
+    "",
+    verdict(outcome),
+  ])
+  lines
+}
+
+fn cell(number: Int, width: Size) -> Text { "{number}".pad_start(width) }
+
+fn account_row(heading: Str, goods: Supplies) -> Text {
+  "{heading.pad_end(11)}{cell(goods.food, 6)}{cell(goods.fuel, 6)}{cell(goods.flags, 6)}"
+}
+
+fn verdict(outcome: Outcome) -> Text {
+  rescued = outcome.rescued
+  visit = outcome.pole_visit else {
+    if rescued > 0 {
+      return "FAILURE. You never saw the Pole, and {rescued} had to be flown out."
+    }
+
+    return "RETREAT. You never saw the Pole, but everyone walked home."
+  }
+
+  feat = "{visit.people} of you reached the Pole on day {visit.day}"
+  if rescued > 0 {
+    return "A HOLLOW VICTORY. {feat}, but {rescued} had to be flown out."
+  }
+
+  "TRIUMPH. {feat}, and everyone walked home."
+}
