@@ -34,6 +34,8 @@ pub data Crew { people: People, strength: Strength = full_strength, diet: Diet =
 
 pub fn Crew.capacity(self) -> Int { @people * rations_per_sled }
 
+pub fn Crew.room(self, load: Supplies) -> Int { @capacity() - load.rations() }
+
 pub fn Crew.daily_need(self) -> Supplies {
   Supplies {
     food: match @diet {
@@ -42,6 +44,34 @@ pub fn Crew.daily_need(self) -> Supplies {
     },
     fuel: @people.ceil_div(people_per_tent),
   }
+}
+
+// What to take from a stock so that the load lasts this many days. If the sleds fill up first, the
+// food and the fuel last about as long as each other.
+pub fn Crew.top_up(self, load: Supplies, stock: Supplies, days: Int) -> Supplies {
+  claim stock.covers(result) and result.flags == 0
+  claim result.rations() <= max(@room(load), 0)
+
+  need = @daily_need()
+  var taken = Supplies {}
+  while taken.rations() < @room(load) {
+    held = load.plus(taken)
+    wants_food = taken.food < stock.food and held.food / need.food < days
+    wants_fuel = taken.fuel < stock.fuel and held.fuel / need.fuel < days
+    if wants_food and (not wants_fuel or held.food / need.food <= held.fuel / need.fuel) {
+      taken.food += 1
+    } else if wants_fuel {
+      taken.fuel += 1
+    } else {
+      break
+    }
+  }
+
+  taken
+}
+
+pub fn Crew.fill_up(self, load: Supplies, stock: Supplies) -> Supplies {
+  @top_up(load, stock, Int.max_value())
 }
 
 pub fn Crew.is_stranded(self) -> Bool { @strength == 0 }

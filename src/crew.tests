@@ -31,6 +31,15 @@ test "heavy sleds and weak haulers are slower" {
   expect Crew { people: 2, strength: 4 }.pace(:barrier, Supplies {}) == 10
 }
 
+test "topping up stops at the days wanted, at the stock, or when the sleds are full" {
+  four = Crew { people: 4 }
+  load = Supplies { food: 10 }
+  stock = Supplies { food: 500, fuel: 500, flags: 2 }
+  expect four.top_up(load, stock, 5) == Supplies { food: 10, fuel: 5 }
+  expect four.top_up(load, Supplies { food: 3, fuel: 9 }, 5) == Supplies { food: 3, fuel: 5 }
+  expect four.fill_up(load, stock) == Supplies { food: 150, fuel: 40 }
+}
+
 // The weather is perfect, and the party goes onto half rations on whichever day suits it best.
 test "no load takes a party to the Pole and back" {
   people = each(smallest_party..=everyone)

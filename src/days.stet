@@ -1,7 +1,7 @@
 // A day on the ice: the march, the meal and the airplane.
 part of expedition
 
-type Activity = march(Mile) | rest
+type Activity = march(Mile) | search | rest
 
 // A stranded party is fetched after this many nights, unless it recovers first.
 const nights_until_rescue = 4
@@ -16,9 +16,15 @@ const blizzard_remarks: List<Text> = [
 
 fn Expedition.pass_day(edit self, activity: Activity) {
   @day += 1
+  @leak_fuel()
   from = @party(:leader).mile
+  days_searched = @party(:leader).days_searched
+  if activity == :search { @search_for_a_day(:leader) }
   @arrive(:leader, @days_march(:leader, activity))
-  @dine(:leader, @party(:leader).mile == from)
+  has_worked = @party(:leader).mile != from or @party(:leader).days_searched != days_searched
+  @dine(:leader, not has_worked)
+  @visit_depots(:leader)
+  if has_worked { @write_if_missing(:leader) }
   @rescue_if_due(:leader)
 }
 
@@ -27,7 +33,8 @@ fn Expedition.days_march(edit self, name: Name, activity: Activity) -> Mile {
   from = @party(name).mile
   :march(to) = activity else return from
   if @is_stormbound(name) { return from }
-  route.advance(from, to, @party(name).crew.pace(route.region_ahead(from, to), @load_of(name)))
+  pace = @party(name).crew.pace(route.region_ahead(from, to), @load_of(name))
+  route.advance(from, @party(name).next_stop(to), pace)
 }
 
 // The party writes it down if so.
@@ -40,7 +47,7 @@ fn Expedition.is_stormbound(edit self, name: Name) -> Bool {
 fn Expedition.arrive(edit self, name: Name, mile: Mile) {
   from = @party(name).mile
   if mile == from { return }
-  @party(name).mile = mile
+  @party(name).move_to(mile)
   if route.region_at(mile) != route.region_at(from) {
     @write(name, border_remark(route.region_at(mile), mile > from))
   }

@@ -1,13 +1,15 @@
 // The true state of the expedition, which no party sees whole.
-part days, leading
+part days, depots, leading
 
 import ./crew { Crew, Name }
 import ./diary { Entry }
 import ./ice { Ice }
+import ./knowledge { Record }
 import ./party { Party }
 import ./route { Mile }
-import ./stores { Accounts, Stores, hut }
-import ./supplies { Supplies }
+import ./search
+import ./stores { Accounts, DepotId, Stores, hut }
+import ./supplies { Count, Supplies, nothing }
 
 pub data PoleVisit { day: Int, people: Int }
 
@@ -16,6 +18,7 @@ pub type Expedition {
   pub readonly day: Int = 0,
   stores: Stores,
   parties: Map<Name, Party>,
+  depots: List<Depot> = [Depot { mile: 0, laid_on: 0 }],
   pole_visit: PoleVisit? = none,  // The leader's first.
 }
 
@@ -25,7 +28,10 @@ pub fn Expedition.new(seed: Int) -> Expedition {
   var goods = Stores.new()
   goods.move(first_load, :depot(hut), :sleds(:leader))
   leader = Party { name: :leader, crew: Crew { people: crew.everyone } }
-  Expedition { ice: Ice { seed }, stores: goods, parties: Map.of_pairs([(Name.leader, leader)]) }
+  parties = Map.of_pairs([(Name.leader, leader)])
+  var trip = Expedition { ice: Ice { seed }, stores: goods, parties }
+  trip.visit_depots(:leader)
+  trip
 }
 
 fn Expedition.party(self, name: Name) -> edit Party {

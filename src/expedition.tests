@@ -1,5 +1,5 @@
-// This season has no blizzard on the Barrier before day 61.
-const calm_seed = 158
+// This season has no blizzards on the Barrier.
+const calm_seed = 55007
 
 fn Expedition.has_written(self, name: Name, words: Str) -> Bool {
   @party(name).diary.any(entry => entry.text.contains(words))
@@ -39,4 +39,52 @@ test "what's on the sleds is lost when a party is flown out" {
   trip.march(12)
   trip.give_up()
   expect trip.outcome()?.accounts.lost == Supplies { food: 468, fuel: 117, flags: 10 }
+}
+
+// Lays a depot at mile 24 on day 2, and is back there on day 32.
+fn back_after_a_month(flags: Count) -> Expedition {
+  var trip = Expedition.new(calm_seed)
+  trip.march(24)
+  trip.bury(Supplies { food: 20, flags })
+  trip.march(36)
+  trip.wait(28)
+  trip.go_home()
+  trip
+}
+
+test "a depot without flags drifts out of sight, and has to be searched for" {
+  var trip = back_after_a_month(0)
+  expect trip.leader().mile == 24 and trip.has_written(:leader, "no sign of it")
+  expect trip.dig_up(Supplies { food: 1 }) fails Refusal { .. }
+
+  trip.search(10)
+  drift = 30 * trip.ice.drift_per_day(24)
+  expect trip.day - 32 <= drift.ceil_div(search.sweep_per_day) + 1
+  trip.fill_sleds()
+  expect trip.has_written(:leader, "Took 20 food, and left nothing.")
+}
+
+test "a well flagged depot is seen at once, however far it has drifted in a month" {
+  trip = back_after_a_month(5)
+  drift = 30 * trip.ice.drift_per_day(24)
+  expect trip.day == 32 and trip.has_written(:leader, "Found the depot, {drift} yards off")
+}
+
+test "burying beside a depot that wasn't found lays a second one, and both can be drawn on" {
+  var trip = back_after_a_month(0)
+  trip.bury(Supplies { food: 5 })
+  trip.search(10)
+  trip.dig_up(Supplies { food: 24 })
+  expect trip.depots.size == 3 and trip.stock_within_reach(:leader) == Supplies { food: 1 }
+}
+
+test "buried fuel leaks, and the records don't know until it's counted" {
+  var trip = Expedition.new(calm_seed)
+  trip.march(12)
+  trip.bury(Supplies { fuel: 100 })
+  trip.march(0)
+  trip.wait(60)
+  leaked = trip.stores.lost.fuel
+  expect leaked > 0 and trip.stock_of(1).fuel == 100 - leaked
+  expect trip.leader().knowledge.depots.get(1)?.stock == Supplies { fuel: 100 }
 }

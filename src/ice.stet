@@ -2,12 +2,11 @@
 // can't change the weather that another one gets.
 import random
 import ./route { Mile, Region }
+import ./search { Weather }
 
 pub data Ice { seed: Int }
 
-pub type Weather = clear | haze | blizzard
-
-type Hazard = weather | crevasse
+type Hazard = weather | crevasse | drift | leak
 
 // A number below `sides` that's fixed for each hazard, day and subject.
 fn Ice.roll(self, hazard: Hazard, day: Int, subject: Mile, sides: Int) -> Int {
@@ -27,6 +26,17 @@ pub fn Ice.weather(self, day: Int, region: Region) -> Weather {
 // Whether a sled breaks through on a march that starts from this mile.
 pub fn Ice.has_crevasse(self, day: Int, mile: Mile) -> Bool {
   route.region_at(mile) == :glacier and @roll(:crevasse, day, mile, 20) == 0
+}
+
+// In yards. Each twenty miles of ice keeps to one speed, from half the usual to half as much again.
+pub fn Ice.drift_per_day(self, mile: Mile) -> Int {
+  if mile == 0 { return 0 }  // The hut is on rock.
+  route.region_at(mile).drift * (50 + @roll(:drift, 0, mile / 20, 101)) / 100
+}
+
+// Whether a depot with this much fuel loses one ration of it today.
+pub fn Ice.has_leak(self, day: Int, mile: Mile, fuel: Int) -> Bool {
+  @roll(:leak, day, mile, 500) < fuel
 }
 
 test "about one day in ten is a blizzard" {

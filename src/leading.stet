@@ -32,16 +32,72 @@ fn Expedition.march_until_news(edit self, to: Mile) {
 }
 
 pub fn Expedition.wait(edit self, days: Int) {
+  spent = @stay_until_news(:rest, days)
+  if @leader().status == :out {
+    @write(:leader, "Rested for {spent.with_noun("day", "days")}.")
+  }
+}
+
+// A search may also turn up a depot that the party has no record of.
+pub fn Expedition.search(edit self, days: Int) {
+  if @leader().mile == 0 { fail Refusal { reason: "The hut is in plain sight." } }
+  if @leader().crew.is_stranded() { fail Refusal { reason: "You are too weak to search." } }
+  spent = @stay_until_news(:search, days)
+  if @leader().status == :out and not @leader().has_news and not @leader().is_missing_a_depot() {
+    @write(:leader, "Searched for {spent.with_noun("day", "days")}, and found nothing new.")
+  }
+}
+
+// Returns the days that passed.
+fn Expedition.stay_until_news(edit self, activity: Activity, days: Int) -> Int {
   require days > 0
 
   first_day = @day
   @party(:leader).has_news = false
   while @day - first_day < days and not @leader().has_news and @leader().status == :out {
-    @pass_day(:rest)
+    @pass_day(activity)
   }
 
-  if @leader().status == :out {
-    @write(:leader, "Rested for {(@day - first_day).with_noun("day", "days")}.")
+  @day - first_day
+}
+
+pub fn Expedition.bury(edit self, goods: Supplies) {
+  @check_carried(:leader, goods)
+  @deposit(:leader, goods)
+}
+
+pub fn Expedition.dig_up(edit self, goods: Supplies) {
+  stock = @reachable_stock()
+  if not stock.covers(goods) {
+    fail Refusal { reason: "The depot holds {stock.describe()}." }
+  }
+
+  @check_room(:leader, goods)
+  @withdraw(:leader, goods)
+}
+
+pub fn Expedition.fill_sleds(edit self) {
+  stock = @reachable_stock()
+  if stock.rations() == 0 { fail Refusal { reason: "The depot has no rations left." } }
+  goods = @leader().crew.fill_up(@load(), stock)
+  if goods == nothing { fail Refusal { reason: "The sleds are full." } }
+  @withdraw(:leader, goods)
+}
+
+fn Expedition.reachable_stock(self) -> Supplies {
+  if @leader().found.is_empty() { fail Refusal { reason: "You haven't found a depot here." } }
+  @stock_within_reach(:leader)
+}
+
+fn Expedition.check_carried(self, name: Name, goods: Supplies) {
+  load = @load_of(name)
+  if not load.covers(goods) { fail Refusal { reason: "The sleds hold {load.describe()}." } }
+}
+
+fn Expedition.check_room(self, name: Name, goods: Supplies) {
+  room = @party(name).crew.room(@load_of(name))
+  if goods.rations() > room {
+    fail Refusal { reason: "The sleds have room for only {room.with_noun("ration", "rations")}." }
   }
 }
 

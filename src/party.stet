@@ -1,6 +1,9 @@
 import ./crew { Crew, Name }
 import ./diary { Entry }
+import ./knowledge { Knowledge }
 import ./route { Mile }
+import ./stores { DepotId }
+import ./supplies { Count }
 
 pub type Status = out | home | rescued
 
@@ -10,6 +13,9 @@ pub data Party {
   mile: Mile = 0,
   status: Status = :out,
   nights_stranded: Int = 0,
+  knowledge: Knowledge = Knowledge.new(),
+  found: List<DepotId> = [],  // The depots that it has found at this camp.
+  days_searched: Count = 0,   // At this camp.
   diary: List<Entry> = [],
   has_news: Bool = false,  // Something has happened that should interrupt the player's march.
 }
@@ -21,4 +27,21 @@ pub fn Party.write(edit self, day: Int, text: Str) {
 pub fn Party.write_news(edit self, day: Int, text: Str) {
   @write(day, text)
   @has_news = true
+}
+
+pub fn Party.move_to(edit self, mile: Mile) {
+  @mile = mile
+  @found.clear()
+  @days_searched = 0
+}
+
+pub fn Party.next_stop(self, to: Mile) -> Mile {
+  knowledge.next_stop(@knowledge.depots.values(), @mile, to)
+}
+
+// Whether its records put rations at this mile that it hasn't found.
+pub fn Party.is_missing_a_depot(self) -> Bool {
+  @knowledge.depots.any((id, record) => {
+    record.mile == @mile and record.stock.rations() > 0 and not @found.has(id)
+  })
 }

@@ -8,11 +8,11 @@ pub type Mile = Int where 0 <= it <= pole
 // The ship sails after this day.
 pub const last_day = 90
 
-// Paces are in miles a day.
-pub table Region | title: Str    | start: Mile | heavy_pace: Int | light_pace: Int {
-  barrier        | "the Barrier" | 0           | 12              | 15
-  glacier        | "the Glacier" | 120         | 8               | 11
-  plateau        | "the Plateau" | 200         | 10              | 13
+// Paces are in miles a day, and the usual drift of the ice is in yards a day.
+pub table Region | title: Str    | start: Mile | heavy_pace: Int | light_pace: Int | drift: Int {
+  barrier        | "the Barrier" | 0           | 12              | 15              | 20
+  glacier        | "the Glacier" | 120         | 8               | 11              | 50
+  plateau        | "the Plateau" | 200         | 10              | 13              | 10
 }
 
 pub fn region_at(mile: Mile) -> Region {
