@@ -3,6 +3,9 @@ expect parse("march 0") == :march(0)
 expect parse("wait") == :wait(1)
 expect parse("rations half") == :rations(:half)
 expect parse(" WRITE  Fine Day, but cold ") == :write("Fine Day, but cold")
+expect parse("bury 1 flag, 40 food") == :bury(Supplies { food: 40, flags: 1 })
+expect parse("take all") == :fill_sleds
+expect parse("take 3 fuel") == :dig_up(Supplies { fuel: 3 })
 expect parse("march") fails NotUnderstood { hint: "Try: march 60, march pole" }
 
 test "numbers out of range aren't understood" {
@@ -10,6 +13,12 @@ test "numbers out of range aren't understood" {
   expect parse(line) fails NotUnderstood { .. }
 }
 
+test "amounts have to be whole, above 0, and given once" {
+  line =
+    each("bury 5", "bury food", "bury -5 food", "take 0 fuel", "bury 1 food 2 food", "take 2 tea")
+  expect parse(line) fails NotUnderstood { .. }
+}
+
 test "no line crashes the parser" (verb: Verb, rest: Text) {
-  _ = parse("{verb.name} {rest}") catch _ { :look }
+  _ = parse("{verb.word} {rest}") catch _ { :look }
 }

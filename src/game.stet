@@ -20,13 +20,18 @@ pub fn answer(edit trip: Expedition, line: Str) -> List<Text> {
 fn obey(edit trip: Expedition, command: Command) -> List<Text> {
   entries_seen = trip.leader().diary.size
   match command {
-    :look => return status(trip)
+    :look => return status(trip) + screens.trail(trip.leader())
+    :depots => return screens.depots(trip.day, trip.leader().knowledge)
     :help => return screens.help()
     :diary => return trip.leader().diary.map(screens.own_entry)
     :quit => trip.give_up()
     :march(to) => trip.march(to)
     :home => trip.go_home()
     :wait(days) => trip.wait(days)
+    :search(days) => trip.search(days)
+    :bury(goods) => trip.bury(goods)
+    :dig_up(goods) => trip.dig_up(goods)
+    :fill_sleds => trip.fill_sleds()
     :rations(diet) => trip.set_diet(diet)
     :write(text) => trip.add_to_diary(printf.replace_control_chars(text))
   }

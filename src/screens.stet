@@ -3,8 +3,10 @@ import ./commands
 import ./crew
 import ./diary { Entry }
 import ./expedition { Outcome }
+import ./knowledge { Knowledge }
 import ./party { Party }
 import ./route { Region }
+import ./search
 import ./stores
 import ./supplies { Supplies }
 
@@ -29,11 +31,16 @@ pub fn help() -> List<Text> {
     "Sleds over half full are heavy. Hunger and cold cost strength: weak parties are slow,",
     "and stranded ones are flown out. About one day in ten is lost to a blizzard.",
     "",
-    "  Region        From mile   Miles a day, heavy/light",
+    "The ice carries depots off their recorded positions, and buried fuel slowly leaks.",
+    "A depot shows from {search.cairn_sight} yards, and {search.flag_sight} more for each flag, or half as far in haze.",
+    "Each day of searching adds {search.sweep_per_day} yards. Finding a depot fixes its position afresh.",
+    "",
+    "  Region        From mile   Miles a day, heavy/light   Usual drift a day",
   ])
   for region in Region.all {
     start = "{region.start}".pad_end(12)
-    lines.push("  {region.title.pad_end(14)}{start}{region.heavy_pace}/{region.light_pace}")
+    pace = "{region.heavy_pace}/{region.light_pace}".pad_end(27)
+    lines.push("  {region.title.pad_end(14)}{start}{pace}{region.drift} yards")
   }
 
   lines
@@ -53,6 +60,37 @@ pub fn status(day: Int, party: Party, load: Supplies) -> List<Text> {
 fn whereabouts(mile: route.Mile) -> Text {
   if mile == 0 or mile == route.pole { return "at {route.place_name(mile)}" }
   "mile {mile} on {route.region_at(mile).title}"
+}
+
+const miles_per_column = 5
+
+// A strip map, drawn from the party's own records.
+pub fn trail(party: Party) -> List<Text> {
+  var columns = List.filled_by(route.pole / miles_per_column + 1, column => {
+    match route.region_at(column * miles_per_column) {
+      :barrier => "_"
+      :glacier => "^"
+      :plateau => "-"
+    }
+  })
+
+  for _, record in party.knowledge.depots {
+    if record.stock.rations() > 0 { columns[record.mile / miles_per_column] = "D" }
+  }
+
+  columns[party.mile / miles_per_column] = "@"
+  ["   Hut {columns.join("")} Pole"]
+}
+
+pub fn depots(day: Int, known: Knowledge) -> List<Text> {
+  var lines: List<Text> = ["Mile  food  fuel flags  Counted  Likely drift"]
+  for record in known.depots.values().sorted_by(record => record.mile) {
+    yards = (day - record.day) * route.region_at(record.mile).drift
+    drift: Text = if record.mile == 0 { "none (the hut)" } else { "{yards.with_commas()} yards" }
+    lines.push("{cell(record.mile, 4)}{cells(record.stock)}  day {cell(record.day, 3)}  {drift}")
+  }
+
+  lines
 }
 
 pub fn own_entry(entry: Entry) -> Text { "Day {entry.day}, mile {entry.mile}: {entry.text}" }
@@ -83,9 +121,11 @@ pub fn ending(outcome: Outcome) -> List<Text> {
 
 fn cell(number: Int, width: Size) -> Text { "{number}".pad_start(width) }
 
-fn account_row(heading: Str, goods: Supplies) -> Text {
-  "{heading.pad_end(11)}{cell(goods.food, 6)}{cell(goods.fuel, 6)}{cell(goods.flags, 6)}"
+fn cells(goods: Supplies) -> Text {
+  "{cell(goods.food, 6)}{cell(goods.fuel, 6)}{cell(goods.flags, 6)}"
 }
+
+fn account_row(heading: Str, goods: Supplies) -> Text { "{heading.pad_end(11)}{cells(goods)}" }
 
 fn verdict(outcome: Outcome) -> Text {
   rescued = outcome.rescued
