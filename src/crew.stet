@@ -46,6 +46,12 @@ pub fn Crew.daily_need(self) -> Supplies {
   }
 }
 
+// The whole days until either the food or the fuel runs out.
+pub fn Crew.days_on(self, goods: Supplies) -> Int {
+  need = @daily_need()
+  min(goods.food / need.food, goods.fuel / need.fuel)
+}
+
 // What to take from a stock so that the load lasts this many days. If the sleds fill up first, the
 // food and the fuel last about as long as each other.
 pub fn Crew.top_up(self, load: Supplies, stock: Supplies, days: Int) -> Supplies {

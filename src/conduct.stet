@@ -1,0 +1,121 @@
+// How a party acts on its own. It decides from what it can see and what its records say.
+import ./crew { Crew, Diet }
+import ./knowledge { Record }
+import ./orders { Order }
+import ./route { Mile }
+import ./supplies { Count, Supplies, nothing }
+
+pub const spare_days = 2
+pub const longest_search = 4
+
+pub data Situation {
+  crew: Crew,
+  mile: Mile,
+  load: Supplies,
+  depots: List<Record> = [],
+  stock: Supplies = nothing,  // In the depots that it has found here.
+  is_missing_a_depot: Bool = false,
+  days_searched: Count = 0,
+}
+
+// What a party does with a whole day.
+pub type Activity = march(Mile) | search | rest
+
+// Only `spend_day` takes any time.
+pub type Step =
+  | bury(Supplies)
+  | draw(Supplies)
+  | change_diet(Diet)
+  | turn_back
+  | finish
+  | spend_day(Activity)
+
+// Chooses the next step, and strikes off the orders that it completes.
+pub fn next_step(edit orders: List<Order>, here: Situation) -> Step {
+  while orders.first() is some(first) {
+    order = copy first
+    if would_go_hungry(order, here) {
+      orders.clear()
+      return :turn_back
+    }
+
+    match order {
+      :march(to) if to > here.mile => return :spend_day(:march(to))
+      :march(to) if to < here.mile => return head_north(to, here)
+      :dig_up(_) | :fill_sleds if here.can_search() => return :spend_day(:search)
+      :wait(days) if days > 1 => orders[0] = :wait(days - 1)
+      else => _ = orders.remove(0)
+    }
+
+    if carry_out(order, here) is some(step) { return step }
+  }
+
+  if here.mile == 0 { :finish } else { head_north(0, here) }
+}
+
+fn Situation.can_search(self) -> Bool { @is_missing_a_depot and @days_searched < longest_search }
+
+fn would_go_hungry(order: Order, here: Situation) -> Bool {
+  is_short = not here.load.covers(here.crew.daily_need())
+  match order {
+    :march(to) => is_short and to > here.mile
+    :wait(_) => is_short and here.mile > 0
+    :bury(_) | :dig_up(_) | :fill_sleds | :rations(_) => false
+  }
+}
+
+// Does as much of the order as can be done here, which may be nothing.
+fn carry_out(order: Order, here: Situation) -> Step? {
+  match order {
+    :march(_) => none
+    :wait(_) => :spend_day(:rest)
+    :rations(diet) => :change_diet(diet)
+    :bury(goods) => unless_empty(goods.up_to(here.load)).map(part => Step.bury(part))
+    :fill_sleds => draw(here.crew.fill_up(here.load, here.stock))
+    :dig_up(goods) => {
+      offered = goods.up_to(here.stock)
+      draw(Supplies { ..here.crew.fill_up(here.load, offered), flags: offered.flags })
+    }
+  }
+}
+
+fn unless_empty(goods: Supplies) -> Supplies? {
+  if goods == nothing { none } else { goods }
+}
+
+fn draw(goods: Supplies) -> Step? { :draw(try unless_empty(goods)) }
+
+// On the way north, a party takes what it needs to get home, and no more.
+fn head_north(to: Mile, here: Situation) -> Step {
+  days = days_to_carry(here.crew, here.mile, here.depots)
+  if draw(here.crew.top_up(here.load, here.stock, days)) is some(step) { return step }
+  is_short = here.crew.days_on(here.load) < days
+  :spend_day(if is_short and here.can_search() { :search } else { :march(to) })
+}
+
+// The days of rations to set off with, trusting the depots on the way to be as they're recorded.
+pub fn days_to_carry(crew: Crew, from: Mile, depots: [Record]) -> Int {
+  var mile = from, shortfall = 0, worst_shortfall = 0
+  while mile > 0 {
+    stop = knowledge.next_stop(depots, mile, 0)
+    days = marching_days(crew, mile, stop)
+    shortfall += days + days / 6  // The extra is for blizzards.
+    worst_shortfall = max(worst_shortfall, shortfall)
+    shortfall -= depots.sum(depot => if depot.mile == stop { crew.days_on(depot.stock) } else { 0 })
+    mile = stop
+  }
+
+  worst_shortfall + spare_days
+}
+
+// With light sleds. A stranded party plans for the day when it can move again.
+fn marching_days(crew: Crew, from: Mile, to: Mile) -> Int {
+  haulers = Crew { ..crew, strength: max(crew.strength, 1) }
+  var mile = from, days = 0
+  while mile != to {
+    mile = route.advance(mile, to, haulers.pace(route.region_ahead(mile, to), nothing))
+    days += 1
+  }
+
+  days
+}

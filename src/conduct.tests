@@ -1,0 +1,41 @@
+const four = Crew { people: 4 }
+
+fn for_days(days: Count) -> Supplies { Supplies { food: 4 * days, fuel: days } }
+
+fn depot(mile: Mile, days: Count) -> Record { Record { mile, stock: for_days(days), day: 0 } }
+
+fn first_step(take orders: List<Order>, here: Situation) -> Step { next_step(edit orders, here) }
+
+test "a party carries enough for the next depot, and for what that one lacks" {
+  expect days_to_carry(four, 120, []) == 8 + 1 + spare_days
+  expect days_to_carry(four, 120, [depot(60, 20)]) == 4 + spare_days
+  expect days_to_carry(four, 120, [depot(60, 1)]) == 7 + spare_days
+}
+
+test "on the way home it takes what it needs, and leaves the rest" {
+  here = Situation { crew: four, mile: 60, load: for_days(1), stock: for_days(30) }
+  expect first_step([], here) == :draw(for_days(5))
+  expect first_step([], Situation { ..here, load: for_days(6) }) == :spend_day(:march(0))
+}
+
+test "it searches only for a depot that it needs, and not for ever" {
+  here = Situation { crew: four, mile: 60, load: for_days(1), is_missing_a_depot: true }
+  expect first_step([], here) == :spend_day(:search)
+  expect first_step([], Situation { ..here, load: for_days(6) }) == :spend_day(:march(0))
+  expect first_step([], Situation { ..here, days_searched: 4 }) == :spend_day(:march(0))
+}
+
+test "orders are carried out in turn, as far as the sleds allow" {
+  here = Situation { crew: four, mile: 60, load: for_days(10) }
+  var orders: List<Order> = [:march(60), :fill_sleds, :wait(2), :bury(for_days(99)), :march(70)]
+  expect next_step(edit orders, here) == :spend_day(:rest)
+  expect next_step(edit orders, here) == :spend_day(:rest)
+  expect next_step(edit orders, here) == :bury(for_days(10))
+  expect next_step(edit orders, here) == :spend_day(:march(70)) and orders == [:march(70)]
+}
+
+test "a party without a day's rations drops its orders" {
+  var orders: List<Order> = [each(Order.march(90), Order.wait(3)), :fill_sleds]
+  expect next_step(edit orders, Situation { crew: four, mile: 60, load: nothing }) == :turn_back
+  expect orders.is_empty()
+}
