@@ -109,6 +109,15 @@ pub fn Crew.dine(edit self, load: Supplies, is_resting: Bool) -> Supplies {
 // At the hut there's fresh meat and blubber for the stove, so no rations are used.
 pub fn Crew.live_on_seal(edit self) { @strength = min(@strength + 1, full_strength) }
 
+pub fn Crew.joined_by(self, other: Crew) -> Crew {
+  people = @people + other.people
+  Crew {
+    people,
+    strength: (@strength * @people + other.strength * other.people) / people,
+    diet: @diet,
+  }
+}
+
 pub fn Crew.condition(self) -> Text {
   word = match @strength {
     0 => "stranded"

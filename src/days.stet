@@ -1,8 +1,6 @@
 // A day on the ice: the march, the meal and the airplane.
 part of expedition
 
-type Activity = march(Mile) | search | rest
-
 // A stranded party is fetched after this many nights, unless it recovers first.
 const nights_until_rescue = 4
 
@@ -14,18 +12,47 @@ const blizzard_remarks: List<Text> = [
   "Blizzard. Talked of nothing but dinners we have known.",
 ]
 
-fn Expedition.pass_day(edit self, activity: Activity) {
+// A party as it stood in the morning, and what it means to do.
+type Plan { name: Name, activity: Activity, mile: Mile, days_searched: Count }
+
+fn Expedition.pass_day(edit self, leaders_activity: Activity) {
+  plans = @break_camp(leaders_activity)
   @day += 1
   @leak_fuel()
-  from = @party(:leader).mile
-  days_searched = @party(:leader).days_searched
-  if activity == :search { @search_for_a_day(:leader) }
-  @arrive(:leader, @days_march(:leader, activity))
-  has_worked = @party(:leader).mile != from or @party(:leader).days_searched != days_searched
-  @dine(:leader, not has_worked)
-  @visit_depots(:leader)
-  if has_worked { @write_if_missing(:leader) }
-  @rescue_if_due(:leader)
+  for plan in plans {
+    if plan.activity == :search { @search_for_a_day(plan.name) }
+    @arrive(plan.name, @days_march(plan.name, plan.activity))
+  }
+
+  for plan in plans { @dine(plan.name, not @has_worked(plan)) }
+  for plan in plans {
+    @visit_depots(plan.name)
+    if @has_worked(plan) { @write_if_missing(plan.name) }
+    @rescue_if_due(plan.name)
+  }
+}
+
+fn Expedition.break_camp(edit self, leaders_activity: Activity) -> List<Plan> {
+  var plans = List<Plan>()
+  for name in @parties_out() {
+    activity = if name == :leader { leaders_activity } else { @follow_orders(name) }
+    party = @party(name)
+    if party.status == :out {
+      plans.push(Plan { name, activity, mile: party.mile, days_searched: party.days_searched })
+    }
+  }
+
+  plans
+}
+
+fn Expedition.has_worked(self, plan: Plan) -> Bool {
+  party = @party(plan.name)
+  party.mile != plan.mile or party.days_searched != plan.days_searched
+}
+
+// Once the leader is off the ice, the others have to finish without further orders.
+fn Expedition.wait_for_the_others(edit self) {
+  while @leader().status != :out and not @parties_out().is_empty() { @pass_day(:rest) }
 }
 
 // Where the party can get to today.
@@ -47,6 +74,10 @@ fn Expedition.is_stormbound(edit self, name: Name) -> Bool {
 fn Expedition.arrive(edit self, name: Name, mile: Mile) {
   from = @party(name).mile
   if mile == from { return }
+  if @party(name).days_searched > 0 and @party(name).is_missing_a_depot() {
+    @write(name, "Gave up on the depot, and went on.")
+  }
+
   @party(name).move_to(mile)
   if route.region_at(mile) != route.region_at(from) {
     @write(name, border_remark(route.region_at(mile), mile > from))

@@ -1,10 +1,12 @@
 // The true state of the expedition, which no party sees whole.
-part days, depots, leading
+part days, depots, leading, support
 
+import ./conduct { Activity, Situation }
 import ./crew { Crew, Name }
 import ./diary { Entry }
 import ./ice { Ice }
 import ./knowledge { Record }
+import ./orders { Order }
 import ./party { Party }
 import ./route { Mile }
 import ./search
@@ -43,6 +45,10 @@ fn Expedition.load_of(self, name: Name) -> Supplies { @stores.at(:sleds(name)) }
 fn Expedition.write(edit self, name: Name, text: Str) { @party(name).write(@day, text) }
 
 fn Expedition.write_news(edit self, name: Name, text: Str) { @party(name).write_news(@day, text) }
+
+fn Expedition.parties_out(self) -> List<Name> {
+  @parties.keys().filter(name => @party(name).status == :out)
+}
 
 // What the player may see while the expedition lasts.
 pub fn Expedition.leader(self) -> read Party { @party(:leader) }

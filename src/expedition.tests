@@ -88,3 +88,73 @@ test "buried fuel leaks, and the records don't know until it's counted" {
   expect leaked > 0 and trip.stock_of(1).fuel == 100 - leaked
   expect trip.leader().knowledge.depots.get(1)?.stock == Supplies { fuel: 100 }
 }
+
+// Lays a depot at mile 60 on day 5, and parts with Aldous's four at mile 96 on day 8.
+fn with_support_party() -> Expedition {
+  var trip = Expedition.new(calm_seed)
+  trip.march(60)
+  trip.bury(Supplies { food: 100, fuel: 25, flags: 4 })
+  trip.march(96)
+  _ = trip.split(4)
+  trip
+}
+
+test "a support party walks home, and eats from the depot on its way" {
+  var trip = with_support_party()
+  expect trip.load_of(:aldous) == Supplies { food: 20, fuel: 5 }
+  trip.wait(8)
+  expect trip.party(:aldous).status == :home and trip.load_of(:aldous) == nothing
+  expect trip.stock_of(1).food == 84
+}
+
+test "a new party takes what the rest can't haul" {
+  var trip = Expedition.new(calm_seed)
+  name = trip.split(5)
+  expect trip.load().rations() == 350 and trip.load_of(name).rations() == 250
+}
+
+test "no party is left with fewer than two" {
+  var trip = Expedition.new(calm_seed)
+  expect trip.split(each(-1, 0, 1, 11, 12, Int.max_value())) fails Refusal { .. }
+  for _ in 0..5 { _ = trip.split(2) }
+  expect trip.split(2) fails Refusal { .. }
+}
+
+test "orders can't reach a party that has left" {
+  var trip = with_support_party()
+  trip.wait(1)
+  expect trip.tell(:aldous, []) fails Refusal { reason: "Aldous's party isn't in this camp." }
+  expect trip.join(:dahl) fails Refusal { reason: "Dahl's party isn't in this camp." }
+}
+
+test "a party lays a depot as it was told, even after the leader has gone home" {
+  var trip = Expedition.new(calm_seed)
+  name = trip.split(4)
+  trip.tell(name, [:march(48), :bury(Supplies { food: 80 })])
+  trip.go_home()
+  expect trip.depots[1].mile == 48 and trip.stock_of(1) == Supplies { food: 80 }
+  expect trip.outcome()?.rescued == 0
+}
+
+test "a starving party recovers if it reaches a depot" {
+  var trip = with_support_party()
+  trip.get(:aldous, trip.load_of(:aldous))
+  trip.wait(14)
+  expect trip.has_written(:aldous, "Too weak to haul") and trip.party(:aldous).status == :home
+}
+
+test "a starving party with no depot in reach is rescued" {
+  var trip = Expedition.new(calm_seed)
+  trip.march(96)
+  name = trip.split(2)
+  trip.get(name, trip.load_of(name))
+  trip.wait(10)
+  expect trip.party(name).status == :rescued
+}
+
+test "a party that's taken back and formed again carries on with its diary" {
+  var trip = with_support_party()
+  trip.join(:aldous)
+  expect trip.leader().crew.people == 12 and trip.load_of(:aldous) == nothing
+  expect trip.split(2) == :aldous and trip.has_written(:aldous, "a party of 4")
+}

@@ -15,6 +15,7 @@ pub fn Expedition.march(edit self, to: Mile) {
 pub fn Expedition.go_home(edit self) {
   @march_until_news(0)
   if @leader().status == :out and @leader().mile == 0 { @come_home(:leader) }
+  @wait_for_the_others()
 }
 
 fn Expedition.march_until_news(edit self, to: Mile) {
@@ -29,6 +30,8 @@ fn Expedition.march_until_news(edit self, to: Mile) {
     miles = (@leader().mile - from).abs().with_noun("mile", "miles")
     @write(:leader, "Camped after {miles} in {(@day - first_day).with_noun("day", "days")}.")
   }
+
+  @wait_for_the_others()
 }
 
 pub fn Expedition.wait(edit self, days: Int) {
@@ -58,7 +61,9 @@ fn Expedition.stay_until_news(edit self, activity: Activity, days: Int) -> Int {
     @pass_day(activity)
   }
 
-  @day - first_day
+  spent = @day - first_day
+  @wait_for_the_others()
+  spent
 }
 
 pub fn Expedition.bury(edit self, goods: Supplies) {
@@ -91,13 +96,21 @@ fn Expedition.reachable_stock(self) -> Supplies {
 
 fn Expedition.check_carried(self, name: Name, goods: Supplies) {
   load = @load_of(name)
-  if not load.covers(goods) { fail Refusal { reason: "The sleds hold {load.describe()}." } }
+  if not load.covers(goods) {
+    fail Refusal { reason: "{whose(name)} sleds hold {load.describe()}." }
+  }
+}
+
+fn whose(name: Name) -> Text {
+  if name == :leader { "The" } else { "{name.head}'s" }
 }
 
 fn Expedition.check_room(self, name: Name, goods: Supplies) {
   room = @party(name).crew.room(@load_of(name))
   if goods.rations() > room {
-    fail Refusal { reason: "The sleds have room for only {room.with_noun("ration", "rations")}." }
+    fail Refusal {
+      reason: "{whose(name)} sleds have room for only {room.with_noun("ration", "rations")}.",
+    }
   }
 }
 
@@ -112,4 +125,5 @@ pub fn Expedition.add_to_diary(edit self, text: Str) { @write(:leader, text) }
 
 pub fn Expedition.give_up(edit self) {
   @call_in(:leader, "Gave up, and signaled for the airplane.")
+  @wait_for_the_others()
 }

@@ -1,17 +1,20 @@
 import ./crew { Crew, Name }
 import ./diary { Entry }
 import ./knowledge { Knowledge }
+import ./orders { Order }
 import ./route { Mile }
 import ./stores { DepotId }
 import ./supplies { Count }
 
-pub type Status = out | home | rescued
+// A party that has joined the leader's has no people or load of its own any more.
+pub type Status = out | home | rescued | joined
 
 pub data Party {
   name: Name,
   crew: Crew,
   mile: Mile = 0,
   status: Status = :out,
+  orders: List<Order> = [],
   nights_stranded: Int = 0,
   knowledge: Knowledge = Knowledge.new(),
   found: List<DepotId> = [],  // The depots that it has found at this camp.

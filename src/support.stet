@@ -1,0 +1,111 @@
+// Forming support parties, ordering them about, and taking them back.
+part of expedition
+
+// Returns the new party's name. It gets what it needs to go home, and all that the rest can't haul.
+pub fn Expedition.split(edit self, people: Int) -> Name {
+  whole = copy @leader().crew
+  if not crew.smallest_party <= people <= whole.people - crew.smallest_party {
+    fail Refusal {
+      reason: "You are {whole.people}, and each party needs at least {crew.smallest_party}.",
+    }
+  }
+
+  leaving = Crew { people, strength: whole.strength }
+  staying = Crew { ..whole, people: whole.people - people }
+  days = conduct.days_to_carry(leaving, @leader().mile, @leader().knowledge.depots.values())
+  spare = @load().minus(leaving.top_up(nothing, @load(), days))
+  share = @load().minus(Supplies { ..staying.fill_up(nothing, spare), flags: spare.flags })
+
+  name = @unused_name()
+  earlier_diary = @parties.get(name)?.diary else []
+  @parties[name] = Party { ..@leader(), name, crew: leaving, diary: earlier_diary }
+  @party(:leader).crew = staying
+  @stores.move(share, :sleds(:leader), :sleds(name))
+  @write(:leader, "Gave {name.head} a party of {people}, with {share.describe()}.")
+  @write(name, "Took charge of a party of {people}, with {share.describe()}.")
+  name
+}
+
+fn Expedition.unused_name(self) -> Name {
+  at = Name.all.find_where(name => (@parties.get(name)?.status else :joined) == :joined)
+  Name.all[at else panic("there's a name for each of the most parties there can be")]
+}
+
+pub fn Expedition.tell(edit self, name: Name, new_orders: [Order]) {
+  @check_in_camp(name)
+  @party(name).status = :out
+  @party(name).orders = copy new_orders
+  @write(:leader, "Ordered {name.head} to {orders.describe(new_orders)}.")
+  @write(name, "Our orders: {orders.describe(new_orders)}.")
+}
+
+pub fn Expedition.give(edit self, name: Name, goods: Supplies) {
+  @check_in_camp(name)
+  @hand_over(goods, :leader, name)
+  @party(name).status = :out
+}
+
+pub fn Expedition.get(edit self, name: Name, goods: Supplies) {
+  @check_in_camp(name)
+  @hand_over(goods, name, :leader)
+}
+
+fn Expedition.hand_over(edit self, goods: Supplies, from: Name, to: Name) {
+  @check_carried(from, goods)
+  @check_room(to, goods)
+  @stores.move(goods, :sleds(from), :sleds(to))
+  @write(from, "Handed {goods.describe()} to {to.title()}.")
+  @write(to, "Had {goods.describe()} from {from.title()}.")
+}
+
+pub fn Expedition.join(edit self, name: Name) {
+  @check_in_camp(name)
+  @party(:leader).crew = @leader().crew.joined_by(@party(name).crew)
+  @stores.move(@load_of(name), :sleds(name), :sleds(:leader))
+  @party(name).status = :joined
+  @party(name).orders.clear()
+  @write(:leader, "Took in {name.title()}. We are {@leader().crew.people}.")
+  @write(name, "Joined the Leader, and closed this diary.")
+}
+
+// The refusal is the same wherever else the party is, so that it gives nothing away.
+fn Expedition.check_in_camp(self, name: Name) {
+  if name == :leader { fail Refusal { reason: "That's your own party." } }
+  is_here = @parties.get(name) is some(other)
+    and other.status is :out | :home
+    and other.mile == @leader().mile
+  if not is_here {
+    fail Refusal { reason: "{name.title()} isn't in this camp." }
+  }
+}
+
+// Does the party's work in camp, and returns how it will spend the day.
+fn Expedition.follow_orders(edit self, name: Name) -> Activity {
+  loop {
+    here = @situation(name)
+    match conduct.next_step(edit @party(name).orders, here) {
+      :bury(goods) => @deposit(name, goods)
+      :draw(goods) => @withdraw(name, goods)
+      :change_diet(diet) => @change_diet(name, diet)
+      :turn_back => @write(name, "We haven't a day's rations. Orders or no, we turn for home.")
+      :finish => {
+        @come_home(name)
+        return :rest
+      }
+      :spend_day(activity) => return activity
+    }
+  }
+}
+
+fn Expedition.situation(self, name: Name) -> Situation {
+  party = @party(name)
+  Situation {
+    crew: party.crew,
+    mile: party.mile,
+    load: @load_of(name),
+    depots: party.knowledge.depots.values(),
+    stock: @stock_within_reach(name),
+    is_missing_a_depot: party.is_missing_a_depot(),
+    days_searched: party.days_searched,
+  }
+}
