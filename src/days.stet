@@ -19,12 +19,15 @@ fn Expedition.pass_day(edit self, leaders_activity: Activity) {
   plans = @break_camp(leaders_activity)
   @day += 1
   @leak_fuel()
+  var marches = List<March>()
   for plan in plans {
     if plan.activity == :search { @search_for_a_day(plan.name) }
-    @arrive(plan.name, @days_march(plan.name, plan.activity))
+    marches.push(March { from: plan.mile, to: @days_march(plan.name, plan.activity) })
   }
 
+  for at, mile in trail.walk(marches) { @arrive(plans[at].name, mile) }
   for plan in plans { @dine(plan.name, not @has_worked(plan)) }
+  @greet_newcomers(plans)
   for plan in plans {
     @visit_depots(plan.name)
     if @has_worked(plan) { @write_if_missing(plan.name) }
@@ -50,6 +53,17 @@ fn Expedition.has_worked(self, plan: Plan) -> Bool {
   party.mile != plan.mile or party.days_searched != plan.days_searched
 }
 
+fn Expedition.greet_newcomers(edit self, plans: [Plan]) {
+  for ours in plans {
+    for theirs in plans {
+      other = @party(theirs.name)
+      if ours.mile == theirs.mile or other.mile != @party(ours.name).mile { continue }
+      state = "{other.crew.describe()}, with {@load_of(other.name).describe()}"
+      @write_news(ours.name, "Met {other.name.title()}: {state}.")
+    }
+  }
+}
+
 // Once the leader is off the ice, the others have to finish without further orders.
 fn Expedition.wait_for_the_others(edit self) {
   while @leader().status != :out and not @parties_out().is_empty() { @pass_day(:rest) }
@@ -61,7 +75,7 @@ fn Expedition.days_march(edit self, name: Name, activity: Activity) -> Mile {
   :march(to) = activity else return from
   if @is_stormbound(name) { return from }
   pace = @party(name).crew.pace(route.region_ahead(from, to), @load_of(name))
-  route.advance(from, @party(name).next_stop(to), pace)
+  @first_strange_depot(name, route.advance(from, @party(name).next_stop(to), pace))
 }
 
 // The party writes it down if so.

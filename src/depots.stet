@@ -17,6 +17,20 @@ fn Expedition.can_find(self, name: Name, id: DepotId, days_searched: Count) -> B
   search.is_found(@drift_for(name, id), @stock_of(id).flags, weather, days_searched)
 }
 
+// Cuts a march short where the party catches sight of a depot that it has no record of.
+fn Expedition.first_strange_depot(self, name: Name, to: Mile) -> Mile {
+  from = @party(name).mile
+  var stop = to
+  for id, depot in @depots {
+    is_strange = not @party(name).knowledge.depots.has(id)
+    if is_strange and route.is_between(depot.mile, from, stop) and @can_find(name, id, 0) {
+      stop = depot.mile
+    }
+  }
+
+  stop
+}
+
 // Finds the depots that are within the party's reach, and counts all that it has found here.
 fn Expedition.visit_depots(edit self, name: Name) {
   for id in 0..@depots.size {

@@ -12,6 +12,7 @@ import ./route { Mile }
 import ./search
 import ./stores { Accounts, DepotId, Stores, hut }
 import ./supplies { Count, Supplies, nothing }
+import ./trail { March }
 
 pub data PoleVisit { day: Int, people: Int }
 

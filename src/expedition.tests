@@ -158,3 +158,24 @@ test "a party that's taken back and formed again carries on with its diary" {
   expect trip.leader().crew.people == 12 and trip.load_of(:aldous) == nothing
   expect trip.split(2) == :aldous and trip.has_written(:aldous, "a party of 4")
 }
+
+// Aldous lays a depot at mile 42 while the leader waits at the hut.
+fn with_advance_party(flags: Count) -> Expedition {
+  var trip = Expedition.new(calm_seed)
+  name = trip.split(4)
+  if flags > 0 { trip.give(name, Supplies { flags }) }
+  trip.tell(name, [:march(42), :bury(Supplies { food: 80, flags })])
+  trip.wait(4)
+  trip
+}
+
+test "the leader's march stops for a party coming the other way, and for a strange depot" {
+  var trip = with_advance_party(1)
+  trip.march(100)
+  expect trip.leader().mile == trip.party(:aldous).mile and 12 < trip.leader().mile < 27
+  expect trip.has_written(:leader, "Met Aldous's party: 4 people")
+  expect trip.has_written(:aldous, "Met the Leader's party: 8 people")
+
+  trip.march(100)
+  expect trip.leader().mile == 42 and trip.leader().found == [1]
+}

@@ -19,8 +19,7 @@ pub fn next_stop(depots: [Record], from: Mile, to: Mile) -> Mile {
 
   var stop = to
   for depot in depots {
-    is_on_the_way = min(from, stop) < depot.mile < max(from, stop)
-    if is_on_the_way and depot.stock.rations() > 0 { stop = depot.mile }
+    if route.is_between(depot.mile, from, stop) and depot.stock.rations() > 0 { stop = depot.mile }
   }
 
   stop

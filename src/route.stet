@@ -33,6 +33,8 @@ pub fn advance(from: Mile, to: Mile, miles: Size) -> Mile {
   if to < from { max(to, from - miles) } else { min(to, from + miles) }
 }
 
+pub fn is_between(mile: Mile, a: Mile, b: Mile) -> Bool { min(a, b) < mile < max(a, b) }
+
 pub fn place_name(mile: Mile) -> Text {
   if mile == 0 { "the hut" } else if mile == pole { "the Pole" } else { "mile {mile}" }
 }
