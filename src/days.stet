@@ -28,16 +28,20 @@ fn Expedition.pass_day(edit self, leaders_activity: Activity) {
   for at, mile in trail.walk(marches) { @arrive(plans[at].name, mile) }
   for plan in plans { @dine(plan.name, not @has_worked(plan)) }
   @greet_newcomers(plans)
+  names = plans.map(plan => plan.name)
+  @exchange_news(names)
   for plan in plans {
-    @visit_depots(plan.name)
     if @has_worked(plan) { @write_if_missing(plan.name) }
     @rescue_if_due(plan.name)
   }
+
+  @exchange_news(names)  // Anyone in the same camp sees a party flown out.
 }
 
 fn Expedition.break_camp(edit self, leaders_activity: Activity) -> List<Plan> {
+  names = @parties_out()
   var plans = List<Plan>()
-  for name in @parties_out() {
+  for name in names {
     activity = if name == :leader { leaders_activity } else { @follow_orders(name) }
     party = @party(name)
     if party.status == :out {
@@ -45,6 +49,7 @@ fn Expedition.break_camp(edit self, leaders_activity: Activity) -> List<Plan> {
     }
   }
 
+  @exchange_news(names)
   plans
 }
 

@@ -2,7 +2,8 @@
 part of expedition
 
 // The ice carries a depot sideways off the trail, so it stays level with its mile.
-type Depot { mile: Mile, laid_on: Int }
+// Its note holds all that was known to the parties that have called there.
+type Depot { mile: Mile, laid_on: Int, note: Knowledge = Knowledge.new() }
 
 fn Expedition.stock_of(self, id: DepotId) -> Supplies { @stores.at(:depot(id)) }
 
@@ -31,7 +32,8 @@ fn Expedition.first_strange_depot(self, name: Name, to: Mile) -> Mile {
   stop
 }
 
-// Finds the depots that are within the party's reach, and counts all that it has found here.
+// Finds the depots that are within the party's reach. At each that it has found here, it reads the
+// note, counts the stock, and leaves a new note.
 fn Expedition.visit_depots(edit self, name: Name) {
   for id in 0..@depots.size {
     if @depots[id].mile != @party(name).mile { continue }
@@ -41,8 +43,11 @@ fn Expedition.visit_depots(edit self, name: Name) {
       if id != hut { @write_news(name, @finding_remark(name, id)) }
     }
 
-    record = Record { mile: @depots[id].mile, stock: @stock_of(id), day: @day }
+    @read_note(name, id)
+    stamp = @next_stamp()
+    record = Record { mile: @depots[id].mile, stock: @stock_of(id), day: @day, stamp }
     @party(name).knowledge.record_depot(id, record)
+    @depots[id].note = @party(name).knowledge
   }
 }
 
@@ -93,7 +98,7 @@ fn Expedition.deposit(edit self, name: Name, goods: Supplies) {
 
   @stores.move(goods, :sleds(name), :depot(@party(name).found[0]))
   @write(name, "{if is_new { "Laid a depot with" } else { "Stored" }} {goods.describe()}.")
-  @visit_depots(name)
+  @exchange_news([name])
 }
 
 fn Expedition.withdraw(edit self, name: Name, goods: Supplies) {
@@ -107,8 +112,11 @@ fn Expedition.withdraw(edit self, name: Name, goods: Supplies) {
     wanted = wanted.minus(share)
   }
 
+  stamp = @next_stamp()
+  withdrawal = Withdrawal { day: @day, taker: name, mile: @party(name).mile, goods }
+  @party(name).knowledge.record_withdrawal(stamp, withdrawal)
   @write(name, "Took {goods.describe()}, and left {@stock_within_reach(name).describe()}.")
-  @visit_depots(name)
+  @exchange_news([name])
 }
 
 // The cold perishes the seals of buried tins.

@@ -1,11 +1,11 @@
 // The true state of the expedition, which no party sees whole.
-part days, depots, leading, support
+part days, depots, leading, news, support
 
 import ./conduct { Activity, Situation }
 import ./crew { Crew, Name }
 import ./diary { Entry }
 import ./ice { Ice }
-import ./knowledge { Record }
+import ./knowledge { Knowledge, Record, Report, Withdrawal }
 import ./orders { Order }
 import ./party { Party }
 import ./route { Mile }
@@ -22,6 +22,7 @@ pub type Expedition {
   stores: Stores,
   parties: Map<Name, Party>,
   depots: List<Depot> = [Depot { mile: 0, laid_on: 0 }],
+  stamps_used: Int = 0,
   pole_visit: PoleVisit? = none,  // The leader's first.
 }
 
@@ -33,7 +34,7 @@ pub fn Expedition.new(seed: Int) -> Expedition {
   leader = Party { name: :leader, crew: Crew { people: crew.everyone } }
   parties = Map.of_pairs([(Name.leader, leader)])
   var trip = Expedition { ice: Ice { seed }, stores: goods, parties }
-  trip.visit_depots(:leader)
+  trip.update_camp()
   trip
 }
 

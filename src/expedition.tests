@@ -37,7 +37,7 @@ test "the season ends, however long the player waits" {
 test "what's on the sleds is lost when a party is flown out" {
   var trip = Expedition.new(calm_seed)
   trip.march(12)
-  trip.give_up()
+  trip.end_journey()
   expect trip.outcome()?.accounts.lost == Supplies { food: 468, fuel: 117, flags: 10 }
 }
 
@@ -178,4 +178,59 @@ test "the leader's march stops for a party coming the other way, and for a stran
 
   trip.march(100)
   expect trip.leader().mile == 42 and trip.leader().found == [1]
+}
+
+fn Expedition.knows_of_withdrawal(self, name: Name, taker: Name) -> Bool {
+  @party(name).knowledge.withdrawals.any((_, withdrawal) => withdrawal.taker == taker)
+}
+
+test "the leader learns of a withdrawal only on reading the note" {
+  var trip = with_support_party()
+  trip.wait(10)
+  trip.march(61)
+  expect not trip.knows_of_withdrawal(:leader, :aldous)
+  expect trip.leader().knowledge.depots.get(1)?.stock.food == 100
+
+  trip.march(60)
+  expect trip.has_written(:leader, "From the notes: Aldous's party took 16 food, 4 fuel at mile 60")
+  expect trip.leader().knowledge.depots.get(1)?.stock.food == 84
+}
+
+test "a depot that isn't found gives up no note" {
+  var trip = Expedition.new(calm_seed)
+  trip.march(60)
+  trip.bury(Supplies { food: 100, fuel: 25 })
+  trip.march(96)
+  _ = trip.split(4)
+  trip.wait(35)
+  trip.march(60)
+  expect trip.stock_of(1).food < 100 and trip.leader().is_missing_a_depot()
+  expect not trip.knows_of_withdrawal(:leader, :aldous)
+}
+
+test "news travels from a note to a second party, and from that party to the leader" {
+  var trip = with_support_party()
+  messenger = trip.split(2)
+  trip.give(messenger, Supplies { food: 30, fuel: 15 })
+  trip.tell(messenger, [:wait(2), :march(60), :march(96)])
+  trip.wait(20)
+  expect trip.leader().mile == 96 and trip.has_written(:leader, "Met Brandt's party")
+  expect trip.has_written(:brandt, "From the notes: Aldous's party took")
+  expect trip.has_written(:leader, "Heard that Aldous's party took 16 food")
+}
+
+test "two parties at one depot on one day can't both have the same rations" {
+  var trip = Expedition.new(calm_seed)
+  trip.bury(Supplies { food: 240, fuel: 60 })
+  trip.march(60)
+  trip.bury(Supplies { food: 20, fuel: 5, flags: 2 })
+  trip.march(96)
+  for _ in 0..2 {
+    name = trip.split(4)
+    trip.get(name, trip.load_of(name).minus(Supplies { food: 12, fuel: 3 }))
+  }
+
+  trip.wait(4)
+  expect trip.has_written(:aldous, "Took 20 food, 5 fuel, and left 2 flags.")
+  expect not trip.has_written(:brandt, "Took 2") and trip.knows_of_withdrawal(:brandt, :aldous)
 }

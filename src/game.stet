@@ -24,7 +24,7 @@ fn obey(edit trip: Expedition, command: Command) -> List<Text> {
     :depots => return screens.depots(trip.day, trip.leader().knowledge)
     :help => return screens.help()
     :diary => return trip.leader().diary.map(screens.own_entry)
-    :quit => trip.give_up()
+    :quit => trip.end_journey()
     :march(to) => trip.march(to)
     :home => trip.go_home()
     :wait(days) => trip.wait(days)

@@ -1,16 +1,85 @@
 // What one party believes about the rest of the expedition. It may be out of date.
+import ./crew { Crew, Name }
+import ./orders { Order }
 import ./route { Mile }
 import ./stores { DepotId }
-import ./supplies { Supplies }
+import ./supplies { Count, Supplies }
+
+// Says which of two observations came later, even within one day. It's never shown.
+pub type Stamp = Int
 
 // A depot as it was last seen. Whoever counted its stock also fixed its position that day.
-pub data Record { mile: Mile, stock: Supplies, day: Int }
+pub data Record { mile: Mile, stock: Supplies, day: Int, stamp: Stamp = 0 }
 
-pub type Knowledge { pub readonly depots: Map<DepotId, Record> = Map() }
+// A party that has joined the leader's has no people or load of its own any more.
+pub type Status = out | home | rescued | joined
+
+// A party as it was last heard of.
+pub data Report {
+  day: Int,
+  stamp: Stamp = 0,
+  status: Status = :out,
+  mile: Mile,
+  crew: Crew,
+  load: Supplies,
+  orders: List<Order> = [],
+  days_searched: Count = 0,
+}
+
+pub data Withdrawal { day: Int, taker: Name, mile: Mile, goods: Supplies }
+
+pub type Knowledge {
+  pub readonly depots: Map<DepotId, Record> = Map(),
+  pub readonly parties: Map<Name, Report> = Map(),
+  pub readonly withdrawals: Map<Stamp, Withdrawal> = Map(),
+}
 
 pub fn Knowledge.new() -> Knowledge { Knowledge {} }
 
 pub fn Knowledge.record_depot(edit self, id: DepotId, record: Record) { @depots[id] = record }
+
+pub fn Knowledge.record_party(edit self, name: Name, report: Report) { @parties[name] = report }
+
+pub fn Knowledge.record_withdrawal(edit self, stamp: Stamp, withdrawal: Withdrawal) {
+  @withdrawals[stamp] = withdrawal
+}
+
+// Takes in another's knowledge. Where the two disagree, the later observation wins.
+pub fn Knowledge.learn(edit self, other: Knowledge) {
+  for id, record in other.depots {
+    if record.stamp > (@depots.get(id)?.stamp else -1) { @depots[id] = record }
+  }
+
+  for (name, report) in @newer_reports(other) { @parties[name] = report }
+  for stamp, withdrawal in other.withdrawals { @withdrawals[stamp] = withdrawal }
+}
+
+pub fn Knowledge.newer_reports(self, other: Knowledge) -> List<(Name, Report)> {
+  other.parties.filter_map((name, report) => {
+    if report.stamp > (@parties.get(name)?.stamp else -1) { (name, report) } else { none }
+  })
+}
+
+pub fn Knowledge.unknown_withdrawals(self, other: Knowledge) -> List<Withdrawal> {
+  other.withdrawals
+    .filter_map((stamp, withdrawal) => if @withdrawals.has(stamp) { none } else { withdrawal })
+    .sorted_by(withdrawal => withdrawal.day)
+}
+
+pub fn Withdrawal.describe(self) -> Text {
+  "{@taker.title()} took {@goods.describe()} at {route.place_name(@mile)} on day {@day}"
+}
+
+pub fn Report.describe(self, name: Name) -> Text {
+  place = route.place_name(@mile)
+  match @status {
+    :out =>
+      "{name.title()} was at {place} on day {@day}, {@crew.condition()}, with {@load.describe()}"
+    :home => "{name.title()} came home on day {@day}"
+    :rescued => "{name.title()} was flown out from {place} on day {@day}"
+    :joined => "{name.title()} joined the Leader on day {@day}"
+  }
+}
 
 // A march halts at each depot that's believed to hold rations.
 pub fn next_stop(depots: [Record], from: Mile, to: Mile) -> Mile {
@@ -33,4 +102,13 @@ test "the next stop is the nearest stocked depot on the way" {
   expect next_stop(depots, 100, 0) == 90 and next_stop(depots, 90, 0) == 30
   expect next_stop(depots, 30, 0) == 0 and next_stop(depots, 0, 100) == 30
   expect next_stop(depots, 30, 80) == 80
+}
+
+test "an old note can't undo a later count, whichever is read first" {
+  var early = Knowledge.new(), late = Knowledge.new()
+  early.record_depot(1, Record { mile: 60, stock: Supplies { food: 40 }, day: 9, stamp: 1 })
+  late.record_depot(1, Record { mile: 60, stock: Supplies { food: 10 }, day: 9, stamp: 2 })
+  late.learn(early)
+  early.learn(late)
+  expect early == late and early.depots.get(1)?.stock == Supplies { food: 10 }
 }

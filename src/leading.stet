@@ -14,8 +14,7 @@ pub fn Expedition.march(edit self, to: Mile) {
 // Reaching the hut this way ends the expedition.
 pub fn Expedition.go_home(edit self) {
   @march_until_news(0)
-  if @leader().status == :out and @leader().mile == 0 { @come_home(:leader) }
-  @wait_for_the_others()
+  if @leader().status == :out and @leader().mile == 0 { @end_journey() }
 }
 
 fn Expedition.march_until_news(edit self, to: Mile) {
@@ -69,6 +68,7 @@ fn Expedition.stay_until_news(edit self, activity: Activity, days: Int) -> Int {
 pub fn Expedition.bury(edit self, goods: Supplies) {
   @check_carried(:leader, goods)
   @deposit(:leader, goods)
+  @update_camp()
 }
 
 pub fn Expedition.dig_up(edit self, goods: Supplies) {
@@ -79,6 +79,7 @@ pub fn Expedition.dig_up(edit self, goods: Supplies) {
 
   @check_room(:leader, goods)
   @withdraw(:leader, goods)
+  @update_camp()
 }
 
 pub fn Expedition.fill_sleds(edit self) {
@@ -87,6 +88,7 @@ pub fn Expedition.fill_sleds(edit self) {
   goods = @leader().crew.fill_up(@load(), stock)
   if goods == nothing { fail Refusal { reason: "The sleds are full." } }
   @withdraw(:leader, goods)
+  @update_camp()
 }
 
 fn Expedition.reachable_stock(self) -> Supplies {
@@ -114,7 +116,10 @@ fn Expedition.check_room(self, name: Name, goods: Supplies) {
   }
 }
 
-pub fn Expedition.set_diet(edit self, diet: crew.Diet) { @change_diet(:leader, diet) }
+pub fn Expedition.set_diet(edit self, diet: crew.Diet) {
+  @change_diet(:leader, diet)
+  @update_camp()
+}
 
 fn Expedition.change_diet(edit self, name: Name, diet: crew.Diet) {
   @party(name).crew.diet = diet
@@ -123,7 +128,10 @@ fn Expedition.change_diet(edit self, name: Name, diet: crew.Diet) {
 
 pub fn Expedition.add_to_diary(edit self, text: Str) { @write(:leader, text) }
 
-pub fn Expedition.give_up(edit self) {
+// Anywhere but at the hut, this calls the airplane.
+pub fn Expedition.end_journey(edit self) {
+  company = @parties_in_camp()
   @call_in(:leader, "Gave up, and signaled for the airplane.")
+  @exchange_news(company)
   @wait_for_the_others()
 }

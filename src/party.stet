@@ -1,13 +1,10 @@
 import ./crew { Crew, Name }
 import ./diary { Entry }
-import ./knowledge { Knowledge }
+import ./knowledge { Knowledge, Status }
 import ./orders { Order }
 import ./route { Mile }
 import ./stores { DepotId }
 import ./supplies { Count }
-
-// A party that has joined the leader's has no people or load of its own any more.
-pub type Status = out | home | rescued | joined
 
 pub data Party {
   name: Name,

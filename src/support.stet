@@ -23,6 +23,7 @@ pub fn Expedition.split(edit self, people: Int) -> Name {
   @stores.move(share, :sleds(:leader), :sleds(name))
   @write(:leader, "Gave {name.head} a party of {people}, with {share.describe()}.")
   @write(name, "Took charge of a party of {people}, with {share.describe()}.")
+  @update_camp()
   name
 }
 
@@ -37,17 +38,20 @@ pub fn Expedition.tell(edit self, name: Name, new_orders: [Order]) {
   @party(name).orders = copy new_orders
   @write(:leader, "Ordered {name.head} to {orders.describe(new_orders)}.")
   @write(name, "Our orders: {orders.describe(new_orders)}.")
+  @update_camp()
 }
 
 pub fn Expedition.give(edit self, name: Name, goods: Supplies) {
   @check_in_camp(name)
   @hand_over(goods, :leader, name)
   @party(name).status = :out
+  @update_camp()
 }
 
 pub fn Expedition.get(edit self, name: Name, goods: Supplies) {
   @check_in_camp(name)
   @hand_over(goods, name, :leader)
+  @update_camp()
 }
 
 fn Expedition.hand_over(edit self, goods: Supplies, from: Name, to: Name) {
@@ -60,12 +64,15 @@ fn Expedition.hand_over(edit self, goods: Supplies, from: Name, to: Name) {
 
 pub fn Expedition.join(edit self, name: Name) {
   @check_in_camp(name)
+  var company = @parties_in_camp()
+  company.push_unique(name)  // It may have been at home.
   @party(:leader).crew = @leader().crew.joined_by(@party(name).crew)
   @stores.move(@load_of(name), :sleds(name), :sleds(:leader))
   @party(name).status = :joined
   @party(name).orders.clear()
   @write(:leader, "Took in {name.title()}. We are {@leader().crew.people}.")
   @write(name, "Joined the Leader, and closed this diary.")
+  @exchange_news(company)
 }
 
 // The refusal is the same wherever else the party is, so that it gives nothing away.
