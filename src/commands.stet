@@ -1,5 +1,6 @@
 // Reads what the player types.
-import ./crew { Diet }
+import ./crew { Diet, Name }
+import ./orders { Days, Order }
 import ./route { Mile }
 import ./supplies { Supplies, nothing }
 
@@ -8,42 +9,74 @@ pub type Command =
   | help
   | diary
   | depots
+  | parties
   | quit
-  | march(Mile)
   | home
-  | wait(Int)
-  | search(Int)
-  | bury(Supplies)
-  | dig_up(Supplies)
-  | fill_sleds
-  | rations(Diet)
+  | act(Order)  // The leader can do whatever another party can be told to.
+  | search(Days)
+  | split(Int)
+  | tell(Name, List<Order>)
+  | give(Name, Supplies)
+  | get(Name, Supplies)
+  | join(Name)
   | write(Text)
 
 pub data NotUnderstood { hint: Text }
 
 pub fn parse(line: Str) -> Command {
-  lowered = line.lower_ascii().replace(",", " ")
+  lowered = line.lower_ascii().replace(",", " ").replace(";", " ; ")
   words = lowered.words().list()
   match words[..] {
-    ["look"] => :look
+    [] | ["look"] => :look
     ["help"] | ["?"] => :help
     ["diary"] => :diary
     ["depots"] => :depots
+    ["parties"] => :parties
     ["quit"] => :quit
-    ["home"] => :home
+    ["home"] | ["go", "home"] => :home
+    ["search"] => :search(1)
+    ["search", days] => :search(parse_days(days))
+    ["split", people] => :split(people.to_int() else fail NotUnderstood { hint: usage("split") })
+    ["tell", name, _, ..] => :tell(parse_name(name), parse_orders(words[2..]))
+    ["give", name, _, ..] => :give(parse_name(name), parse_supplies(words[2..]))
+    ["get", name, _, ..] => :get(parse_name(name), parse_supplies(words[2..]))
+    ["join", name] => :join(parse_name(name))
+    ["write", _, ..] => :write(text_after("write", line))
+    [verb, ..] => :act(parse_order(words) else fail NotUnderstood { hint: usage(verb) })
+  }
+}
+
+// Keeps the player's own capitals and punctuation.
+fn text_after(verb: Str, line: Str) -> Str {
+  at = line.lower_ascii().find_bytes(verb) else panic("the line begins with this verb")
+  line[at + verb.size..].trim()
+}
+
+// Returns none if the words don't have the shape of an order.
+fn parse_order(words: [Str]) -> Order? {
+  match words {
     ["march", place] | ["march", "to", place] => :march(parse_mile(place))
     ["wait"] => :wait(1)
     ["wait", days] => :wait(parse_days(days))
-    ["search"] => :search(1)
-    ["search", days] => :search(parse_days(days))
+    ["rations", word] => :rations(try Diet.from_name(word))
     ["bury", _, ..] => :bury(parse_supplies(words[1..]))
     ["take", "all"] => :fill_sleds
     ["take", _, ..] => :dig_up(parse_supplies(words[1..]))
-    ["rations", word] => :rations(parse_diet(word))
-    ["write", _, ..] => :write(line.trim()["write".size..].trim())
-    [verb, ..] => fail NotUnderstood { hint: usage(verb) }
-    [] => :look
+    else => none
   }
+}
+
+// Every list of orders ends with going home, so saying so is allowed only at the end.
+fn parse_orders(words: [Str]) -> List<Order> {
+  var clauses = words.split_where(word => word == ";").filter(clause => not clause.is_empty())
+  if clauses.last() is some(["home"] | ["go", "home"]) { _ = clauses.pop() }
+  hint = "Orders are march, wait, bury, take and rations, with ; between them, and home last."
+  clauses.map(clause => parse_order(clause) else fail NotUnderstood { hint })
+}
+
+fn parse_name(word: Str) -> Name {
+  Name.from_name(word)
+    else fail NotUnderstood { hint: "No party has that name. Type parties for the list." }
 }
 
 fn parse_mile(word: Str) -> Mile {
@@ -53,7 +86,7 @@ fn parse_mile(word: Str) -> Mile {
   fail NotUnderstood { hint: "A place is a mile from 0 to {route.pole}, or hut, or pole." }
 }
 
-fn parse_days(word: Str) -> Int {
+fn parse_days(word: Str) -> Days {
   if word.to_int() is some(days) and days > 0 { return days }
   fail NotUnderstood { hint: "Give a number of days, as in: wait 3" }
 }
@@ -77,24 +110,26 @@ fn parse_supplies(words: [Str]) -> Supplies {
   goods
 }
 
-fn parse_diet(word: Str) -> Diet {
-  Diet.from_name(word) else fail NotUnderstood { hint: usage("rations") }
-}
-
-table Verb | word: Str | example: Str                   | purpose: Str {
-  march    | "march"   | "march 60, march pole"         | "haul toward a mile, until there's news"
-  home     | "home"    | "home"                         | "march for the hut, and end the expedition there"
-  wait     | "wait"    | "wait, wait 3"                 | "rest in camp, which restores strength"
-  rations  | "rations" | "rations half, rations full"   | "half rations save food and cost strength"
-  bury     | "bury"    | "bury 40 food 10 fuel 2 flags" | "lay a depot, or add to the one here"
-  dig_up   | "take"    | "take 20 food, take all"       | "draw on the depot here"
-  search   | "search"  | "search, search 3"             | "spend days looking for a depot that has drifted"
-  look     | "look"    | "look"                         | "see where you stand"
-  depots   | "depots"  | "depots"                       | "list the depots as you last heard of them"
-  diary    | "diary"   | "diary"                        | "read your party's diary"
-  write    | "write"   | "write Fine day."              | "add a line to it"
-  help     | "help"    | "help"                         | "list the commands"
-  quit     | "quit"    | "quit"                         | "call the airplane"
+table Verb | word: Str | example: Str                      | purpose: Str {
+  march    | "march"   | "march 60, march pole"            | "haul toward a mile, until there's news"
+  home     | "home"    | "home"                            | "the same toward the hut, to finish there"
+  wait     | "wait"    | "wait, wait 3"                    | "rest in camp, which restores strength"
+  rations  | "rations" | "rations half, rations full"      | "half rations save food and cost strength"
+  bury     | "bury"    | "bury 40 food 10 fuel 2 flags"    | "lay a depot, or add to the one here"
+  dig_up   | "take"    | "take 20 food, take all"          | "draw on the depot here"
+  search   | "search"  | "search, search 3"                | "look for a depot that has drifted"
+  split    | "split"   | "split 4"                         | "form a party, which heads for home"
+  tell     | "tell"    | "tell dahl march 90; bury 9 food" | "give it other things to do first"
+  give     | "give"    | "give dahl 10 food 1 flag"        | "load its sleds from yours"
+  get      | "get"     | "get dahl 10 food"                | "load your sleds from its"
+  join     | "join"    | "join dahl"                       | "take it back into your party"
+  look     | "look"    | "look"                            | "see where you stand"
+  depots   | "depots"  | "depots"                          | "list the depots as last heard of"
+  parties  | "parties" | "parties"                         | "list the parties as last heard of"
+  diary    | "diary"   | "diary"                           | "read your party's diary"
+  write    | "write"   | "write Fine day."                 | "add a line to it"
+  help     | "help"    | "help"                            | "list the commands"
+  quit     | "quit"    | "quit"                            | "call the airplane"
 }
 
 fn usage(word: Str) -> Text {
@@ -103,5 +138,5 @@ fn usage(word: Str) -> Text {
 }
 
 pub fn summary() -> List<Text> {
-  Verb.all.map(verb => "  {verb.example.pad_end(31)}{verb.purpose}")
+  Verb.all.map(verb => "  {verb.example.pad_end(33)}{verb.purpose}")
 }

@@ -1,11 +1,19 @@
-expect parse("  March  to POLE ") == :march(route.pole)
-expect parse("march 0") == :march(0)
-expect parse("wait") == :wait(1)
-expect parse("rations half") == :rations(:half)
+expect parse("  March  to POLE ") == :act(:march(route.pole))
+expect parse("march 0") == :act(:march(0))
+expect parse("wait") == :act(:wait(1))
+expect parse("rations half") == :act(:rations(:half))
 expect parse(" WRITE  Fine Day, but cold ") == :write("Fine Day, but cold")
-expect parse("bury 1 flag, 40 food") == :bury(Supplies { food: 40, flags: 1 })
-expect parse("take all") == :fill_sleds
-expect parse("take 3 fuel") == :dig_up(Supplies { fuel: 3 })
+expect parse("bury 1 flag, 40 food") == :act(:bury(Supplies { food: 40, flags: 1 }))
+expect parse("take all") == :act(:fill_sleds)
+expect parse("take 3 fuel") == :act(:dig_up(Supplies { fuel: 3 }))
+expect parse(", write x") == :write("x")
+expect parse("tell Dahl home") == :tell(:dahl, [])
+
+expect parse("tell dahl march 9;bury 2 food, 1 flag; home")
+  == :tell(:dahl, [:march(9), :bury(Supplies { food: 2, flags: 1 })])
+
+expect parse("tell dahl home; march 9") fails NotUnderstood { .. }
+expect parse("join nansen") fails NotUnderstood { .. }
 expect parse("march") fails NotUnderstood { hint: "Try: march 60, march pole" }
 
 test "numbers out of range aren't understood" {

@@ -2,6 +2,7 @@
 import printf
 import ./commands { Command, NotUnderstood }
 import ./expedition { Expedition, Refusal }
+import ./orders { Order }
 import ./screens
 
 pub fn status(trip: Expedition) -> List<Text> {
@@ -24,18 +25,30 @@ fn obey(edit trip: Expedition, command: Command) -> List<Text> {
     :depots => return screens.depots(trip.day, trip.leader().knowledge)
     :help => return screens.help()
     :diary => return trip.leader().diary.map(screens.own_entry)
+    :parties => return screens.parties(trip.leader())
     :quit => trip.end_journey()
-    :march(to) => trip.march(to)
     :home => trip.go_home()
-    :wait(days) => trip.wait(days)
+    :act(order) => act(edit trip, order)
     :search(days) => trip.search(days)
-    :bury(goods) => trip.bury(goods)
-    :dig_up(goods) => trip.dig_up(goods)
-    :fill_sleds => trip.fill_sleds()
-    :rations(diet) => trip.set_diet(diet)
+    :split(people) => _ = trip.split(people)
+    :tell(name, new_orders) => trip.tell(name, new_orders)
+    :give(name, goods) => trip.give(name, goods)
+    :get(name, goods) => trip.get(name, goods)
+    :join(name) => trip.join(name)
     :write(text) => trip.add_to_diary(printf.replace_control_chars(text))
   }
 
   news = trip.leader().diary[entries_seen..].map(screens.own_entry)
   news + if trip.outcome() is some(outcome) { screens.ending(outcome) } else { status(trip) }
+}
+
+fn act(edit trip: Expedition, order: Order) {
+  match order {
+    :march(to) => trip.march(to)
+    :wait(days) => trip.wait(days)
+    :bury(goods) => trip.bury(goods)
+    :dig_up(goods) => trip.dig_up(goods)
+    :fill_sleds => trip.fill_sleds()
+    :rations(diet) => trip.set_diet(diet)
+  }
 }

@@ -23,3 +23,25 @@ test "a refusal says why" {
   expect last_answer(["take 9223372036854775807 food 9223372036854775807 fuel"])
     == "The depot holds 320 food, 100 fuel."
 }
+
+test "a party is shown as it was last seen, long after it has gone" {
+  expect last_answer(["parties"]) == "Everyone is in your party."
+  expect last_answer([
+    "march 60",
+    "split 4",
+    "tell aldous march 50; bury 9 food",
+    "wait 20",
+    "parties",
+  ]) == """
+    Last heard: Aldous's party was at mile 60 on day 5, fit (12/12), with 100 food, 25 fuel.
+       4 people. Orders: march to mile 50; bury 9 food; go home.
+    """
+}
+
+test "a party is in camp until it leaves, and at the hut once it's home" {
+  expect last_answer(["march 60", "split 4"])
+    .contains("In camp: Aldous's party of 4, with 100 food")
+  expect not last_answer(["march 60", "split 4", "wait"]).contains("In camp")
+  expect last_answer(["march 60", "split 4", "wait 9", "march hut"])
+    .contains("In camp: Aldous's party")
+}

@@ -1,9 +1,11 @@
 // The lines that the player reads.
 import ./commands
+import ./conduct
 import ./crew
 import ./diary { Entry }
 import ./expedition { Outcome }
-import ./knowledge { Knowledge }
+import ./knowledge { Knowledge, Report }
+import ./orders
 import ./party { Party }
 import ./route { Region }
 import ./search
@@ -35,6 +37,11 @@ pub fn help() -> List<Text> {
     "A depot shows from {search.cairn_sight} yards, and {search.flag_sight} more for each flag, or half as far in haze.",
     "Each day of searching adds {search.sweep_per_day} yards. Finding a depot fixes its position afresh.",
     "",
+    "A support party takes what it thinks it needs from each depot on its way home, with",
+    "{conduct.spare_days} days to spare, and searches up to {conduct.longest_search} days for one. It takes orders only in your camp.",
+    "Every party leaves a note at each depot that it finds. You learn what others took",
+    "only from those notes, or by meeting someone who knows.",
+    "",
     "  Region        From mile   Miles a day, heavy/light   Usual drift a day",
   ])
   for region in Region.all {
@@ -51,10 +58,43 @@ pub fn status(day: Int, party: Party, load: Supplies) -> List<Text> {
   food_days = (load.food / need.food).with_noun("day", "days")
   fuel_days = (load.fuel / need.fuel).with_noun("day", "days")
   weight = if party.crew.is_heavy(load) { "heavy" } else { "light" }
-  [
+  var lines: List<Text> = [
     "== Day {day}, {whereabouts(party.mile)}. {party.crew.describe()}.",
     "   Sleds: {load.food} food ({food_days}), {load.fuel} fuel ({fuel_days}), {load.flags.with_noun("flag", "flags")}. {load.rations()}/{party.crew.capacity()}, {weight}.",
   ]
+
+  for id, record in party.knowledge.depots {
+    place = if id == stores.hut { "Hut" } else { "Depot" }
+    if party.found.has(id) { lines.push("   {place}: {record.stock.describe()}.") }
+  }
+
+  for name, report in party.knowledge.parties {
+    if name != party.name and is_in_camp(report, day, party) {
+      lines.push(
+        "   In camp: {name.title()} of {report.crew.people}, with {report.load.describe()}."
+      )
+    }
+  }
+
+  lines
+}
+
+fn is_in_camp(report: Report, day: Int, party: Party) -> Bool {
+  report.mile == party.mile
+    and (report.status == :home or (report.status == :out and report.day == day))
+}
+
+pub fn parties(party: Party) -> List<Text> {
+  var lines = List<Text>()
+  for name, report in party.knowledge.parties {
+    if name == party.name or report.status == :joined { continue }
+    lines.push("Last heard: {report.describe(name)}.")
+    if report.status == :out {
+      lines.push("   {report.crew.people} people. Orders: {orders.describe(report.orders)}.")
+    }
+  }
+
+  if lines.is_empty() { ["Everyone is in your party."] } else { lines }
 }
 
 fn whereabouts(mile: route.Mile) -> Text {
