@@ -10,6 +10,9 @@ pub const people_per_tent = 4
 const full_strength = 12
 const weak_strength = 4
 
+// A stranded party is fetched after this many nights, unless it recovers first.
+const nights_until_rescue = 4
+
 // A party goes by the name of whoever heads it. There are enough for the most parties there can be.
 pub table Name | head: Str {
   leader       | "Leader"
@@ -30,7 +33,12 @@ pub type People = Int where smallest_party <= it <= everyone
 pub type Strength = Int where 0 <= it <= full_strength
 pub type Diet = full | half
 
-pub data Crew { people: People, strength: Strength = full_strength, diet: Diet = :full }
+pub data Crew {
+  people: People,
+  strength: Strength = full_strength,
+  diet: Diet = :full,
+  nights_stranded: Int = 0,
+}
 
 pub fn Crew.capacity(self) -> Int { @people * rations_per_sled }
 
@@ -82,6 +90,8 @@ pub fn Crew.fill_up(self, load: Supplies, stock: Supplies) -> Supplies {
 
 pub fn Crew.is_stranded(self) -> Bool { @strength == 0 }
 
+pub fn Crew.is_due_for_rescue(self) -> Bool { @nights_stranded >= nights_until_rescue }
+
 pub fn Crew.is_heavy(self, load: Supplies) -> Bool { load.rations() > @capacity() / 2 }
 
 pub fn Crew.pace(self, region: Region, load: Supplies) -> Size {
@@ -103,19 +113,19 @@ pub fn Crew.dine(edit self, load: Supplies, is_resting: Bool) -> Supplies {
   cold = if meal.fuel < need.fuel { 2 } else { 0 }
   change = if hunger + cold == 0 and is_resting { 1 } else { -hunger - cold }
   @strength = (@strength + change).clamp(0, full_strength)
+  @nights_stranded = if @is_stranded() { @nights_stranded + 1 } else { 0 }
   meal
 }
 
 // At the hut there's fresh meat and blubber for the stove, so no rations are used.
-pub fn Crew.live_on_seal(edit self) { @strength = min(@strength + 1, full_strength) }
+pub fn Crew.live_on_seal(edit self) {
+  @strength = min(@strength + 1, full_strength)
+  @nights_stranded = 0
+}
 
 pub fn Crew.joined_by(self, other: Crew) -> Crew {
   people = @people + other.people
-  Crew {
-    people,
-    strength: (@strength * @people + other.strength * other.people) / people,
-    diet: @diet,
-  }
+  Crew { ..self, people, strength: (@strength * @people + other.strength * other.people) / people }
 }
 
 pub fn Crew.condition(self) -> Text {

@@ -1,9 +1,6 @@
 // A day on the ice: the march, the meal and the airplane.
 part of expedition
 
-// A stranded party is fetched after this many nights, unless it recovers first.
-const nights_until_rescue = 4
-
 const blizzard_remarks: List<Text> = [
   "Blizzard. Lay in our bags all day and listened to the canvas.",
   "Blizzard. Could not see the sleds from the tent door.",
@@ -150,13 +147,11 @@ fn Expedition.dine(edit self, name: Name, is_resting: Bool) {
 fn runs_out(had: Int, need: Int) -> Bool { 0 < had <= need }
 
 fn Expedition.rescue_if_due(edit self, name: Name) {
-  nights = if @party(name).crew.is_stranded() { @party(name).nights_stranded + 1 } else { 0 }
-  @party(name).nights_stranded = nights
-  if nights == 1 {
+  if @party(name).crew.nights_stranded == 1 {
     @write_news(name, "Too weak to haul. Laid out the signal for the airplane.")
   }
 
-  if nights >= nights_until_rescue { return @fly_out(name, "The airplane has found us.") }
+  if @party(name).crew.is_due_for_rescue() { return @fly_out(name, "The airplane has found us.") }
   if @day >= route.last_day {
     @call_in(name, "The season is over, and the ship must sail.")
   }

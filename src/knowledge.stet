@@ -11,6 +11,13 @@ pub type Stamp = Int
 // A depot as it was last seen. Whoever counted its stock also fixed its position that day.
 pub data Record { mile: Mile, stock: Supplies, day: Int, stamp: Stamp = 0 }
 
+pub fn Record.is_stocked_at(self, mile: Mile) -> Bool { @mile == mile and @stock.rations() > 0 }
+
+// In yards, if its ice moves at the usual speed. The hut is on rock.
+pub fn Record.likely_drift(self, day: Int) -> Int {
+  if @mile == 0 { 0 } else { (day - @day) * route.region_at(@mile).drift }
+}
+
 // A party that has joined the leader's has no people or load of its own any more.
 pub type Status = out | home | rescued | joined
 

@@ -12,7 +12,6 @@ pub data Party {
   mile: Mile = 0,
   status: Status = :out,
   orders: List<Order> = [],
-  nights_stranded: Int = 0,
   knowledge: Knowledge = Knowledge.new(),
   found: List<DepotId> = [],  // The depots that it has found at this camp.
   days_searched: Count = 0,   // At this camp.
@@ -41,7 +40,5 @@ pub fn Party.next_stop(self, to: Mile) -> Mile {
 
 // Whether its records put rations at this mile that it hasn't found.
 pub fn Party.is_missing_a_depot(self) -> Bool {
-  @knowledge.depots.any((id, record) => {
-    record.mile == @mile and record.stock.rations() > 0 and not @found.has(id)
-  })
+  @knowledge.depots.any((id, record) => record.is_stocked_at(@mile) and not @found.has(id))
 }

@@ -125,7 +125,7 @@ pub fn trail(party: Party) -> List<Text> {
 pub fn depots(day: Int, known: Knowledge) -> List<Text> {
   var lines: List<Text> = ["Mile  food  fuel flags  Counted  Likely drift"]
   for record in known.depots.values().sorted_by(record => record.mile) {
-    yards = (day - record.day) * route.region_at(record.mile).drift
+    yards = record.likely_drift(day)
     drift: Text = if record.mile == 0 { "none (the hut)" } else { "{yards.with_commas()} yards" }
     lines.push("{cell(record.mile, 4)}{cells(record.stock)}  day {cell(record.day, 3)}  {drift}")
   }

@@ -10,7 +10,7 @@ pub fn Expedition.split(edit self, people: Int) -> Name {
     }
   }
 
-  leaving = Crew { people, strength: whole.strength }
+  leaving = Crew { ..whole, people, diet: :full }
   staying = Crew { ..whole, people: whole.people - people }
   days = conduct.days_to_carry(leaving, @leader().mile, @leader().knowledge.depots.values())
   spare = @load().minus(leaving.top_up(nothing, @load(), days))

@@ -1,0 +1,205 @@
+// The return estimate: a rehearsal of the way home in fair weather, on what one party knows.
+// This module mustn't import the expedition or the ice, which hold the truth.
+import ./conduct { Activity, Situation }
+import ./crew { Name }
+import ./knowledge { Knowledge, Record, Report, Withdrawal }
+import ./orders { Order }
+import ./route { Mile }
+import ./search
+import ./supplies { Count, Supplies, nothing }
+
+// A camp at a depot, at the end of an order's march or at the hut.
+pub data Stop {
+  day: Int,
+  mile: Mile,
+  days_in_hand: Int,  // On arrival.
+  days_searched: Count = 0,
+  taken: Supplies = nothing,
+}
+
+pub data Night { day: Int, mile: Mile, days_in_hand: Int }
+
+pub data Forecast {
+  expected_withdrawals: List<Withdrawal>,  // By other parties, which nothing has confirmed.
+  stops: List<Stop>,
+  tightest: Night?,  // Where the usual blizzards would leave least in hand.
+  first_short: Night?,
+  end: Report,
+}
+
+// Other support parties are expected to reach each depot first. The leader comes last, and so
+// takes all that the sleds will hold.
+pub fn forecast(known: Knowledge, name: Name, orders: [Order]) -> Forecast {
+  var depots = known.depots.values(), expected_withdrawals = List<Withdrawal>()
+  for other, report in known.parties {
+    if other == name or other == :leader or report.status != :out { continue }
+    for draw in rehearse(other, report, depots).draws {
+      // What was drawn before the latest count is in that count already.
+      if draw.depot >= depots.size or draw.day < depots[draw.depot].day { continue }
+      edit depot = depots[draw.depot]
+      depot.stock = depot.stock.minus(draw.goods)
+      if depot.mile > 0 {
+        expected_withdrawals.push(Withdrawal {
+          day: draw.day,
+          taker: other,
+          mile: depot.mile,
+          goods: draw.goods,
+        })
+      }
+    }
+  }
+
+  own = known.parties.get(name) else panic("a party keeps a report of itself")
+  run = rehearse(name, Report { ..own, orders: copy orders, status: :out }, depots)
+  Forecast {
+    expected_withdrawals,
+    stops: run.stops,
+    tightest: run.nights.min_by(night => night.days_in_hand - usual_blizzards(night.day - own.day)),
+    first_short: run.first_short,
+    end: run.party,
+  }
+}
+
+// The days that blizzards usually add to so many fair ones.
+pub fn usual_blizzards(fair_days: Int) -> Int { (fair_days + 4) / 9 }
+
+type Draw { day: Int, depot: Int, goods: Supplies }
+
+type Rehearsal {
+  party: Report,
+  depots: List<Record>,  // Those that it lays itself come last.
+  draws: List<Draw> = [],
+  stops: List<Stop> = [],
+  nights: List<Night> = [],
+  first_short: Night? = none,
+}
+
+fn rehearse(name: Name, party: Report, depots: [Record]) -> Rehearsal {
+  var run = Rehearsal { party, depots: copy depots }
+  while run.party.status == :out {
+    if name == :leader and run.party.orders.is_empty() and run.party.mile > 0 {
+      run.draw(run.party.crew.fill_up(run.party.load, run.situation().stock))
+    }
+
+    here = run.situation()
+    match conduct.next_step(edit run.party.orders, here) {
+      :bury(goods) => run.bury(goods)
+      :draw(goods) => run.draw(goods)
+      :change_diet(diet) => run.party.crew.diet = diet
+      :turn_back => if run.first_short is none { run.first_short = run.tonight() }
+      :finish => run.party.status = :home
+      :spend_day(activity) => run.spend_day(activity)
+    }
+  }
+
+  run
+}
+
+fn Rehearsal.has_found(self, depot: Record) -> Bool {
+  depot.mile == @party.mile and depot.day >= @party.day
+}
+
+fn Rehearsal.situation(self) -> Situation {
+  var stock = nothing
+  for depot in @depots {
+    if @has_found(depot) { stock = stock.plus(depot.stock) }
+  }
+
+  Situation {
+    crew: @party.crew,
+    mile: @party.mile,
+    load: @party.load,
+    depots: @depots,
+    stock,
+    is_missing_a_depot: @depots.any(
+      depot => depot.is_stocked_at(@party.mile) and not @has_found(depot)
+    ),
+    days_searched: @party.days_searched,
+  }
+}
+
+fn Rehearsal.tonight(self) -> Night {
+  Night { day: @party.day, mile: @party.mile, days_in_hand: @party.crew.days_on(@party.load) }
+}
+
+// Lists this camp among the stops, unless it's there already, and returns its position.
+fn Rehearsal.stop_here(edit self) -> Int {
+  if @stops.last()?.mile != @party.mile {
+    Night { day, mile, days_in_hand } = @tonight()
+    @stops.push(Stop { day, mile, days_in_hand })
+  }
+
+  @stops.size - 1
+}
+
+fn Rehearsal.bury(edit self, goods: Supplies) {
+  @party.load = @party.load.minus(goods)
+  @depots.push(Record { mile: @party.mile, stock: goods, day: @party.day })
+}
+
+fn Rehearsal.draw(edit self, goods: Supplies) {
+  if goods == nothing { return }
+  stop = @stop_here()
+  @stops[stop].taken = @stops[stop].taken.plus(goods)
+  @party.load = @party.load.plus(goods)
+
+  var wanted = goods
+  for at in reverse 0..@depots.size {
+    share = wanted.up_to(@depots[at].stock)
+    if share == nothing or not @has_found(@depots[at]) { continue }
+    @depots[at].stock = @depots[at].stock.minus(share)
+    @draws.push(Draw { day: @party.day, depot: at, goods: share })
+    wanted = wanted.minus(share)
+  }
+}
+
+fn Rehearsal.spend_day(edit self, activity: Activity) {
+  from = @party.mile
+  is_resting = activity == :rest or @party.crew.is_stranded()
+  @party.day += 1
+  match activity {
+    :march(to) => @march(to)
+    :search => if not is_resting { @search() }
+    :rest => {}
+  }
+
+  @dine(is_resting)
+  is_at_a_stop =
+    activity == :march(@party.mile) or @depots.any(depot => depot.is_stocked_at(@party.mile))
+  if @party.mile != from and is_at_a_stop { _ = @stop_here() }
+  @look_for_depots()
+  if @party.crew.is_due_for_rescue() or @party.day >= route.last_day {
+    @party.status = if @party.mile == 0 { :home } else { :rescued }
+  }
+}
+
+fn Rehearsal.march(edit self, to: Mile) {
+  from = @party.mile
+  pace = @party.crew.pace(route.region_ahead(from, to), @party.load)
+  @party.mile = route.advance(from, knowledge.next_stop(@depots, from, to), pace)
+  if @party.mile != from { @party.days_searched = 0 }
+}
+
+fn Rehearsal.search(edit self) {
+  stop = @stop_here()
+  @stops[stop].days_searched += 1
+  @party.days_searched += 1
+}
+
+fn Rehearsal.dine(edit self, is_resting: Bool) {
+  if @party.mile == 0 { return @party.crew.live_on_seal() }
+  meal = @party.crew.dine(@party.load, is_resting)
+  @party.load = @party.load.minus(meal)
+  @nights.push(@tonight())
+  if meal != @party.crew.daily_need() and @first_short is none { @first_short = @tonight() }
+}
+
+fn Rehearsal.look_for_depots(edit self) {
+  Report { day, mile, days_searched, .. } = copy @party
+  for edit depot in @depots {
+    if depot.mile == mile
+        and search.is_found(depot.likely_drift(day), depot.stock.flags, :clear, days_searched) {
+      depot.day = max(depot.day, day)
+    }
+  }
+}

@@ -1,0 +1,61 @@
+import ./crew { Crew }
+
+fn for_days(days: Count) -> Supplies { Supplies { food: 4 * days, fuel: days } }
+
+fn four_at(mile: Mile, day: Int, days: Count) -> Report {
+  Report { day, mile, crew: Crew { people: 4 }, load: for_days(days) }
+}
+
+// The leader is at mile 105 on day 20 with five days' rations, and has ten days' at mile 60.
+fn one_depot(counted_on: Int, flags: Count) -> Knowledge {
+  var known = Knowledge.new()
+  known.record_party(:leader, four_at(105, 20, 5))
+  known.record_depot(1, Record {
+    mile: 60,
+    stock: Supplies { ..for_days(10), flags },
+    day: counted_on,
+  })
+
+  known
+}
+
+test "the estimate goes from depot to depot" {
+  ahead = forecast(one_depot(5, 1), :leader, [])
+  expect ahead.stops == [
+    Stop { day: 23, mile: 60, days_in_hand: 2, taken: for_days(10) },
+    Stop { day: 27, mile: 0, days_in_hand: 9 },
+  ]
+  expect ahead.tightest == Night { day: 23, mile: 60, days_in_hand: 2 }
+  expect ahead.end.status == :home and ahead.first_short is none
+}
+
+test "it allows for a search where the usual drift outruns the flags" {
+  ahead = forecast(one_depot(5, 0), :leader, [])
+  expect ahead.stops[0].days_searched == 1 and ahead.end.day == 28
+}
+
+test "it allows for a party that's known to be ahead, but not if the count came after it" {
+  counted_on = each(5, 15)
+  var known = one_depot(counted_on, 1)
+  known.record_party(:aldous, four_at(90, 8, 3))
+  ahead = forecast(known, :leader, [])
+  expect ahead.stops[0].taken == for_days(if counted_on == 5 { 5 } else { 10 })
+}
+
+test "it doesn't count on a depot that was only ordered" {
+  var known = one_depot(5, 1)
+  known.record_party(:aldous, Report {
+    ..four_at(0, 8, 40),
+    orders: [:march(30), :bury(for_days(9))],
+  })
+
+  expect forecast(known, :leader, []) == forecast(one_depot(5, 1), :leader, [])
+}
+
+test "it says where the rations run out" {
+  var known = Knowledge.new()
+  known.record_party(:leader, four_at(120, 20, 2))
+  ahead = forecast(known, :leader, [])
+  expect ahead.first_short == Night { day: 23, mile: 75, days_in_hand: 0 }
+  expect ahead.end.status == :rescued and ahead.end.mile == 50
+}
