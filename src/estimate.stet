@@ -14,6 +14,7 @@ pub data Stop {
   mile: Mile,
   days_in_hand: Int,  // On arrival.
   days_searched: Count = 0,
+  is_depot_missed: Bool = false,
   taken: Supplies = nothing,
 }
 
@@ -168,6 +169,11 @@ fn Rehearsal.spend_day(edit self, activity: Activity) {
     activity == :march(@party.mile) or @depots.any(depot => depot.is_stocked_at(@party.mile))
   if @party.mile != from and is_at_a_stop { _ = @stop_here() }
   @look_for_depots()
+  if @stops.last()?.mile == @party.mile {
+    stop = @stop_here()
+    @stops[stop].is_depot_missed = @situation().is_missing_a_depot
+  }
+
   if @party.crew.is_due_for_rescue() or @party.day >= route.last_day {
     @party.status = if @party.mile == 0 { :home } else { :rescued }
   }

@@ -31,6 +31,7 @@ test "the estimate goes from depot to depot" {
 
 test "it allows for a search where the usual drift outruns the flags" {
   ahead = forecast(one_depot(5, 0), :leader, [])
+  expect not ahead.stops[0].is_depot_missed
   expect ahead.stops[0].days_searched == 1 and ahead.end.day == 28
 }
 

@@ -4,6 +4,7 @@ part days, depots, leading, news, support
 import ./conduct { Activity, Situation }
 import ./crew { Crew, Name }
 import ./diary { Entry }
+import ./estimate { Forecast }
 import ./ice { Ice }
 import ./knowledge { Knowledge, Record, Report, Withdrawal }
 import ./orders { Order }
@@ -55,6 +56,28 @@ fn Expedition.parties_out(self) -> List<Name> {
 // What the player may see while the expedition lasts.
 pub fn Expedition.leader(self) -> read Party { @party(:leader) }
 pub fn Expedition.load(self) -> Supplies { @load_of(:leader) }
+
+// For a party that first carries out these orders, and then goes home.
+fn Expedition.forecast(self, name: Name, plan: [Order]) -> Forecast {
+  estimate.forecast(@party(name).knowledge, name, plan)
+}
+
+// Two expeditions may differ in everything else: the ice, the real stocks and the other parties.
+pub proof fn estimate_uses_only_knowledge(a: Expedition, b: Expedition, name: Name, plan: [Order]) {
+  require a.parties.has(name) and b.parties.has(name)
+  require identical(a.party(name).knowledge, b.party(name).knowledge)
+
+  claim identical(a.forecast(name, plan), b.forecast(name, plan))
+}
+
+pub fn Expedition.own_estimate(self, turn_at: Mile) -> Forecast {
+  @forecast(:leader, if turn_at == @leader().mile { [] } else { [:march(turn_at)] })
+}
+
+pub fn Expedition.ask_for_estimate(self, name: Name) -> Forecast {
+  @check_in_camp(name)
+  @forecast(name, @party(name).orders)
+}
 
 pub data Outcome { pole_visit: PoleVisit?, rescued: Int, diary: List<Entry>, accounts: Accounts }
 

@@ -6,7 +6,13 @@ import ./orders { Order }
 import ./screens
 
 pub fn status(trip: Expedition) -> List<Text> {
-  screens.status(trip.day, trip.leader(), trip.load())
+  var lines = screens.status(trip.day, trip.leader(), trip.load())
+  mile = trip.leader().mile
+  if mile > 0 {
+    lines.push("   Turning back now: {screens.prospect(trip.own_estimate(mile))}")
+  }
+
+  lines
 }
 
 pub fn answer(edit trip: Expedition, line: Str) -> List<Text> {
@@ -26,6 +32,15 @@ fn obey(edit trip: Expedition, command: Command) -> List<Text> {
     :help => return screens.help()
     :diary => return trip.leader().diary.map(screens.own_entry)
     :parties => return screens.parties(trip.leader())
+    :estimate(turn_at) => {
+      return screens.return_estimate(
+        :leader,
+        trip.day,
+        trip.own_estimate(turn_at else trip.leader().mile),
+      )
+    }
+    :estimate_of(name) =>
+      return screens.return_estimate(name, trip.day, trip.ask_for_estimate(name))
     :quit => trip.end_journey()
     :home => trip.go_home()
     :act(order) => act(edit trip, order)

@@ -1,8 +1,9 @@
 // The lines that the player reads.
 import ./commands
 import ./conduct
-import ./crew
+import ./crew { Name }
 import ./diary { Entry }
+import ./estimate { Forecast, Stop }
 import ./expedition { Outcome }
 import ./knowledge { Knowledge, Report }
 import ./orders
@@ -10,7 +11,7 @@ import ./party { Party }
 import ./route { Region }
 import ./search
 import ./stores
-import ./supplies { Supplies }
+import ./supplies { Supplies, nothing }
 
 pub fn opening(seed: Int) -> List<Text> {
   [
@@ -55,8 +56,8 @@ pub fn help() -> List<Text> {
 
 pub fn status(day: Int, party: Party, load: Supplies) -> List<Text> {
   need = party.crew.daily_need()
-  food_days = (load.food / need.food).with_noun("day", "days")
-  fuel_days = (load.fuel / need.fuel).with_noun("day", "days")
+  food_days = days(load.food / need.food)
+  fuel_days = days(load.fuel / need.fuel)
   weight = if party.crew.is_heavy(load) { "heavy" } else { "light" }
   var lines: List<Text> = [
     "== Day {day}, {whereabouts(party.mile)}. {party.crew.describe()}.",
@@ -132,6 +133,55 @@ pub fn depots(day: Int, known: Knowledge) -> List<Text> {
 
   lines
 }
+
+pub fn return_estimate(name: Name, today: Int, ahead: Forecast) -> List<Text> {
+  var lines: List<Text> = ["Estimate for {name.title()}, from its own records, in fair weather:"]
+  for taken in ahead.expected_withdrawals {
+    lines.push(
+      "  Allowing {taken.goods.describe()} at mile {taken.mile} for {taken.taker.title()}."
+    )
+  }
+
+  for stop in ahead.stops { lines.push(stop_row(stop)) }
+  lines.push("  Outlook: {prospect(ahead)}")
+  if ahead.first_short is none and ahead.tightest is some(night) {
+    delay = estimate.usual_blizzards(night.day - today)
+    if delay > 0 {
+      lines.push("  Blizzards usually cost about {days(delay)} before that point.")
+    }
+  }
+
+  lines
+}
+
+fn stop_row(stop: Stop) -> Text {
+  var row = "  Day {cell(stop.day, 2)}  {route.place_name(stop.mile).pad_end(10)}{days(stop.days_in_hand)} in hand"
+  if stop.days_searched > 0 { row.add("; search {days(stop.days_searched)}") }
+  if stop.is_depot_missed {
+    row.add("; go on without the depot, which will have drifted out of sight")
+  }
+
+  if stop.taken != nothing { row.add("; take {stop.taken.describe()}") }
+  row
+}
+
+pub fn prospect(ahead: Forecast) -> Text {
+  end = ahead.end
+  fate = if end.status == :home {
+    "home on day {end.day}"
+  } else {
+    "FLOWN OUT from {route.place_name(end.mile)} on day {end.day}"
+  }
+
+  if ahead.first_short is some(night) {
+    return "SHORT at {route.place_name(night.mile)}, and {fate}."
+  }
+
+  night = ahead.tightest else return "{fate}."
+  "{fate}, with {days(night.days_in_hand)} in hand at the tightest (mile {night.mile})."
+}
+
+fn days(count: Int) -> Text { count.with_noun("day", "days") }
 
 pub fn own_entry(entry: Entry) -> Text { "Day {entry.day}, mile {entry.mile}: {entry.text}" }
 
