@@ -1,3 +1,5 @@
+import ./game
+
 // This season has no blizzards on the Barrier.
 const calm_seed = 55007
 
@@ -233,4 +235,185 @@ test "two parties at one depot on one day can't both have the same rations" {
   trip.wait(4)
   expect trip.has_written(:aldous, "Took 20 food, 5 fuel, and left 2 flags.")
   expect not trip.has_written(:brandt, "Took 2") and trip.knows_of_withdrawal(:brandt, :aldous)
+}
+
+test "the player can't tell that a distant party has emptied a depot, until reaching it" {
+  var honest = with_support_party()
+  honest.wait(1)
+  var greedy = copy honest
+  greedy.party(:aldous).orders = [:march(60), :fill_sleds]
+
+  script = "wait 9/look/depots/parties/estimate/estimate aldous/join aldous/march 61/diary"
+  for line in script.split('/') {
+    expect game.answer(edit honest, line) == game.answer(edit greedy, line)
+  }
+
+  expect greedy.stock_of(1).food == 0
+  expect game.answer(edit honest, "home") != game.answer(edit greedy, "home")
+}
+
+// The tests below play whole expeditions at random. Few places and names are used, so that parties
+// and depots often coincide.
+type Stage = Int where 0 <= it <= 5
+type Few = Int where 1 <= it <= 8
+type Helper = Name where it is :aldous | :brandt | :corrie
+type Parcel { days: Stage, fuel: Stage, flags: Bool }
+
+type Task =
+  | march(Stage)
+  | wait(Few)
+  | bury(Parcel)
+  | dig_up(Parcel)
+  | fill_sleds
+  | rations(crew.Diet)
+
+type Move =
+  | act(Task)
+  | search
+  | split(Few, List<Task>)
+  | tell(Helper, List<Task>)
+  | give(Helper, Parcel)
+  | get(Helper, Parcel)
+  | join(Helper)
+
+fn Parcel.goods(self) -> Supplies {
+  Supplies { food: 1 + 15 * @days, fuel: 4 * @fuel, flags: if @flags { 1 } else { 0 } }
+}
+
+fn Task.order(self) -> Order {
+  match self {
+    :march(stage) => :march(stage * 28)
+    :wait(days) => :wait(days)
+    :bury(parcel) => :bury(parcel.goods())
+    :dig_up(parcel) => :dig_up(parcel.goods())
+    :fill_sleds => :fill_sleds
+    :rations(diet) => :rations(diet)
+  }
+}
+
+fn Expedition.make(edit self, move: Move) {
+  match move {
+    :act(task) => @act(task.order())
+    :search => @search(2)
+    :split(people, tasks) => {
+      name = @split(people)
+      @tell(name, tasks.map(task => task.order()))
+    }
+    :tell(name, tasks) => @tell(name, tasks.map(task => task.order()))
+    :give(name, parcel) => @give(name, parcel.goods())
+    :get(name, parcel) => @get(name, parcel.goods())
+    :join(name) => @join(name)
+  }
+}
+
+fn Expedition.check_parties(self) {
+  expect @parties.values().sum(party => if party.status == :joined { 0 } else { party.crew.people })
+    == 12
+  for name, party in @parties {
+    load = @load_of(name)
+    if party.status != :out {
+      expect load == nothing
+      continue
+    }
+
+    expect load.food + load.fuel <= 50 * party.crew.people
+    own = party.knowledge.parties.get(name) else panic("a party knows itself")
+    expect own.day == @day and own.mile == party.mile and own.load == load
+    expect own.crew == party.crew and own.orders == party.orders
+    _ = @forecast(name, party.orders)
+  }
+}
+
+test "whatever the player does, everyone is accounted for and every diary is kept" (
+  seed: Int,
+  moves: List<Move>,
+) {
+  var trip = Expedition.new(seed)
+  for move in moves {
+    if trip.leader().status != :out { break }
+    expect trip.outcome() is none
+    before = copy trip
+    trip.make(move) catch _ { expect trip == before }
+    trip.check_parties()
+  }
+
+  if trip.leader().status == :out { trip.end_journey() }
+  trip.check_parties()
+  outcome = trip.outcome() else panic("someone is still out")
+  expect trip.day <= 90 and outcome.accounts.carried == nothing
+  for name, party in trip.parties {
+    expect outcome.diary.filter(entry => entry.author == name) == party.diary
+  }
+}
+
+// Follows a withdrawal through one day, from the parties' positions alone. At each end of the day,
+// it spreads among all the parties and notes at a mile.
+fn could_hear(morning: Expedition, evening: Expedition, listener: Name, stamp: Int) -> Bool {
+  var miles = Set<Int>(), hearers = Set<Name>()
+  for depot in morning.depots {
+    if depot.note.withdrawals.has(stamp) { miles.add(depot.mile) }
+  }
+
+  var dawn_miles = copy miles
+  for name, party in morning.parties {
+    is_taker = evening.party(name).knowledge.withdrawals.get(stamp)?.taker == name
+    if party.knowledge.withdrawals.has(stamp) or is_taker { dawn_miles.add(party.mile) }
+  }
+
+  for name, party in morning.parties {
+    if dawn_miles.has(party.mile) { hearers.add(name) }
+  }
+
+  for depot in evening.depots {
+    if dawn_miles.has(depot.mile) { miles.add(depot.mile) }
+  }
+
+  for name in hearers { miles.add(evening.party(name).mile) }
+  miles.has(evening.party(listener).mile)
+}
+
+// Each day, whatever a party has newly heard must have been within reach at its morning camp or
+// its evening one: in a depot's note, or with a party that was there too.
+test "news of a withdrawal never crosses open ice" (seed: Int, plans: List<(Stage, List<Task>)>) {
+  var trip = Expedition.new(seed)
+  for (stage, tasks) in plans.first_items(4) {
+    trip.make(:act(:march(stage))) catch _ {}
+    if trip.leader().status != :out { break }
+    trip.make(:act(:bury(Parcel { days: 3, fuel: 3, flags: true }))) catch _ {}
+    trip.make(:split(2, tasks)) catch _ {}
+  }
+
+  while not trip.parties_out().is_empty() {
+    morning = copy trip
+    trip.pass_day(:march(if trip.day % 20 < 10 { 0 } else { 100 }))
+    for name, party in trip.parties {
+      for stamp, withdrawal in party.knowledge.withdrawals {
+        if withdrawal.taker == name or morning.party(name).knowledge.withdrawals.has(stamp) {
+          continue
+        }
+
+        expect could_hear(morning, trip, name, stamp)
+      }
+    }
+  }
+}
+
+test "in fair weather, with well flagged depots, a party's estimate comes true" (
+  people: Few,
+  depot: Stage,
+  beyond: Few,
+  cut: Stage,
+) {
+  var trip = Expedition.new(calm_seed)
+  trip.march(10 + depot * 12)
+  trip.bury(Supplies { food: 40, flags: 5 })
+  trip.march(trip.leader().mile + beyond * 6)
+  name = trip.split(max(people, 2))
+  trip.stores.lose(Supplies { food: cut * 40 }.up_to(trip.load_of(name)), :sleds(name))
+  trip.update_camp()
+  ahead = trip.ask_for_estimate(name)
+  trip.end_journey()
+  last = trip.party(name).diary.last() else panic("it has a diary")
+  expect (ahead.end.status, ahead.end.day, ahead.end.mile)
+    == (trip.party(name).status, last.day, last.mile)
 }

@@ -2,7 +2,6 @@
 import printf
 import ./commands { Command, NotUnderstood }
 import ./expedition { Expedition, Refusal }
-import ./orders { Order }
 import ./screens
 
 pub fn status(trip: Expedition) -> List<Text> {
@@ -43,7 +42,7 @@ fn obey(edit trip: Expedition, command: Command) -> List<Text> {
       return screens.return_estimate(name, trip.day, trip.ask_for_estimate(name))
     :quit => trip.end_journey()
     :home => trip.go_home()
-    :act(order) => act(edit trip, order)
+    :act(order) => trip.act(order)
     :search(days) => trip.search(days)
     :split(people) => _ = trip.split(people)
     :tell(name, new_orders) => trip.tell(name, new_orders)
@@ -55,15 +54,4 @@ fn obey(edit trip: Expedition, command: Command) -> List<Text> {
 
   news = trip.leader().diary[entries_seen..].map(screens.own_entry)
   news + if trip.outcome() is some(outcome) { screens.ending(outcome) } else { status(trip) }
-}
-
-fn act(edit trip: Expedition, order: Order) {
-  match order {
-    :march(to) => trip.march(to)
-    :wait(days) => trip.wait(days)
-    :bury(goods) => trip.bury(goods)
-    :dig_up(goods) => trip.dig_up(goods)
-    :fill_sleds => trip.fill_sleds()
-    :rations(diet) => trip.set_diet(diet)
-  }
 }

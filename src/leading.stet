@@ -3,7 +3,18 @@ part of expedition
 
 pub data Refusal { reason: Text }
 
-pub fn Expedition.march(edit self, to: Mile) {
+pub fn Expedition.act(edit self, order: Order) {
+  match order {
+    :march(to) => @march(to)
+    :wait(days) => @wait(days)
+    :bury(goods) => @bury(goods)
+    :dig_up(goods) => @dig_up(goods)
+    :fill_sleds => @fill_sleds()
+    :rations(diet) => @set_diet(diet)
+  }
+}
+
+fn Expedition.march(edit self, to: Mile) {
   if to == @leader().mile {
     fail Refusal { reason: "You are at {route.place_name(to)} already." }
   }
@@ -33,7 +44,7 @@ fn Expedition.march_until_news(edit self, to: Mile) {
   @wait_for_the_others()
 }
 
-pub fn Expedition.wait(edit self, days: Int) {
+fn Expedition.wait(edit self, days: Int) {
   spent = @stay_until_news(:rest, days)
   if @leader().status == :out {
     @write(:leader, "Rested for {spent.with_noun("day", "days")}.")
@@ -65,13 +76,13 @@ fn Expedition.stay_until_news(edit self, activity: Activity, days: Int) -> Int {
   spent
 }
 
-pub fn Expedition.bury(edit self, goods: Supplies) {
+fn Expedition.bury(edit self, goods: Supplies) {
   @check_carried(:leader, goods)
   @deposit(:leader, goods)
   @update_camp()
 }
 
-pub fn Expedition.dig_up(edit self, goods: Supplies) {
+fn Expedition.dig_up(edit self, goods: Supplies) {
   stock = @reachable_stock()
   if not stock.covers(goods) {
     fail Refusal { reason: "The depot holds {stock.describe()}." }
@@ -82,7 +93,7 @@ pub fn Expedition.dig_up(edit self, goods: Supplies) {
   @update_camp()
 }
 
-pub fn Expedition.fill_sleds(edit self) {
+fn Expedition.fill_sleds(edit self) {
   stock = @reachable_stock()
   if stock.rations() == 0 { fail Refusal { reason: "The depot has no rations left." } }
   goods = @leader().crew.fill_up(@load(), stock)
@@ -116,7 +127,7 @@ fn Expedition.check_room(self, name: Name, goods: Supplies) {
   }
 }
 
-pub fn Expedition.set_diet(edit self, diet: crew.Diet) {
+fn Expedition.set_diet(edit self, diet: crew.Diet) {
   @change_diet(:leader, diet)
   @update_camp()
 }
