@@ -7,6 +7,12 @@ const blizzard_remarks: List<Text> = [
   "Blizzard. Dug the tents out twice, and darned socks.",
   "Blizzard. No march, and the same appetite.",
   "Blizzard. Talked of nothing but dinners we have known.",
+  "Blizzard. Read the one novel aloud again. It ends the same way.",
+  "Blizzard. Drift up to the ridge pole, and the stove won't draw.",
+  "Blizzard. Mended harness, with fingers like wood.",
+  "Blizzard. Counted the biscuits twice. It did not make them more.",
+  "Blizzard. A quarrel about nothing, made up over cocoa.",
+  "Blizzard. Slept, woke, and slept again to cheat the hunger.",
 ]
 
 // A party as it stood in the morning, and what it means to do.
@@ -83,7 +89,11 @@ fn Expedition.days_march(edit self, name: Name, activity: Activity) -> Mile {
 // The party writes it down if so.
 fn Expedition.is_stormbound(edit self, name: Name) -> Bool {
   if @ice.weather(@day, route.region_at(@party(name).mile)) != :blizzard { return false }
-  @write(name, blizzard_remarks[(@day + Int(name)) % blizzard_remarks.size])
+  @write(
+    name,
+    blizzard_remarks[(@party(name).blizzards_seen + 3 * Int(name)) % blizzard_remarks.size],
+  )
+  @party(name).blizzards_seen += 1
   true
 }
 
@@ -121,7 +131,7 @@ fn Expedition.fall_in_crevasse(edit self, name: Name) {
 
 fn Expedition.reach_pole(edit self, name: Name) {
   people = @party(name).crew.people
-  @write(name, "THE POLE. {people} of us stood on it, and every way from here is north.")
+  @write_news(name, "THE POLE. {people} of us stood on it, and every way from here is north.")
   if name == :leader and @pole_visit is none { @pole_visit = PoleVisit { day: @day, people } }
 }
 
@@ -139,8 +149,8 @@ fn Expedition.dine(edit self, name: Name, is_resting: Bool) {
   if runs_out(load.food, need.food) { party.write_news(@day, "Ate the last of the food.") }
   if runs_out(load.fuel, need.fuel) { party.write_news(@day, "Burned the last of the fuel.") }
   if meal != need and not party.crew.is_stranded() {
-    lack = if meal.food < need.food { "Hungry" } else { "Cold, with no way to melt snow" }
-    party.write(@day, "{lack}. We are {party.crew.condition()}.")
+    lack = if meal.food < need.food { "Not enough to eat" } else { "No fuel to melt snow" }
+    party.write(@day, "{lack}. Strength down to {party.crew.strength}.")
   }
 }
 

@@ -83,11 +83,11 @@ pub data Outcome { pole_visit: PoleVisit?, rescued: Int, diary: List<Entry>, acc
 
 // The whole story, which can't be had while anyone is still out.
 pub fn Expedition.outcome(self) -> Outcome? {
-  claim (result is none) == @parties.values().any(party => party.status == :out)
+  claim (result is none) == @parties.any((_, party) => party.status == :out)
   claim if result is some(outcome) { outcome.accounts.total() == stores.landed }
 
+  if @parties.any((_, party) => party.status == :out) { return none }
   parties = @parties.values()
-  if parties.any(party => party.status == :out) { return none }
   Outcome {
     pole_visit: @pole_visit,
     rescued: parties.sum(party => if party.status == :rescued { party.crew.people } else { 0 }),

@@ -36,9 +36,11 @@ fn Expedition.march_until_news(edit self, to: Mile) {
     @pass_day(:march(to))
   }
 
-  if @leader().mile != from and @leader().status == :out {
+  // News makes a better last line for the march.
+  if @leader().mile != from and @leader().status == :out and not @leader().has_news {
     miles = (@leader().mile - from).abs().with_noun("mile", "miles")
-    @write(:leader, "Camped after {miles} in {(@day - first_day).with_noun("day", "days")}.")
+    verb = if @leader().mile == 0 { "Reached the hut" } else { "Camped" }
+    @write(:leader, "{verb} after {miles} in {(@day - first_day).with_noun("day", "days")}.")
   }
 
   @wait_for_the_others()

@@ -12,7 +12,7 @@ test "a short outing ends with the diary, the stores and a verdict" with scenari
       Day  Party    Mile
         2  Leader     24  Camped after 24 miles in 2 days.
         2  Leader     24  Too cold.
-        4  Leader      0  Camped after 24 miles in 2 days.
+        4  Leader      0  Reached the hut after 24 miles in 2 days.
         4  Leader      0  Home, fit (12/12), with 444 food, 111 fuel, 10 flags on the sleds.
 
       THE STORES   food  fuel flags

@@ -15,6 +15,7 @@ pub data Party {
   knowledge: Knowledge = Knowledge.new(),
   found: List<DepotId> = [],  // The depots that it has found at this camp.
   days_searched: Count = 0,   // At this camp.
+  blizzards_seen: Int = 0,
   diary: List<Entry> = [],
   has_news: Bool = false,  // Something has happened that should interrupt the player's march.
 }
