@@ -35,20 +35,38 @@ fn Expedition.first_strange_depot(self, name: Name, to: Mile) -> Mile {
 // Finds the depots that are within the party's reach. At each that it has found here, it reads the
 // note, counts the stock, and leaves a new note.
 fn Expedition.visit_depots(edit self, name: Name) {
+  claim only_one_heard(old self, self, name)
+  claim if (old self).has_no_depot(name) { heard_nothing(old self, self, name) }
+
   for id in 0..@depots.size {
+    invariant only_one_heard(old self, self, name)
+    invariant if (old self).has_no_depot(name) { heard_nothing(old self, self, name) }
+
     if @depots[id].mile != @party(name).mile { continue }
     if not @party(name).found.has(id) {
       if not @can_find(name, id, @party(name).days_searched) { continue }
-      @party(name).found.push(id)
-      if id != hut { @write_news(name, @finding_remark(name, id)) }
+      @find_depot(name, id)
     }
 
     @read_note(name, id)
-    stamp = @next_stamp()
-    record = Record { mile: @depots[id].mile, stock: @stock_of(id), day: @day, stamp }
-    @party(name).knowledge.record_depot(id, record)
-    @depots[id].note = @party(name).knowledge
+    @count_and_leave_note(name, id)
   }
+}
+
+fn Expedition.find_depot(edit self, name: Name, id: DepotId) {
+  claim only_one_heard(old self, self, name)
+
+  @party(name).found.push(id)
+  if id != hut { @write_news(name, @finding_remark(name, id)) }
+}
+
+fn Expedition.count_and_leave_note(edit self, name: Name, id: DepotId) {
+  claim only_one_heard(old self, self, name)
+
+  stamp = @next_stamp()
+  record = Record { mile: @depots[id].mile, stock: @stock_of(id), day: @day, stamp }
+  @party(name).knowledge.record_depot(id, record)
+  @depots[id].note = @party(name).knowledge
 }
 
 fn Expedition.finding_remark(self, name: Name, id: DepotId) -> Text {

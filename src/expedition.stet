@@ -6,7 +6,7 @@ import ./crew { Crew, Name }
 import ./diary { Entry }
 import ./estimate { Forecast }
 import ./ice { Ice }
-import ./knowledge { Knowledge, Record, Report, Withdrawal }
+import ./knowledge { Knowledge, Record, Report, Stamp, Withdrawal }
 import ./orders { Order }
 import ./party { Party }
 import ./route { Mile }
@@ -62,14 +62,6 @@ fn Expedition.forecast(self, name: Name, plan: [Order]) -> Forecast {
   estimate.forecast(@party(name).knowledge, name, plan)
 }
 
-// Two expeditions may differ in everything else: the ice, the real stocks and the other parties.
-pub proof fn estimate_uses_only_knowledge(a: Expedition, b: Expedition, name: Name, plan: [Order]) {
-  require a.parties.has(name) and b.parties.has(name)
-  require identical(a.party(name).knowledge, b.party(name).knowledge)
-
-  claim identical(a.forecast(name, plan), b.forecast(name, plan))
-}
-
 pub fn Expedition.own_estimate(self, turn_at: Mile) -> Forecast {
   @forecast(:leader, if turn_at == @leader().mile { [] } else { [:march(turn_at)] })
 }
@@ -77,6 +69,18 @@ pub fn Expedition.own_estimate(self, turn_at: Mile) -> Forecast {
 pub fn Expedition.ask_for_estimate(self, name: Name) -> Forecast {
   @check_in_camp(name)
   @forecast(name, @party(name).orders)
+}
+
+// The two expeditions may differ in all else: the ice, the real stocks and the other parties.
+pub fn estimate_uses_only_knowledge(
+  a: Expedition,
+  b: Expedition,
+  name: Name,
+  plan: [Order],
+) -> Bool {
+  claim if identical(a.parties.get(name)?.knowledge, b.parties.get(name)?.knowledge) { result }
+
+  a.forecast(name, plan) == b.forecast(name, plan)
 }
 
 pub data Outcome { pole_visit: PoleVisit?, rescued: Int, diary: List<Entry>, accounts: Accounts }

@@ -53,6 +53,10 @@ pub fn Knowledge.record_withdrawal(edit self, stamp: Stamp, withdrawal: Withdraw
 
 // Takes in another's knowledge. Where the two disagree, the later observation wins.
 pub fn Knowledge.learn(edit self, other: Knowledge) {
+  claim every stamp: Stamp {
+    @withdrawals.has(stamp) == ((old @withdrawals).has(stamp) or other.withdrawals.has(stamp))
+  }
+
   for id, record in other.depots {
     if record.stamp > (@depots.get(id)?.stamp else -1) { @depots[id] = record }
   }

@@ -6,17 +6,70 @@ fn Expedition.next_stamp(edit self) -> Int {
   @stamps_used
 }
 
+spec fn Expedition.mile_of(self, name: Name) -> Mile? { @parties.get(name)?.mile }
+
+spec fn Expedition.has_heard(self, name: Name, stamp: Stamp) -> Bool {
+  @parties.get(name) is some(party) and party.knowledge.withdrawals.has(stamp)
+}
+
+spec fn Expedition.has_no_depot(self, name: Name) -> Bool {
+  every id in 0..@depots.size { @mile_of(name) != @depots[id].mile }
+}
+
+spec fn Expedition.is_cut_off(self, name: Name) -> Bool {
+  @has_no_depot(name) and every other: Name { other == name or @mile_of(other) != @mile_of(name) }
+}
+
+spec fn nothing_moved(was: Expedition, now: Expedition) -> Bool {
+  now.depots.size == was.depots.size
+    and (every id in 0..now.depots.size { now.depots[id].mile == was.depots[id].mile })
+    and (every name: Name { now.mile_of(name) == was.mile_of(name) })
+}
+
+spec fn heard_nothing(was: Expedition, now: Expedition, name: Name) -> Bool {
+  every stamp: Stamp { now.has_heard(name, stamp) == was.has_heard(name, stamp) }
+}
+
+spec fn only_one_heard(was: Expedition, now: Expedition, listener: Name) -> Bool {
+  nothing_moved(was, now) and every name: Name { name == listener or heard_nothing(was, now, name) }
+}
+
+spec fn cut_off_heard_nothing(was: Expedition, now: Expedition) -> Bool {
+  nothing_moved(was, now) and every name: Name {
+    if was.is_cut_off(name) { heard_nothing(was, now, name) }
+  }
+}
+
 // Brings these parties up to date with themselves, their company and the depots at their camps.
 fn Expedition.exchange_news(edit self, names: [Name]) {
-  for name in names { @take_stock(name) }
+  // A party with no company and no depot at its mile hears of no withdrawal.
+  claim cut_off_heard_nothing(old self, self)
+
+  for name in names {
+    invariant cut_off_heard_nothing(old self, self)
+
+    @take_stock(name)
+  }
 
   // What one party finds or reads in the first round reaches its company in the second.
   for _ in 0..2 {
+    invariant cut_off_heard_nothing(old self, self)
+
     for listener in names {
-      for teller in names { @meet(listener, teller) }
+      invariant cut_off_heard_nothing(old self, self)
+
+      for teller in names {
+        invariant cut_off_heard_nothing(old self, self)
+
+        @meet(listener, teller)
+      }
     }
 
-    for name in names { @visit_depots(name) }
+    for name in names {
+      invariant cut_off_heard_nothing(old self, self)
+
+      @visit_depots(name)
+    }
   }
 }
 
@@ -28,6 +81,8 @@ fn Expedition.parties_in_camp(self) -> List<Name> {
 }
 
 fn Expedition.take_stock(edit self, name: Name) {
+  claim only_one_heard(old self, self, name) and heard_nothing(old self, self, name)
+
   stamp = @next_stamp()
   party = @party(name)
   report = Report {
@@ -45,9 +100,16 @@ fn Expedition.take_stock(edit self, name: Name) {
 }
 
 fn Expedition.meet(edit self, listener: Name, teller: Name) {
+  claim only_one_heard(old self, self, listener)
+  claim if listener == teller or (old self).mile_of(listener) != (old self).mile_of(teller) {
+    heard_nothing(old self, self, listener)
+  }
+
   if listener == teller or @party(listener).mile != @party(teller).mile { return }
   told = copy @party(teller).knowledge
   for withdrawal in @party(listener).knowledge.unknown_withdrawals(told) {
+    invariant only_one_heard(old self, self, listener)
+
     @write(listener, "Heard that {withdrawal.describe()}.")
   }
 
@@ -55,12 +117,18 @@ fn Expedition.meet(edit self, listener: Name, teller: Name) {
 }
 
 fn Expedition.read_note(edit self, name: Name, id: DepotId) {
+  claim only_one_heard(old self, self, name)
+
   note = copy @depots[id].note
   for (author, report) in @party(name).knowledge.newer_reports(note) {
+    invariant only_one_heard(old self, self, name)
+
     if report.status != :joined { @write(name, "From the notes: {report.describe(author)}.") }
   }
 
   for withdrawal in @party(name).knowledge.unknown_withdrawals(note) {
+    invariant only_one_heard(old self, self, name)
+
     @write(name, "From the notes: {withdrawal.describe()}.")
   }
 
