@@ -56,20 +56,10 @@ fn Expedition.exchange_news(edit self, names: [Name]) {
     invariant cut_off_heard_nothing(old self, self)
 
     for listener in names {
-      invariant cut_off_heard_nothing(old self, self)
-
-      for teller in names {
-        invariant cut_off_heard_nothing(old self, self)
-
-        @meet(listener, teller)
-      }
+      for teller in names { @meet(listener, teller) }
     }
 
-    for name in names {
-      invariant cut_off_heard_nothing(old self, self)
-
-      @visit_depots(name)
-    }
+    for name in names { @visit_depots(name) }
   }
 }
 
