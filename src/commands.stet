@@ -117,28 +117,28 @@ fn parse_supplies(words: [Str]) -> Supplies {
   goods
 }
 
-table Verb    | word: Str  | example: Str                      | purpose: Str {
-  march       | "march"    | "march 60, march pole"            | "haul toward a mile, until there's news"
-  home        | "home"     | "home"                            | "the same toward the hut, to finish there"
-  wait        | "wait"     | "wait, wait 3"                    | "rest in camp, which restores strength"
-  rations     | "rations"  | "rations half, rations full"      | "half rations save food and cost strength"
-  bury        | "bury"     | "bury 40 food 10 fuel 2 flags"    | "lay a depot, or add to the one here"
-  dig_up      | "take"     | "take 20 food, take all"          | "draw on the depot here"
-  search      | "search"   | "search, search 3"                | "look for a depot that has drifted"
-  split       | "split"    | "split 4"                         | "form a party, which heads for home"
-  tell        | "tell"     | "tell dahl march 90; bury 9 food" | "give it other things to do first"
-  give        | "give"     | "give dahl 10 food 1 flag"        | "load its sleds from yours"
-  get         | "get"      | "get dahl 10 food"                | "load your sleds from its"
-  join        | "join"     | "join dahl"                       | "take it back into your party"
-  estimate    | "estimate" | "estimate, estimate pole"         | "rehearse the way home from here or there"
-  estimate_of | "estimate" | "estimate dahl"                   | "ask a party in camp for its own"
-  look        | "look"     | "look"                            | "see where you stand"
-  depots      | "depots"   | "depots"                          | "list the depots as last heard of"
-  parties     | "parties"  | "parties"                         | "list the parties as last heard of"
-  diary       | "diary"    | "diary"                           | "read your party's diary"
-  write       | "write"    | "write Fine day."                 | "add a line to it"
-  help        | "help"     | "help"                            | "list the commands"
-  quit        | "quit"     | "quit"                            | "call the airplane"
+table Verb    | word: Str  | example: Str                        | purpose: Str {
+  march       | "march"    | "march 60, march pole"              | "haul toward a mile, until there's news"
+  home        | "home"     | "home"                              | "the same toward the hut, to finish there"
+  wait        | "wait"     | "wait, wait 3"                      | "rest in camp, which restores strength"
+  rations     | "rations"  | "rations half, rations full"        | "half rations save food and cost strength"
+  bury        | "bury"     | "bury 40 food 10 fuel 2 flags"      | "lay a depot, or add to the one here"
+  dig_up      | "take"     | "take 20 food, take all"            | "draw on the depot here"
+  search      | "search"   | "search, search 3"                  | "look for a depot that has drifted"
+  split       | "split"    | "split 4"                           | "form a party, which heads for home"
+  tell        | "tell"     | "tell aldous march 90; bury 9 food" | "give it other things to do first"
+  give        | "give"     | "give aldous 10 food 1 flag"        | "load its sleds from yours"
+  get         | "get"      | "get aldous 10 food"                | "load your sleds from its"
+  join        | "join"     | "join aldous"                       | "take it back into your party"
+  estimate    | "estimate" | "estimate, estimate pole"           | "rehearse the way home from here or there"
+  estimate_of | "estimate" | "estimate aldous"                   | "ask a party in camp for its own"
+  look        | "look"     | "look"                              | "see where you stand"
+  depots      | "depots"   | "depots"                            | "list the depots as last heard of"
+  parties     | "parties"  | "parties"                           | "list the parties as last heard of"
+  diary       | "diary"    | "diary"                             | "read your party's diary"
+  write       | "write"    | "write Fine day."                   | "add a line to it"
+  help        | "help"     | "help"                              | "list the commands"
+  quit        | "quit"     | "quit"                              | "call the airplane"
 }
 
 fn usage(word: Str) -> Text {
@@ -147,5 +147,5 @@ fn usage(word: Str) -> Text {
 }
 
 pub fn summary() -> List<Text> {
-  Verb.all.map(verb => "  {verb.example.pad_end(33)}{verb.purpose}")
+  Verb.all.map(verb => "  {verb.example.pad_end(35)}{verb.purpose}")
 }

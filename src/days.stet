@@ -161,7 +161,15 @@ fn Expedition.rescue_if_due(edit self, name: Name) {
     @write_news(name, "Too weak to haul. Laid out the signal for the airplane.")
   }
 
-  if @party(name).crew.is_due_for_rescue() { return @fly_out(name, "The airplane has found us.") }
+  if @party(name).crew.is_due_for_rescue() {
+    @fly_out(name, "The airplane has found us.")
+    for witness in @parties_out().filter(other => @party(other).mile == @party(name).mile) {
+      @write_news(witness, "The airplane came for {name.title()}.")
+    }
+
+    return
+  }
+
   if @day >= route.last_day {
     @call_in(name, "The season is over, and the ship must sail.")
   }

@@ -154,6 +154,18 @@ test "a starving party with no depot in reach is rescued" {
   expect trip.party(name).status == :rescued
 }
 
+test "a party in the same camp sees a rescue" {
+  var trip = Expedition.new(calm_seed)
+  trip.march(96)
+  name = trip.split(2)
+  trip.get(name, trip.load_of(name))
+  trip.wait(1)
+  trip.march(0)
+  trip.wait(9)
+  expect trip.has_written(:leader, "The airplane came for Aldous's party.")
+  expect trip.leader().knowledge.parties.get(name)?.status == :rescued
+}
+
 test "a party that's taken back and formed again carries on with its diary" {
   var trip = with_support_party()
   trip.join(:aldous)
