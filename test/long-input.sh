@@ -1,0 +1,14 @@
+#!/bin/sh
+# Thousands of commands, a line of a megabyte and bytes that aren't text all leave the totals whole.
+set -e
+
+{
+  printf 'march 24\nbury 40 food\nsplit 2\n'
+  awk 'BEGIN { for (i = 0; i < 1000; i++) print "take 1 food\nbury 1 food" }'
+  awk 'BEGIN { printf "tell aldous"; for (i = 0; i < 5000; i++) printf " march 30; march 24;"; print "" }'
+  awk 'BEGIN { printf "write "; for (i = 0; i < 250000; i++) printf "snow"; print "" }'
+  printf 'write \033[2J\377\nwait 999999999999\n'
+} | "$PROGRAM" --season 1 > game.txt
+
+grep -q '^Total         800   220    10$' game.txt
+if grep -q "$(printf '\033')" game.txt; then echo "an escape was printed"; exit 1; fi
