@@ -16,3 +16,32 @@
 6. Every expedition ends with everyone home or rescued. Only then are the diaries merged, with
    every entry once, in order of days.
 7. A command that's refused changes nothing.
+
+## Other rules
+The game's `help` gives the loads, paces, drift and sight.
+- A party has at least 2 people. A new one is given what it needs to reach its next depot, and
+  whatever the leader's party can't haul. Flags weigh nothing, and stay with the leader unless given.
+- Strength runs from 12 to 0. A day costs 1 on at least half the food, 3 on less, and 2 more without
+  enough fuel. A fully fed day without marching or searching restores 1.
+- At 4 strength or less a party goes at two thirds of its pace, and at 0 it can't move. After four
+  nights like that it's flown out, and what's on its sleds is lost.
+- The day's meal comes off the sleds, before anything is taken from that evening's depot.
+- Nobody uses rations at the hut. It doesn't drift or leak, and counts as a depot, with notes.
+- A blizzard stops marching and searching in one region for a day, and cuts sight to a quarter.
+- One march in twenty on the Glacier loses a twelfth of the food to a crevasse.
+- Each twenty miles of ice drifts at its own steady speed, from half to one and a half times the
+  usual. Drift is sideways, so a depot keeps its mile.
+- A day's march ends early at a depot believed to hold rations, at an unknown depot that's in sight,
+  or on meeting a party from another camp.
+- Burying adds to the depot that has been found at the camp. If there's none, it lays a new one,
+  even beside one that's out of sight. `take all` leaves the flags standing.
+- A note holds all that its writers knew, so news can arrive at second hand. So can a depot's
+  newer position.
+- A support party does as much of a `bury` or `take` as it can. Without a day's rations, it drops an
+  order to wait or go south, and all the rest, and goes home. At the hut it can be given new orders.
+- The estimate assumes fair weather, the usual drift and no leaks. It expects other support parties
+  to reach each depot first, and doesn't count on a depot that another party was only ordered to lay.
+- `march hut` leaves the game running, and `home` ends it on arrival. `quit`, or the end of the
+  input, has the leader flown out unless at the hut. The other parties then finish on their own.
+- Only the leader's own arrival at the Pole counts for the verdict.
+- Depots that are never emptied count as stored in the closing accounts.
