@@ -90,8 +90,26 @@ pub fn Expedition.outcome(self) -> Outcome? {
   claim (result is none) == @parties.any((_, party) => party.status == :out)
   claim if result is some(outcome) { outcome.accounts.total() == stores.landed }
 
+  // The merged diary has every party's entries, once each, in order of days.
+  claim if result is some(outcome) {
+    is_permutation(outcome.diary, @parties.values().flat_map(party => party.diary))
+      and every at in 1..outcome.diary.size { outcome.diary[at - 1].day <= outcome.diary[at].day }
+  }
+
+  // No rescue is left out of the verdict.
+  claim if result is some(outcome) {
+    outcome.pole_visit == @pole_visit
+      and (outcome.rescued > 0) == @parties.any((_, party) => party.status == :rescued)
+  }
+
   if @parties.any((_, party) => party.status == :out) { return none }
   parties = @parties.values()
+  proof flat_map_same(
+    parties.map(party => party.diary),
+    diary => diary,
+    parties,
+    party => party.diary,
+  )
   Outcome {
     pole_visit: @pole_visit,
     rescued: parties.sum(party => if party.status == :rescued { party.crew.people } else { 0 }),

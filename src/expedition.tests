@@ -30,6 +30,32 @@ test "one party that makes straight for the Pole has to be rescued" (seed: Int) 
   expect outcome.rescued == 12 and trip.has_written(:leader, "The airplane has found us.")
 }
 
+// Marches on through any news.
+fn Expedition.trek(edit self, to: Mile) {
+  while @leader().status == :out and @leader().mile != to { @march(to) }
+}
+
+test "a support party's arrival at the Pole doesn't count as the leader's" {
+  var trip = Expedition.new(calm_seed)
+  name = trip.split(4)
+  trip.tell(name, [:march(route.pole)])
+  trip.go_home()
+  expect trip.has_written(name, "THE POLE. 4 of us")
+  expect trip.outcome() is some(Outcome { pole_visit: none, rescued: 4, .. })
+}
+
+test "the leader's first arrival at the Pole is the one that counts" {
+  var trip = Expedition.new(calm_seed)
+  trip.trek(route.pole)
+  first = PoleVisit { day: trip.day, people: 12 }
+  _ = trip.split(2)
+  trip.trek(route.pole - 1)
+  trip.trek(route.pole)
+  expect trip.leader().mile == route.pole and trip.day > first.day
+  trip.end_journey()
+  expect trip.outcome()?.pole_visit == first and trip.outcome()?.rescued == 12
+}
+
 test "the season ends, however long the player waits" {
   var trip = Expedition.new(calm_seed)
   trip.wait(Int.max_value())

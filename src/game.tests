@@ -59,3 +59,15 @@ test "only a party in camp can be asked for its estimate" {
 test "a full load is seen to be too little for the Pole, before setting out" {
   expect answer_to("estimate pole").contains("FLOWN OUT")
 }
+
+test "a victory is hollow if a support party is flown out, though the leader walks home" {
+  out = "march 72/bury 60 food 15 fuel 2 flags/split 4/march 152/bury 40 food 10 fuel 4 flags"
+  stray = "split 4/tell brandt march 140; wait 30"
+  on = "march 230/march 230/bury 36 food 9 fuel 2 flags/march 320"
+  back = "home/take all/home/take all/home/take all/home"
+  var trip = Expedition.new(1912), reply = List<Text>()
+  for line in "{out}/{stray}/{on}/{back}".split('/') { reply = answer(edit trip, line) }
+  expect trip.leader().status == :home
+  expect reply.last()
+    == "A HOLLOW VICTORY. 4 of you reached the Pole on day 37, but 4 had to be flown out."
+}

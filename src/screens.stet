@@ -218,6 +218,8 @@ fn cells(goods: Supplies) -> Text {
 fn account_row(heading: Str, goods: Supplies) -> Text { "{heading.pad_end(11)}{cells(goods)}" }
 
 fn verdict(outcome: Outcome) -> Text {
+  claim result.starts_with("TRIUMPH") == (outcome.pole_visit is not none and outcome.rescued <= 0)
+
   rescued = outcome.rescued
   visit = outcome.pole_visit else {
     if rescued > 0 {

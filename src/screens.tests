@@ -1,0 +1,16 @@
+import ./expedition { PoleVisit }
+
+fn last_line(pole_visit: PoleVisit?, rescued: Int) -> Text {
+  accounts = stores.Stores.new().accounts()
+  ending(Outcome { pole_visit, rescued, diary: [], accounts }).last() else panic("it has lines")
+}
+
+test "the verdict goes by the Pole and by who was flown out" {
+  visit = PoleVisit { day: 37, people: 4 }
+  expect last_line(visit, 0)
+    == "TRIUMPH. 4 of you reached the Pole on day 37, and everyone walked home."
+  expect last_line(visit, 2)
+    == "A HOLLOW VICTORY. 4 of you reached the Pole on day 37, but 2 had to be flown out."
+  expect last_line(none, 0) == "RETREAT. You never saw the Pole, but everyone walked home."
+  expect last_line(none, 2) == "FAILURE. You never saw the Pole, and 2 had to be flown out."
+}
