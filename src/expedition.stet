@@ -63,10 +63,23 @@ fn Expedition.forecast(self, name: Name, plan: [Order]) -> Forecast {
 }
 
 pub fn Expedition.own_estimate(self, turn_at: Mile) -> Forecast {
-  @forecast(:leader, if turn_at == @leader().mile { [] } else { [:march(turn_at)] })
+  claim result == estimate.forecast(@leader().knowledge, :leader, way_out(@leader().mile, turn_at))
+
+  @forecast(:leader, way_out(@leader().mile, turn_at))
+}
+
+fn way_out(from: Mile, turn_at: Mile) -> List<Order> {
+  claim if turn_at == from { result.is_empty() } else { result == [:march(turn_at)] }
+
+  if turn_at == from { [] } else { [:march(turn_at)] }
 }
 
 pub fn Expedition.ask_for_estimate(self, name: Name) -> Forecast {
+  claim succeeds == (name != :leader and @is_in_camp(name))
+  claim if succeeds {
+    result == estimate.forecast(@party(name).knowledge, name, @party(name).orders)
+  }
+
   @check_in_camp(name)
   @forecast(name, @party(name).orders)
 }

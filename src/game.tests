@@ -71,3 +71,13 @@ test "a victory is hollow if a support party is flown out, though the leader wal
   expect reply.last()
     == "A HOLLOW VICTORY. 4 of you reached the Pole on day 37, but 4 had to be flown out."
 }
+
+test "a party's estimate follows its orders" {
+  expect answer_to("march 60/split 4/tell aldous march 84; wait 3/estimate aldous") == """
+    Estimate for Aldous's party, from its own records, in fair weather:
+      Day  7  mile 84   23 days in hand
+      Day 16  the hut   15 days in hand
+      Outlook: home on day 16, with 15 days in hand at the tightest (mile 9).
+      Blizzards usually cost about 1 day before that point.
+    """
+}

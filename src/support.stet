@@ -75,6 +75,12 @@ pub fn Expedition.join(edit self, name: Name) {
   @exchange_news(company)
 }
 
+spec fn Expedition.is_in_camp(self, name: Name) -> Bool {
+  @parties.get(name) is some(party)
+    and party.status is :out | :home
+    and @mile_of(:leader) == party.mile
+}
+
 // The refusal is the same wherever else the party is, so that it gives nothing away.
 fn Expedition.check_in_camp(self, name: Name) {
   if name == :leader { fail Refusal { reason: "That's your own party." } }
