@@ -123,7 +123,12 @@ pub fn Crew.live_on_seal(edit self) {
   @nights_stranded = 0
 }
 
+// The two share out their strength by heads, rounded down, so a join never makes any.
 pub fn Crew.joined_by(self, other: Crew) -> Crew {
+  spec strength_in_all = @strength * @people + other.strength * other.people
+  claim result.people == @people + other.people
+  claim result.strength * result.people <= strength_in_all < (result.strength + 1) * result.people
+
   people = @people + other.people
   Crew { ..self, people, strength: (@strength * @people + other.strength * other.people) / people }
 }

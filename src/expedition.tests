@@ -98,6 +98,16 @@ test "a well flagged depot is seen at once, however far it has drifted in a mont
   expect trip.day == 32 and trip.has_written(:leader, "Found the depot, {drift} yards off")
 }
 
+test "finding a depot fixes its position afresh" {
+  var trip = back_after_a_month(0)
+  trip.search(10)
+  trip.march(30)
+  trip.march(24)
+  drift = 2 * trip.ice.drift_per_day(24)
+  expect trip.has_written(:leader, "Found the depot, {drift} yards off")
+  expect trip.leader().found == [1] and trip.leader().days_searched == 0
+}
+
 test "burying beside a depot that wasn't found lays a second one, and both can be drawn on" {
   var trip = back_after_a_month(0)
   trip.bury(Supplies { food: 5 })
@@ -199,6 +209,24 @@ test "a party that's taken back and formed again carries on with its diary" {
   expect trip.split(2) == :aldous and trip.has_written(:aldous, "a party of 4")
 }
 
+test "a join shares out strength by heads, whichever party is the stronger" {
+  (ours, theirs, joined) = each((12, 2, 8), (2, 12, 5), (0, 2, 0))
+  var trip = with_support_party()
+  trip.party(:leader).crew.strength = ours
+  trip.party(:aldous).crew.strength = theirs
+  trip.join(:aldous)
+  expect trip.leader().crew == Crew { people: 12, strength: joined }
+}
+
+test "a split leaves both parties as weak as they were" {
+  var trip = Expedition.new(calm_seed)
+  trip.set_diet(:half)
+  trip.march(36)
+  name = trip.split(4)
+  expect trip.leader().crew == Crew { people: 8, strength: 9, diet: :half }
+  expect trip.party(name).crew == Crew { people: 4, strength: 9, diet: :full }
+}
+
 // Aldous lays a depot at mile 42 while the leader waits at the hut.
 fn with_advance_party(flags: Count) -> Expedition {
   var trip = Expedition.new(calm_seed)
@@ -257,6 +285,22 @@ test "news travels from a note to a second party, and from that party to the lea
   expect trip.leader().mile == 96 and trip.has_written(:leader, "Met Brandt's party")
   expect trip.has_written(:brandt, "From the notes: Aldous's party took")
   expect trip.has_written(:leader, "Heard that Aldous's party took 16 food")
+}
+
+test "a depot's newer position helps only a party that has heard of it" {
+  var trip = Expedition.new(calm_seed)
+  trip.march(24)
+  trip.bury(Supplies { food: 20 })
+  trip.march(36)
+  trip.wait(26)
+  scout = trip.split(2)
+  trip.give(scout, Supplies { food: 20, fuel: 10 })
+  is_told = each(false, true)
+  trip.tell(scout, [:march(24), :fill_sleds, :march(if is_told { 36 } else { 0 })])
+  trip.wait(6)
+  trip.trek(24)
+  expect trip.has_written(scout, "Found the depot")
+  expect trip.leader().found.has(1) == is_told
 }
 
 test "two parties at one depot on one day can't both have the same rations" {
