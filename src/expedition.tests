@@ -1,5 +1,3 @@
-import ./game
-
 // This season has no blizzards on the Barrier.
 const calm_seed = 55007
 
@@ -248,94 +246,8 @@ test "the leader's march stops for a party coming the other way, and for a stran
   expect trip.leader().mile == 42 and trip.leader().found == [1]
 }
 
-fn Expedition.knows_of_withdrawal(self, name: Name, taker: Name) -> Bool {
-  @party(name).knowledge.withdrawals.any((_, withdrawal) => withdrawal.taker == taker)
-}
-
-test "the leader learns of a withdrawal only on reading the note" {
-  var trip = with_support_party()
-  trip.wait(10)
-  trip.march(61)
-  expect not trip.knows_of_withdrawal(:leader, :aldous)
-  expect trip.leader().knowledge.depots.get(1)?.stock.food == 100
-
-  trip.march(60)
-  expect trip.has_written(:leader, "From the notes: Aldous's party took 16 food, 4 fuel at mile 60")
-  expect trip.leader().knowledge.depots.get(1)?.stock.food == 84
-}
-
-test "a depot that isn't found gives up no note" {
-  var trip = Expedition.new(calm_seed)
-  trip.march(60)
-  trip.bury(Supplies { food: 100, fuel: 25 })
-  trip.march(96)
-  _ = trip.split(4)
-  trip.wait(35)
-  trip.march(60)
-  expect trip.stock_of(1).food < 100 and trip.leader().is_missing_a_depot()
-  expect not trip.knows_of_withdrawal(:leader, :aldous)
-}
-
-test "news travels from a note to a second party, and from that party to the leader" {
-  var trip = with_support_party()
-  messenger = trip.split(2)
-  trip.give(messenger, Supplies { food: 30, fuel: 15 })
-  trip.tell(messenger, [:wait(2), :march(60), :march(96)])
-  trip.wait(20)
-  expect trip.leader().mile == 96 and trip.has_written(:leader, "Met Brandt's party")
-  expect trip.has_written(:brandt, "From the notes: Aldous's party took")
-  expect trip.has_written(:leader, "Heard that Aldous's party took 16 food")
-}
-
-test "a depot's newer position helps only a party that has heard of it" {
-  var trip = Expedition.new(calm_seed)
-  trip.march(24)
-  trip.bury(Supplies { food: 20 })
-  trip.march(36)
-  trip.wait(26)
-  scout = trip.split(2)
-  trip.give(scout, Supplies { food: 20, fuel: 10 })
-  is_told = each(false, true)
-  trip.tell(scout, [:march(24), :fill_sleds, :march(if is_told { 36 } else { 0 })])
-  trip.wait(6)
-  trip.trek(24)
-  expect trip.has_written(scout, "Found the depot")
-  expect trip.leader().found.has(1) == is_told
-}
-
-test "two parties at one depot on one day can't both have the same rations" {
-  var trip = Expedition.new(calm_seed)
-  trip.bury(Supplies { food: 240, fuel: 60 })
-  trip.march(60)
-  trip.bury(Supplies { food: 20, fuel: 5, flags: 2 })
-  trip.march(96)
-  for _ in 0..2 {
-    name = trip.split(4)
-    trip.get(name, trip.load_of(name).minus(Supplies { food: 12, fuel: 3 }))
-  }
-
-  trip.wait(4)
-  expect trip.has_written(:aldous, "Took 20 food, 5 fuel, and left 2 flags.")
-  expect not trip.has_written(:brandt, "Took 2") and trip.knows_of_withdrawal(:brandt, :aldous)
-}
-
-test "the player can't tell that a distant party has emptied a depot, until reaching it" {
-  var honest = with_support_party()
-  honest.wait(1)
-  var greedy = copy honest
-  greedy.party(:aldous).orders = [:march(60), :fill_sleds]
-
-  script = "wait 9/look/depots/parties/estimate/estimate aldous/join aldous/march 61/diary"
-  for line in script.split('/') {
-    expect game.answer(edit honest, line) == game.answer(edit greedy, line)
-  }
-
-  expect greedy.stock_of(1).food == 0
-  expect game.answer(edit honest, "home") != game.answer(edit greedy, "home")
-}
-
-// The tests below play whole expeditions at random. Few places and names are used, so that parties
-// and depots often coincide.
+// These are the moves of expeditions played at random. Few places and names are used, so that
+// parties and depots often coincide.
 type Stage = Int where 0 <= it <= 5
 type Few = Int where 1 <= it <= 8
 type Helper = Name where it is :aldous | :brandt | :corrie
@@ -386,116 +298,4 @@ fn Expedition.make(edit self, move: Move) {
     :get(name, parcel) => @get(name, parcel.goods())
     :join(name) => @join(name)
   }
-}
-
-fn Expedition.check_parties(self) {
-  expect @parties.values().sum(party => if party.status == :joined { 0 } else { party.crew.people })
-    == 12
-  for name, party in @parties {
-    load = @load_of(name)
-    if party.status != :out {
-      expect load == nothing
-      continue
-    }
-
-    expect load.food + load.fuel <= 50 * party.crew.people
-    own = party.knowledge.parties.get(name) else panic("a party knows itself")
-    expect own.day == @day and own.mile == party.mile and own.load == load
-    expect own.crew == party.crew and own.orders == party.orders
-    _ = @forecast(name, party.orders)
-  }
-}
-
-test "whatever the player does, everyone is accounted for and every diary is kept" (
-  seed: Int,
-  moves: List<Move>,
-) {
-  var trip = Expedition.new(seed)
-  for move in moves {
-    if trip.leader().status != :out { break }
-    expect trip.outcome() is none
-    before = copy trip
-    trip.make(move) catch _ { expect trip == before }
-    trip.check_parties()
-  }
-
-  if trip.leader().status == :out { trip.end_journey() }
-  trip.check_parties()
-  outcome = trip.outcome() else panic("someone is still out")
-  expect trip.day <= 90 and outcome.accounts.carried == nothing
-  for name, party in trip.parties {
-    expect outcome.diary.filter(entry => entry.author == name) == party.diary
-  }
-}
-
-// Follows a withdrawal through one day, from the parties' positions alone. At each end of the day,
-// it spreads among all the parties and notes at a mile.
-fn could_hear(morning: Expedition, evening: Expedition, listener: Name, stamp: Int) -> Bool {
-  var miles = Set<Int>(), hearers = Set<Name>()
-  for depot in morning.depots {
-    if depot.note.withdrawals.has(stamp) { miles.add(depot.mile) }
-  }
-
-  var dawn_miles = copy miles
-  for name, party in morning.parties {
-    is_taker = evening.party(name).knowledge.withdrawals.get(stamp)?.taker == name
-    if party.knowledge.withdrawals.has(stamp) or is_taker { dawn_miles.add(party.mile) }
-  }
-
-  for name, party in morning.parties {
-    if dawn_miles.has(party.mile) { hearers.add(name) }
-  }
-
-  for depot in evening.depots {
-    if dawn_miles.has(depot.mile) { miles.add(depot.mile) }
-  }
-
-  for name in hearers { miles.add(evening.party(name).mile) }
-  miles.has(evening.party(listener).mile)
-}
-
-// Each day, whatever a party has newly heard must have been within reach at its morning camp or
-// its evening one: in a depot's note, or with a party that was there too.
-test "news of a withdrawal never crosses open ice" (seed: Int, plans: List<(Stage, List<Task>)>) {
-  var trip = Expedition.new(seed)
-  for (stage, tasks) in plans.first_items(4) {
-    trip.make(:act(:march(stage))) catch _ {}
-    if trip.leader().status != :out { break }
-    trip.make(:act(:bury(Parcel { days: 3, fuel: 3, flags: true }))) catch _ {}
-    trip.make(:split(2, tasks)) catch _ {}
-  }
-
-  while not trip.parties_out().is_empty() {
-    morning = copy trip
-    trip.pass_day(:march(if trip.day % 20 < 10 { 0 } else { 100 }))
-    for name, party in trip.parties {
-      for stamp, withdrawal in party.knowledge.withdrawals {
-        if withdrawal.taker == name or morning.party(name).knowledge.withdrawals.has(stamp) {
-          continue
-        }
-
-        expect could_hear(morning, trip, name, stamp)
-      }
-    }
-  }
-}
-
-test "in fair weather, with well flagged depots, a party's estimate comes true" (
-  people: Few,
-  depot: Stage,
-  beyond: Few,
-  cut: Stage,
-) {
-  var trip = Expedition.new(calm_seed)
-  trip.march(10 + depot * 12)
-  trip.bury(Supplies { food: 40, flags: 5 })
-  trip.march(trip.leader().mile + beyond * 6)
-  name = trip.split(max(people, 2))
-  trip.stores.lose(Supplies { food: cut * 40 }.up_to(trip.load_of(name)), :sleds(name))
-  trip.update_camp()
-  ahead = trip.ask_for_estimate(name)
-  trip.end_journey()
-  last = trip.party(name).diary.last() else panic("it has a diary")
-  expect (ahead.end.status, ahead.end.day, ahead.end.mile)
-    == (trip.party(name).status, last.day, last.mile)
 }

@@ -1,0 +1,59 @@
+fn Expedition.check_parties(self) {
+  expect @parties.values().sum(party => if party.status == :joined { 0 } else { party.crew.people })
+    == 12
+  for name, party in @parties {
+    load = @load_of(name)
+    if party.status != :out {
+      expect load == nothing
+      continue
+    }
+
+    expect load.food + load.fuel <= 50 * party.crew.people
+    own = party.knowledge.parties.get(name) else panic("a party knows itself")
+    expect own.day == @day and own.mile == party.mile and own.load == load
+    expect own.crew == party.crew and own.orders == party.orders
+    _ = @forecast(name, party.orders)
+  }
+}
+
+test "whatever the player does, everyone is accounted for and every diary is kept" (
+  seed: Int,
+  moves: List<Move>,
+) {
+  var trip = Expedition.new(seed)
+  for move in moves {
+    if trip.leader().status != :out { break }
+    expect trip.outcome() is none
+    before = copy trip
+    trip.make(move) catch _ { expect trip == before }
+    trip.check_parties()
+  }
+
+  if trip.leader().status == :out { trip.end_journey() }
+  trip.check_parties()
+  outcome = trip.outcome() else panic("someone is still out")
+  expect trip.day <= 90 and outcome.accounts.carried == nothing
+  for name, party in trip.parties {
+    expect outcome.diary.filter(entry => entry.author == name) == party.diary
+  }
+}
+
+test "in fair weather, with well flagged depots, a party's estimate comes true" (
+  people: Few,
+  depot: Stage,
+  beyond: Few,
+  cut: Stage,
+) {
+  var trip = Expedition.new(calm_seed)
+  trip.march(10 + depot * 12)
+  trip.bury(Supplies { food: 40, flags: 5 })
+  trip.march(trip.leader().mile + beyond * 6)
+  name = trip.split(max(people, 2))
+  trip.stores.lose(Supplies { food: cut * 40 }.up_to(trip.load_of(name)), :sleds(name))
+  trip.update_camp()
+  ahead = trip.ask_for_estimate(name)
+  trip.end_journey()
+  last = trip.party(name).diary.last() else panic("it has a diary")
+  expect (ahead.end.status, ahead.end.day, ahead.end.mile)
+    == (trip.party(name).status, last.day, last.mile)
+}
