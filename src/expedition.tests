@@ -253,6 +253,25 @@ type Few = Int where 1 <= it <= 8
 type Helper = Name where it is :aldous | :brandt | :corrie
 type Parcel { days: Stage, fuel: Stage, flags: Bool }
 
+// The stages of one expedition are 28 miles apart. The last in the south is the Pole.
+table Ground | first_stage: Mile {
+  north      | 0
+  middle     | 90
+  south      | 180
+}
+
+fn Ground.mile(self, stage: Stage) -> Mile { @first_stage + 28 * stage }
+
+// Random moves would seldom get far, so an expedition on the farther grounds is led there first.
+fn Ground.expedition(self, seed: Int) -> Expedition {
+  var trip = Expedition.new(seed)
+  if self == :north { return trip }
+  trip.trek(@mile(1))
+  trip.bury(Supplies { food: 20, fuel: 5, flags: 2 })
+  trip.trek(@mile(3))
+  trip
+}
+
 type Task =
   | march(Stage)
   | wait(Few)
@@ -263,6 +282,8 @@ type Task =
 
 type Move =
   | act(Task)
+  | trek(Stage)
+  | home
   | search
   | split(Few, List<Task>)
   | tell(Helper, List<Task>)
@@ -274,9 +295,9 @@ fn Parcel.goods(self) -> Supplies {
   Supplies { food: 1 + 15 * @days, fuel: 4 * @fuel, flags: if @flags { 1 } else { 0 } }
 }
 
-fn Task.order(self) -> Order {
+fn Task.order(self, ground: Ground) -> Order {
   match self {
-    :march(stage) => :march(stage * 28)
+    :march(stage) => :march(ground.mile(stage))
     :wait(days) => :wait(days)
     :bury(parcel) => :bury(parcel.goods())
     :dig_up(parcel) => :dig_up(parcel.goods())
@@ -285,15 +306,17 @@ fn Task.order(self) -> Order {
   }
 }
 
-fn Expedition.make(edit self, move: Move) {
+fn Expedition.make(edit self, move: Move, ground: Ground) {
   match move {
-    :act(task) => @act(task.order())
+    :act(task) => @act(task.order(ground))
+    :trek(stage) => @trek(ground.mile(stage))
+    :home => @go_home()
     :search => @search(2)
     :split(people, tasks) => {
       name = @split(people)
-      @tell(name, tasks.map(task => task.order()))
+      @tell(name, tasks.map(task => task.order(ground)))
     }
-    :tell(name, tasks) => @tell(name, tasks.map(task => task.order()))
+    :tell(name, tasks) => @tell(name, tasks.map(task => task.order(ground)))
     :give(name, parcel) => @give(name, parcel.goods())
     :get(name, parcel) => @get(name, parcel.goods())
     :join(name) => @join(name)

@@ -18,15 +18,19 @@ fn Expedition.check_parties(self) {
 
 test "whatever the player does, everyone is accounted for and every diary is kept" (
   seed: Int,
+  ground: Ground,
   moves: List<Move>,
 ) {
-  var trip = Expedition.new(seed)
+  var trip = ground.expedition(seed)
   for move in moves {
     if trip.leader().status != :out { break }
     expect trip.outcome() is none
     before = copy trip
-    trip.make(move) catch _ { expect trip == before }
+    trip.make(move, ground) catch _ { expect trip == before }
     trip.check_parties()
+    for name, party in before.parties {
+      expect trip.party(name).diary.first_items(party.diary.size) == party.diary
+    }
   }
 
   if trip.leader().status == :out { trip.end_journey() }
@@ -36,6 +40,12 @@ test "whatever the player does, everyone is accounted for and every diary is kep
   for name, party in trip.parties {
     expect outcome.diary.filter(entry => entry.author == name) == party.diary
   }
+
+  // The verdict agrees with the diaries.
+  arrival = trip.leader().diary.first_where(entry => entry.mile == route.pole)
+  expect outcome.pole_visit?.day == arrival?.day
+  flown_out = trip.parties.values().filter(party => trip.has_written(party.name, "Flown out"))
+  expect outcome.rescued == flown_out.sum(party => party.crew.people)
 }
 
 test "in fair weather, with well flagged depots, a party's estimate comes true" (

@@ -114,18 +114,24 @@ fn could_hear(morning: Expedition, evening: Expedition, listener: Name, stamp: I
 
 // Each day, whatever a party has newly heard must have been within reach at its morning camp or
 // its evening one: in a depot's note, or with a party that was there too.
-test "news of a withdrawal never crosses open ice" (seed: Int, plans: List<(Stage, List<Task>)>) {
-  var trip = Expedition.new(seed)
+test "news of a withdrawal never crosses open ice" (
+  seed: Int,
+  ground: Ground,
+  plans: List<(Stage, List<Task>)>,
+) {
+  var trip = ground.expedition(seed)
   for (stage, tasks) in plans.first_items(4) {
-    trip.make(:act(:march(stage))) catch _ {}
+    trip.make(:act(:march(stage)), ground) catch _ {}
     if trip.leader().status != :out { break }
-    trip.make(:act(:bury(Parcel { days: 3, fuel: 3, flags: true }))) catch _ {}
-    trip.make(:split(2, tasks)) catch _ {}
+    trip.make(:act(:bury(Parcel { days: 3, fuel: 3, flags: true })), ground) catch _ {}
+    trip.make(:split(2, tasks), ground) catch _ {}
   }
 
   while not trip.parties_out().is_empty() {
     morning = copy trip
-    trip.pass_day(:march(if trip.day % 20 < 10 { 0 } else { 100 }))
+    trip.pass_day(
+      :march(if trip.day % 20 < 10 { ground.first_stage } else { ground.first_stage + 100 })
+    )
     for name, party in trip.parties {
       for stamp, withdrawal in party.knowledge.withdrawals {
         if withdrawal.taker == name or morning.party(name).knowledge.withdrawals.has(stamp) {
