@@ -32,6 +32,8 @@ pub type Step =
 
 // Chooses the next step, and strikes off the orders that it completes.
 pub fn next_step(edit orders: List<Order>, here: Situation) -> Step {
+  claim if result is :draw(goods) { goods.rations() <= max(here.crew.room(here.load), 0) }
+
   while orders.first() is some(first) {
     order = copy first
     if would_go_hungry(order, here) {

@@ -42,6 +42,8 @@ fn Expedition.pass_day(edit self, leaders_activity: Activity) {
 }
 
 fn Expedition.break_camp(edit self, leaders_activity: Activity) -> List<Plan> {
+  claim every plan in result { @is_formed(plan.name) }
+
   names = @parties_out()
   var plans = List<Plan>()
   for name in names {
@@ -157,6 +159,8 @@ fn Expedition.dine(edit self, name: Name, is_resting: Bool) {
 fn runs_out(had: Int, need: Int) -> Bool { 0 < had <= need }
 
 fn Expedition.rescue_if_due(edit self, name: Name) {
+  proved require @is_formed(name)
+
   if @party(name).crew.nights_stranded == 1 {
     @write_news(name, "Too weak to haul. Laid out the signal for the airplane.")
   }
@@ -177,10 +181,14 @@ fn Expedition.rescue_if_due(edit self, name: Name) {
 
 // Ends a party's journey wherever it is.
 fn Expedition.call_in(edit self, name: Name, reason: Str) {
+  proved require @is_formed(name)
+
   if @party(name).mile == 0 { @come_home(name) } else { @fly_out(name, reason) }
 }
 
 fn Expedition.fly_out(edit self, name: Name, reason: Str) {
+  proved require @is_formed(name)
+
   load = @load_of(name)
   @stores.lose(load, :sleds(name))
   @party(name).status = :rescued
@@ -188,6 +196,8 @@ fn Expedition.fly_out(edit self, name: Name, reason: Str) {
 }
 
 fn Expedition.come_home(edit self, name: Name) {
+  proved require @is_formed(name)
+
   load = @load_of(name)
   @stores.move(load, :sleds(name), :depot(hut))
   @party(name).status = :home

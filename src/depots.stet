@@ -121,10 +121,13 @@ fn Expedition.deposit(edit self, name: Name, goods: Supplies) {
 
 fn Expedition.withdraw(edit self, name: Name, goods: Supplies) {
   require @stock_within_reach(name).covers(goods)
-  require goods.rations() <= @party(name).crew.room(@load_of(name))
+  proved require @is_formed(name)
+  proved require goods.rations() <= @party(name).crew.room(@load_of(name))
 
   var wanted = goods
   for id in copy @party(name).found {
+    invariant @is_formed(name) and wanted.rations() <= @party(name).crew.room(@load_of(name))
+
     share = wanted.up_to(@stock_of(id))
     @stores.move(share, :depot(id), :sleds(name))
     wanted = wanted.minus(share)

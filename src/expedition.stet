@@ -26,6 +26,26 @@ pub type Expedition {
   stamps_used: Int = 0,
   pole_visit: PoleVisit? = none,  // The leader's first.
 }
+  claim @parties.get(:leader) is some(leader) and leader.status != :joined
+  // All twelve people are in some party.
+  claim @parties.values().sum(party => if party.status == :joined { 0 } else { party.crew.people })
+    == 12
+  // No sled is ever overloaded, and nothing is carried for a party that has no people.
+  claim every name: Name { is_hauled(@stores.at(:sleds(name)), @parties.get(name)) }
+  // Only a split or a join changes which parties there are.
+  claim every method except [party, split, join] { has_same_parties(old self, self) }
+
+spec fn has_same_parties(was: Expedition, now: Expedition) -> Bool {
+  every name: Name { now.is_formed(name) == was.is_formed(name) }
+}
+
+spec fn is_hauled(load: Supplies, hauler: Party?) -> Bool {
+  if hauler is some(party) and party.status != :joined {
+    load.food + load.fuel <= 50 * party.crew.people
+  } else {
+    load == nothing
+  }
+}
 
 const first_load = Supplies { food: 480, fuel: 120, flags: 10 }
 
@@ -41,6 +61,10 @@ pub fn Expedition.new(seed: Int) -> Expedition {
 
 fn Expedition.party(self, name: Name) -> edit Party {
   @parties.get(name) else panic("only a party that was formed is asked for")
+}
+
+spec fn Expedition.is_formed(self, name: Name) -> Bool {
+  @parties.get(name) is some(party) and party.status != :joined
 }
 
 fn Expedition.load_of(self, name: Name) -> Supplies { @stores.at(:sleds(name)) }

@@ -55,6 +55,8 @@ pub fn Expedition.get(edit self, name: Name, goods: Supplies) {
 }
 
 fn Expedition.hand_over(edit self, goods: Supplies, from: Name, to: Name) {
+  proved require @is_formed(to)
+
   @check_carried(from, goods)
   @check_room(to, goods)
   @stores.move(goods, :sleds(from), :sleds(to))
@@ -66,8 +68,9 @@ pub fn Expedition.join(edit self, name: Name) {
   @check_in_camp(name)
   var company = @parties_in_camp()
   company.push_unique(name)  // It may have been at home.
+  load = @load_of(name)
   @party(:leader).crew = @leader().crew.joined_by(@party(name).crew)
-  @stores.move(@load_of(name), :sleds(name), :sleds(:leader))
+  @stores.move(load, :sleds(name), :sleds(:leader))
   @party(name).status = :joined
   @party(name).orders.clear()
   @write(:leader, "Took in {name.title()}. We are {@leader().crew.people}.")
@@ -94,6 +97,8 @@ fn Expedition.check_in_camp(self, name: Name) {
 
 // Does the party's work in camp, and returns how it will spend the day.
 fn Expedition.follow_orders(edit self, name: Name) -> Activity {
+  proved require @is_formed(name)
+
   loop {
     here = @situation(name)
     match conduct.next_step(edit @party(name).orders, here) {
