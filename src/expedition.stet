@@ -34,6 +34,10 @@ pub type Expedition {
   claim every name: Name { is_hauled(@stores.at(:sleds(name)), @parties.get(name)) }
   // Only a split or a join changes which parties there are.
   claim every method except [party, split, join] { has_same_parties(old self, self) }
+  // Whatever is refused changes nothing.
+  claim every pub method {
+    if fails { identical(self, old self) }
+  }
 
 spec fn has_same_parties(was: Expedition, now: Expedition) -> Bool {
   every name: Name { now.is_formed(name) == was.is_formed(name) }

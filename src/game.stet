@@ -15,6 +15,9 @@ pub fn status(trip: Expedition) -> List<Text> {
 }
 
 pub fn answer(edit trip: Expedition, line: Str) -> List<Text> {
+  // Only a command that's carried out changes anything.
+  claim identical(trip, old trip) or obey returned _
+
   obey(edit trip, commands.parse(line)) catch e {
     match e {
       NotUnderstood(problem) => [problem.hint]
@@ -24,6 +27,8 @@ pub fn answer(edit trip: Expedition, line: Str) -> List<Text> {
 }
 
 fn obey(edit trip: Expedition, command: Command) -> List<Text> {
+  claim if fails { identical(trip, old trip) }
+
   entries_seen = trip.leader().diary.size
   match command {
     :look => return status(trip) + screens.trail(trip.leader())
