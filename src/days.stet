@@ -19,21 +19,53 @@ const blizzard_remarks: List<Text> = [
 type Plan { name: Name, activity: Activity, mile: Mile, days_searched: Count }
 
 fn Expedition.pass_day(edit self, leaders_activity: Activity) {
+  claim news_goes_on_foot(old self, self)
+
   plans = @break_camp(leaders_activity)
   @day += 1
   @leak_fuel()
+  marches = @set_out(plans)
+  spec morning = self
+  prove news_stays_in_camp(old self, morning) and has_same_parties(old self, morning)
+  for at, mile in trail.walk(marches) {
+    invariant nobody_learned(morning, self) and has_same_parties(morning, self)
+
+    @arrive(plans[at].name, mile)
+  }
+
+  spec evening = self
+  @make_camp(plans)
+  proof news_through_a_day(old self, morning, evening, self)
+}
+
+// Sends the searchers out, and returns how far each party would march if it met nobody.
+fn Expedition.set_out(edit self, plans: [Plan]) -> List<March> {
   var marches = List<March>()
   for plan in plans {
+    invariant news_stays_in_camp(old self, self) and has_same_parties(old self, self)
+
     if plan.activity == :search { @search_for_a_day(plan.name) }
     marches.push(March { from: plan.mile, to: @days_march(plan.name, plan.activity) })
   }
 
-  for at, mile in trail.walk(marches) { @arrive(plans[at].name, mile) }
-  for plan in plans { @dine(plan.name, not @has_worked(plan)) }
+  marches
+}
+
+fn Expedition.make_camp(edit self, plans: [Plan]) {
+  proved require every plan in plans { @is_formed(plan.name) }
+
+  for plan in plans {
+    invariant news_stays_in_camp(old self, self) and has_same_parties(old self, self)
+
+    @dine(plan.name, not @has_worked(plan))
+  }
+
   @greet_newcomers(plans)
   names = plans.map(plan => plan.name)
   @exchange_news(names)
   for plan in plans {
+    invariant news_stays_in_camp(old self, self) and has_same_parties(old self, self)
+
     if @has_worked(plan) { @write_if_missing(plan.name) }
     @rescue_if_due(plan.name)
   }
@@ -100,6 +132,8 @@ fn Expedition.is_stormbound(edit self, name: Name) -> Bool {
 }
 
 fn Expedition.arrive(edit self, name: Name, mile: Mile) {
+  claim nobody_learned(old self, self)
+
   from = @party(name).mile
   if mile == from { return }
   if @party(name).days_searched > 0 and @party(name).is_missing_a_depot() {
@@ -123,6 +157,8 @@ table border_remark(entered: route.Region, is_outward: Bool) -> Str {
 }
 
 fn Expedition.fall_in_crevasse(edit self, name: Name) {
+  claim nobody_learned(old self, self)
+
   spilled = Supplies { food: @load_of(name).food / 12 }
   @stores.lose(spilled, :sleds(name))
   @write_news(
@@ -132,6 +168,8 @@ fn Expedition.fall_in_crevasse(edit self, name: Name) {
 }
 
 fn Expedition.reach_pole(edit self, name: Name) {
+  claim nobody_learned(old self, self)
+
   people = @party(name).crew.people
   @write_news(name, "THE POLE. {people} of us stood on it, and every way from here is north.")
   if name == :leader and @pole_visit is none { @pole_visit = PoleVisit { day: @day, people } }

@@ -61,6 +61,7 @@ fn Expedition.find_depot(edit self, name: Name, id: DepotId) {
 }
 
 fn Expedition.count_and_leave_note(edit self, name: Name, id: DepotId) {
+  proved require @is_at(name, id)
   claim only_one_heard(old self, self, name)
 
   stamp = @next_stamp()

@@ -6,7 +6,7 @@ import ./crew { Crew, Name }
 import ./diary { Entry }
 import ./estimate { Forecast }
 import ./ice { Ice }
-import ./knowledge { Knowledge, Record, Report, Stamp, Withdrawal }
+import ./knowledge { Knowledge, News, Record, Report, Stamp, Withdrawal }
 import ./orders { Order }
 import ./party { Party }
 import ./route { Mile }
@@ -34,6 +34,22 @@ pub type Expedition {
   claim every name: Name { is_hauled(@stores.at(:sleds(name)), @parties.get(name)) }
   // Only a split or a join changes which parties there are.
   claim every method except [party, split, join] { has_same_parties(old self, self) }
+  // News leaves a camp only with a party that marches. `pass_day` has the rule for that, and the
+  // other exceptions are `arrive`, which it calls, and the methods that call it.
+  claim every method except [
+    party,
+    arrive,
+    pass_day,
+    wait_for_the_others,
+    march_until_news,
+    stay_until_news,
+    march,
+    wait,
+    search,
+    act,
+    go_home,
+    end_journey,
+  ] { news_stays_in_camp(old self, self) }
   // Whatever is refused changes nothing.
   claim every pub method {
     if fails { identical(self, old self) }
@@ -73,9 +89,17 @@ spec fn Expedition.is_formed(self, name: Name) -> Bool {
 
 fn Expedition.load_of(self, name: Name) -> Supplies { @stores.at(:sleds(name)) }
 
-fn Expedition.write(edit self, name: Name, text: Str) { @party(name).write(@day, text) }
+fn Expedition.write(edit self, name: Name, text: Str) {
+  claim nobody_learned(old self, self)
 
-fn Expedition.write_news(edit self, name: Name, text: Str) { @party(name).write_news(@day, text) }
+  @party(name).write(@day, text)
+}
+
+fn Expedition.write_news(edit self, name: Name, text: Str) {
+  claim nobody_learned(old self, self)
+
+  @party(name).write_news(@day, text)
+}
 
 fn Expedition.parties_out(self) -> List<Name> {
   @parties.keys().filter(name => @party(name).status == :out)

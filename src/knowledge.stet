@@ -41,6 +41,26 @@ pub type Knowledge {
   pub readonly withdrawals: Map<Stamp, Withdrawal> = Map(),
 }
 
+// Anything that could give a withdrawal away: the withdrawal itself, a depot's count or a load.
+pub spec type News = withdrawal(Stamp, Withdrawal) | count(DepotId, Record) | report(Name, Report)
+
+// Where it was seen at first hand.
+pub spec fn News.mile(self) -> Int {
+  match self {
+    :withdrawal(_, withdrawal) => withdrawal.mile
+    :count(_, record) => record.mile
+    :report(_, report) => report.mile
+  }
+}
+
+pub spec fn Knowledge.holds(self, news: News) -> Bool {
+  match news {
+    :withdrawal(stamp, withdrawal) => @withdrawals.get(stamp) == withdrawal
+    :count(id, record) => @depots.get(id) == record
+    :report(name, report) => @parties.get(name) == report
+  }
+}
+
 pub fn Knowledge.new() -> Knowledge { Knowledge {} }
 
 pub fn Knowledge.record_depot(edit self, id: DepotId, record: Record) { @depots[id] = record }
@@ -55,6 +75,10 @@ pub fn Knowledge.record_withdrawal(edit self, stamp: Stamp, withdrawal: Withdraw
 pub fn Knowledge.learn(edit self, other: Knowledge) {
   claim every stamp: Stamp {
     @withdrawals.has(stamp) == ((old @withdrawals).has(stamp) or other.withdrawals.has(stamp))
+  }
+
+  claim every news: News {
+    if @holds(news) { (old self).holds(news) or other.holds(news) }
   }
 
   for id, record in other.depots {

@@ -12,6 +12,10 @@ spec fn Expedition.has_heard(self, name: Name, stamp: Stamp) -> Bool {
   @parties.get(name) is some(party) and party.knowledge.withdrawals.has(stamp)
 }
 
+spec fn Expedition.is_at(self, name: Name, id: Int) -> Bool {
+  0 <= id < @depots.size and @mile_of(name) == @depots[id].mile
+}
+
 spec fn Expedition.has_no_depot(self, name: Name) -> Bool {
   every id in 0..@depots.size { @mile_of(name) != @depots[id].mile }
 }
@@ -38,6 +42,66 @@ spec fn cut_off_heard_nothing(was: Expedition, now: Expedition) -> Bool {
   nothing_moved(was, now) and every name: Name {
     if was.is_cut_off(name) { heard_nothing(was, now, name) }
   }
+}
+
+// It didn't happen at this mile, and no party or note there has it.
+spec fn Expedition.is_unknown_at(self, mile: Int, news: News) -> Bool {
+  news.mile() != mile
+    and (every name: Name {
+      if @parties.get(name) is some(party) and party.mile == mile {
+        not party.knowledge.holds(news)
+      }
+    })
+    and (every depot in @depots {
+      if depot.mile == mile { not depot.note.holds(news) }
+    })
+}
+
+spec fn news_stays_in_camp(was: Expedition, now: Expedition) -> Bool {
+  (every name: Name {
+    if now.is_formed(name) == was.is_formed(name) { now.mile_of(name) == was.mile_of(name) }
+  })
+    and (every mile: Mile {
+      every news: News {
+        if was.is_unknown_at(mile, news) { now.is_unknown_at(mile, news) }
+      }
+    })
+}
+
+// News comes to a mile only with a party that has walked there from a camp where it was known.
+spec fn news_goes_on_foot(was: Expedition, now: Expedition) -> Bool {
+  every mile: Mile {
+    every news: News {
+      is_out_of_reach = was.is_unknown_at(mile, news) and every name: Name {
+        if now.mile_of(name) == mile {
+          was.mile_of(name) is some(camp) and was.is_unknown_at(camp, news)
+        }
+      }
+
+      if is_out_of_reach { now.is_unknown_at(mile, news) }
+    }
+  }
+}
+
+spec fn nobody_learned(was: Expedition, now: Expedition) -> Bool {
+  identical(now.depots, was.depots) and every name: Name {
+    if now.parties.get(name) is some(party) {
+      was.parties.get(name) is some(earlier) and identical(party.knowledge, earlier.knowledge)
+    }
+  }
+}
+
+proof fn news_through_a_day(
+  dawn: Expedition,
+  morning: Expedition,
+  evening: Expedition,
+  night: Expedition,
+) {
+  require news_stays_in_camp(dawn, morning), has_same_parties(dawn, morning)
+  require nobody_learned(morning, evening)
+  require news_stays_in_camp(evening, night), has_same_parties(evening, night)
+
+  claim news_goes_on_foot(dawn, night)
 }
 
 // Brings these parties up to date with themselves, their company and the depots at their camps.
@@ -107,6 +171,7 @@ fn Expedition.meet(edit self, listener: Name, teller: Name) {
 }
 
 fn Expedition.read_note(edit self, name: Name, id: DepotId) {
+  proved require @is_at(name, id)
   claim only_one_heard(old self, self, name)
 
   note = copy @depots[id].note

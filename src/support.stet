@@ -100,6 +100,8 @@ fn Expedition.follow_orders(edit self, name: Name) -> Activity {
   proved require @is_formed(name)
 
   loop {
+    invariant news_stays_in_camp(old self, self) and has_same_parties(old self, self)
+
     here = @situation(name)
     match conduct.next_step(edit @party(name).orders, here) {
       :bury(goods) => @deposit(name, goods)
