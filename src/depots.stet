@@ -54,6 +54,7 @@ fn Expedition.visit_depots(edit self, name: Name) {
 }
 
 fn Expedition.find_depot(edit self, name: Name, id: DepotId) {
+  proved require @is_at(name, id)
   claim only_one_heard(old self, self, name)
 
   @party(name).found.push(id)
@@ -102,6 +103,9 @@ fn Expedition.write_if_missing(edit self, name: Name) {
 }
 
 fn Expedition.stock_within_reach(self, name: Name) -> Supplies {
+  claim result.food == @party(name).found.sum(id => @stock_of(id).food)
+  claim result.fuel == @party(name).found.sum(id => @stock_of(id).fuel)
+
   var stock = nothing
   for id in @party(name).found { stock = stock.plus(@stock_of(id)) }
   stock
@@ -111,8 +115,8 @@ fn Expedition.stock_within_reach(self, name: Name) -> Supplies {
 fn Expedition.deposit(edit self, name: Name, goods: Supplies) {
   is_new = @party(name).found.is_empty()
   if is_new {
-    @party(name).found.push(@depots.size)
     @depots.push(Depot { mile: @party(name).mile, laid_on: @day })
+    @party(name).found.push(@depots.size - 1)
   }
 
   @stores.move(goods, :sleds(name), :depot(@party(name).found[0]))

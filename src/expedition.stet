@@ -32,6 +32,10 @@ pub type Expedition {
     == 12
   // No sled is ever overloaded, and nothing is carried for a party that has no people.
   claim every name: Name { is_hauled(@stores.at(:sleds(name)), @parties.get(name)) }
+  // A party has its hands only on depots at its own camp.
+  claim every _, party in @parties {
+    every id in party.found { id < @depots.size and @depots[id].mile == party.mile }
+  }
   // Only a split or a join changes which parties there are.
   claim every method except [party, split, join] { has_same_parties(old self, self) }
   // News leaves a camp only with a party that marches. `pass_day` has the rule for that, and the

@@ -86,6 +86,81 @@ test "the player can't tell that a distant party has emptied a depot, until reac
   expect game.answer(edit honest, "home") != game.answer(edit greedy, "home")
 }
 
+// Empties the depot of rations, and forges its note, without any party's knowing.
+fn Expedition.rob(edit self, id: DepotId) {
+  goods = Supplies { ..@stock_of(id), flags: 0 }
+  @stores.lose(goods, :depot(id))
+  theft = Withdrawal { day: @day, taker: :evensen, mile: @depots[id].mile, goods }
+  @depots[id].note.record_withdrawal(-1, theft)
+}
+
+test "a support party trusts its record of a depot that has been emptied" {
+  var honest = Expedition.new(calm_seed)
+  for mile in [48, 96] {
+    honest.march(mile)
+    honest.bury(Supplies { food: 100, fuel: 25, flags: 4 })
+  }
+
+  name = honest.split(4)
+  honest.get(name, honest.load_of(name))
+  var robbed = copy honest
+  robbed.rob(1)
+  honest.wait(1)
+  robbed.wait(1)
+  expect honest.has_written(name, "Took 24 food") and robbed.party(name) == honest.party(name)
+}
+
+// A party that calls at a depot leaves a new note, so an unchanged note means that nobody called.
+test "no party can tell what has happened at a depot until someone calls there" (
+  seed: Int,
+  ground: Ground,
+  moves: List<Move>,
+) {
+  var trip = ground.expedition(seed)
+  for move in moves {
+    if trip.leader().status != :out { break }
+    var robbed = copy trip
+    trip.make(move, ground) catch _ {}
+    for id in 0..robbed.depots.size {
+      if robbed.depots[id].note == trip.depots[id].note and not trip.leader().found.has(id) {
+        robbed.rob(id)
+      }
+    }
+
+    robbed.make(move, ground) catch _ {}
+    expect robbed.parties == trip.parties
+  }
+}
+
+test "nothing that's typed in camp shows what has happened elsewhere" (
+  seed: Int,
+  ground: Ground,
+  moves: List<Move>,
+) {
+  var trip = ground.expedition(seed)
+  for move in moves {
+    if trip.leader().status == :out {
+      trip.make(move, ground) catch _ {}
+    }
+  }
+
+  if trip.leader().status != :out { return }
+  var other = copy trip
+  for id, depot in trip.depots {
+    if depot.mile != trip.leader().mile { other.rob(id) }
+  }
+
+  for name in trip.parties_out() {
+    if trip.party(name).mile != trip.leader().mile { other.fly_out(name, "") }
+  }
+
+  asking = "look/depots/parties/estimate/estimate pole/estimate aldous/estimate brandt"
+  doing = "take 1 food/take all/get aldous 1 food/tell brandt wait/join corrie/bury 1 fuel/split 2"
+  for line in "{asking}/{doing}/{asking}/diary".split('/') {
+    expect game.answer(edit trip, line) == game.answer(edit other, line)
+  }
+}
+
 // Follows a withdrawal through one day, from the parties' positions alone. At each end of the day,
 // it spreads among all the parties and notes at a mile.
 fn could_hear(morning: Expedition, evening: Expedition, listener: Name, stamp: Int) -> Bool {

@@ -118,6 +118,11 @@ fn Expedition.follow_orders(edit self, name: Name) -> Activity {
 }
 
 fn Expedition.situation(self, name: Name) -> Situation {
+  // A support party sees the true stock only of the depots that it has found at this camp.
+  claim result.depots == @party(name).knowledge.depots.values()
+  claim result.is_missing_a_depot == @party(name).is_missing_a_depot()
+  claim result.stock == @stock_within_reach(name)
+
   party = @party(name)
   Situation {
     crew: party.crew,
