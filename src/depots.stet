@@ -3,7 +3,7 @@ part of expedition
 
 // The ice carries a depot sideways off the trail, so it stays level with its mile.
 // Its note holds all that was known to the parties that have called there.
-type Depot { mile: Mile, laid_on: Int, note: Knowledge = Knowledge.new() }
+type Depot { mile: Mile, laid_on: Count, note: Knowledge = Knowledge.new() }
 
 fn Expedition.stock_of(self, id: DepotId) -> Supplies { @stores.at(:depot(id)) }
 
@@ -14,8 +14,29 @@ fn Expedition.drift_for(self, name: Name, id: DepotId) -> Int {
 }
 
 fn Expedition.can_find(self, name: Name, id: DepotId, days_searched: Count) -> Bool {
+  claim if days_searched * 500 >= @drift_for(name, id) { result }
+  claim if days_searched * 500 >= @day * 75 { result }
+
   weather = @ice.weather(@day, route.region_at(@depots[id].mile))
   search.is_found(@drift_for(name, id), @stock_of(id).flags, weather, days_searched)
+}
+
+// The two expeditions are alike in their ice and in what the party knows.
+pub proof fn flags_never_hide_a_depot(
+  few: Expedition,
+  many: Expedition,
+  name: Name,
+  id: DepotId,
+  days: Count,
+) {
+  require few.ice == many.ice, few.day == many.day, identical(few.depots, many.depots)
+  require identical(few.parties.get(name), many.parties.get(name)), few.is_at(name, id)
+  require few.stock_of(id).flags <= many.stock_of(id).flags
+
+  claim if few.can_find(name, id, days) returns true
+      and many.can_find(name, id, days) returns is_found {
+    is_found
+  }
 }
 
 // Cuts a march short where the party catches sight of a depot that it has no record of.
@@ -32,30 +53,65 @@ fn Expedition.first_strange_depot(self, name: Name, to: Mile) -> Mile {
   stop
 }
 
-// Finds the depots that are within the party's reach. At each that it has found here, it reads the
-// note, counts the stock, and leaves a new note.
+// Finds the depots that are within the party's reach.
 fn Expedition.visit_depots(edit self, name: Name) {
   claim only_one_heard(old self, self, name)
   claim if (old self).has_no_depot(name) { heard_nothing(old self, self, name) }
+  claim @has_missed_nothing(name)
 
   for id in 0..@depots.size {
     invariant only_one_heard(old self, self, name)
     invariant if (old self).has_no_depot(name) { heard_nothing(old self, self, name) }
+    invariant every earlier in 0..id { @has_not_missed(name, earlier) }
 
-    if @depots[id].mile != @party(name).mile { continue }
-    if not @party(name).found.has(id) {
-      if not @can_find(name, id, @party(name).days_searched) { continue }
-      @find_depot(name, id)
-    }
-
-    @read_note(name, id)
-    @count_and_leave_note(name, id)
+    if @depots[id].mile == @party(name).mile { @visit_depot(name, id) }
   }
+}
+
+// If the party finds the depot, it reads the note, counts the stock, and leaves a new note.
+fn Expedition.visit_depot(edit self, name: Name, id: DepotId) {
+  proved require @is_at(name, id)
+  spec was = old self
+  claim only_one_heard(was, self, name)
+  claim @has_found(name, id)
+    == (was.has_found(name, id) or was.can_find(name, id, was.party(name).days_searched))
+
+  // Finding a depot fixes its position afresh, and one that isn't found gives nothing away.
+  claim if @has_found(name, id) { @drift_for(name, id) == 0 } else { identical(self, was) }
+
+  if not @party(name).found.has(id) {
+    if not @can_find(name, id, @party(name).days_searched) { return }
+    @find_depot(name, id)
+  }
+
+  @read_note(name, id)
+  @count_and_leave_note(name, id)
+}
+
+spec fn Expedition.has_found(self, name: Name, id: Int) -> Bool {
+  @parties.get(name) is some(party) and party.found.has(id)
+}
+
+spec fn Expedition.days_searched(self, name: Name) -> Int {
+  @parties.get(name)?.days_searched else 0
+}
+
+// No ice moves more than 75 yards a day, and a day's search covers 500.
+spec fn Expedition.has_outsearched_the_drift(self, name: Name) -> Bool {
+  @days_searched(name) * 500 >= @day * 75
+}
+
+spec fn Expedition.has_not_missed(self, name: Name, id: Int) -> Bool {
+  if @is_at(name, id) and @has_outsearched_the_drift(name) { @has_found(name, id) }
+}
+
+spec fn Expedition.has_missed_nothing(self, name: Name) -> Bool {
+  every id in 0..@depots.size { @has_not_missed(name, id) }
 }
 
 fn Expedition.find_depot(edit self, name: Name, id: DepotId) {
   proved require @is_at(name, id)
-  claim only_one_heard(old self, self, name)
+  claim only_one_heard(old self, self, name) and @has_found(name, id)
 
   @party(name).found.push(id)
   if id != hut { @write_news(name, @finding_remark(name, id)) }
@@ -64,6 +120,7 @@ fn Expedition.find_depot(edit self, name: Name, id: DepotId) {
 fn Expedition.count_and_leave_note(edit self, name: Name, id: DepotId) {
   proved require @is_at(name, id)
   claim only_one_heard(old self, self, name)
+  claim @party(name).knowledge.depots.get(id)?.day == @day
 
   stamp = @next_stamp()
   record = Record { mile: @depots[id].mile, stock: @stock_of(id), day: @day, stamp }
@@ -80,6 +137,11 @@ fn Expedition.finding_remark(self, name: Name, id: DepotId) -> Text {
 }
 
 fn Expedition.search_for_a_day(edit self, name: Name) {
+  spec was = (old self).party(name)
+  spec is_blizzard = (old @ice).weather(old @day, route.region_at(was.mile)) == :blizzard
+  claim @party(name).days_searched
+    == was.days_searched + if is_blizzard or was.crew.strength == 0 { 0 } else { 1 }
+
   if not @is_stormbound(name) and not @party(name).crew.is_stranded() {
     @party(name).days_searched += 1
   }

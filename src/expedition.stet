@@ -19,7 +19,7 @@ pub data PoleVisit { day: Int, people: Int }
 
 pub type Expedition {
   ice: Ice,
-  pub readonly day: Int = 0,
+  pub readonly day: Count = 0,
   stores: Stores,
   parties: Map<Name, Party>,
   depots: List<Depot> = [Depot { mile: 0, laid_on: 0 }],

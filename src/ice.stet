@@ -30,6 +30,8 @@ pub fn Ice.has_crevasse(self, day: Int, mile: Mile) -> Bool {
 
 // In yards. Each twenty miles of ice keeps to one speed, from half the usual to half as much again.
 pub fn Ice.drift_per_day(self, mile: Mile) -> Int {
+  claim 0 <= result <= 75
+
   if mile == 0 { return 0 }  // The hut is on rock.
   route.region_at(mile).drift * (50 + @roll(:drift, 0, mile / 20, 101)) / 100
 }

@@ -9,7 +9,7 @@ import ./supplies { Count, Supplies }
 pub type Stamp = Int
 
 // A depot as it was last seen. Whoever counted its stock also fixed its position that day.
-pub data Record { mile: Mile, stock: Supplies, day: Int, stamp: Stamp = 0 }
+pub data Record { mile: Mile, stock: Supplies, day: Count, stamp: Stamp = 0 }
 
 pub fn Record.is_stocked_at(self, mile: Mile) -> Bool { @mile == mile and @stock.rations() > 0 }
 

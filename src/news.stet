@@ -28,6 +28,15 @@ spec fn nothing_moved(was: Expedition, now: Expedition) -> Bool {
   now.depots.size == was.depots.size
     and (every id in 0..now.depots.size { now.depots[id].mile == was.depots[id].mile })
     and (every name: Name { now.mile_of(name) == was.mile_of(name) })
+    and (every name: Name {
+      now.parties.get(name)?.status == was.parties.get(name)?.status
+    })
+    and (every name: Name { now.days_searched(name) == was.days_searched(name) })
+    and (every name: Name {
+      every id: DepotId {
+        if was.has_found(name, id) { now.has_found(name, id) }
+      }
+    })
 }
 
 spec fn heard_nothing(was: Expedition, now: Expedition, name: Name) -> Bool {
@@ -108,6 +117,7 @@ proof fn news_through_a_day(
 fn Expedition.exchange_news(edit self, names: [Name]) {
   // A party with no company and no depot at its mile hears of no withdrawal.
   claim cut_off_heard_nothing(old self, self)
+  claim every name in names { @has_missed_nothing(name) }
 
   for name in names {
     invariant cut_off_heard_nothing(old self, self)
@@ -116,14 +126,22 @@ fn Expedition.exchange_news(edit self, names: [Name]) {
   }
 
   // What one party finds or reads in the first round reaches its company in the second.
-  for _ in 0..2 {
-    invariant cut_off_heard_nothing(old self, self)
+  for round in 0..2 {
+    invariant cut_off_heard_nothing(old self, self) and news_stays_in_camp(old self, self)
+    invariant has_same_parties(old self, self)
+    invariant round == 0 or every name in names { @has_missed_nothing(name) }
 
     for listener in names {
       for teller in names { @meet(listener, teller) }
     }
 
-    for name in names { @visit_depots(name) }
+    for at, name in names {
+      invariant cut_off_heard_nothing(old self, self) and news_stays_in_camp(old self, self)
+      invariant has_same_parties(old self, self)
+      invariant every earlier in names[..at] { @has_missed_nothing(earlier) }
+
+      @visit_depots(name)
+    }
   }
 }
 

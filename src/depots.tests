@@ -1,0 +1,72 @@
+import ./game
+
+// On the Barrier or the Glacier, and near enough that the rations outlast the search.
+type Site = Int where 1 <= it <= 135
+type Absence = Int where 1 <= it <= 14
+
+// Lays a depot, spends some days a mile beyond it, and comes back. Returns the day it was last
+// seen.
+fn Expedition.lay_and_return(edit self, site: Site, flags: Count, absence: Absence) -> Int {
+  @trek(site)
+  @bury(Supplies { food: 1, flags })
+  @trek(site + 1)
+  seen_on = @day - 1  // A blizzard may have kept the party beside the depot.
+  @wait(absence)
+  @trek(site)
+  seen_on
+}
+
+// The rule as the game's help gives it.
+fn day_of_finding(ice: Ice, site: Site, flags: Int, seen_on: Int, back_on: Int) -> Int {
+  var day = back_on, swept = 0
+  loop {
+    weather = ice.weather(day, if site < 120 { :barrier } else { :glacier })
+    if day > back_on and weather != :blizzard { swept += 500 }
+    sight = (250 + 350 * flags) / match weather {
+      :clear => 1
+      :haze => 2
+      :blizzard => 4
+    }
+
+    if (day - seen_on) * ice.drift_per_day(site) <= sight + swept { return day }
+    day += 1
+  }
+}
+
+test "a search ends on the day that the help says, and never later for another flag" (
+  seed: Int,
+  site: Site,
+  absence: Absence,
+) {
+  var with_fewer_flags = route.last_day
+  for flags in 0..=2 {
+    var trip = Expedition.new(seed)
+    seen_on = trip.lay_and_return(site, flags, absence)
+    back_on = trip.day
+    if trip.leader().found.is_empty() { _ = game.answer(edit trip, "search 30") }
+    expect trip.leader().found == [1] and trip.day <= with_fewer_flags
+    expect trip.day == day_of_finding(trip.ice, site, flags, seen_on, back_on)
+    with_fewer_flags = trip.day
+  }
+}
+
+test "a search goes on from day to day, and starts afresh at another camp" {
+  var trip = Expedition.new(calm_seed)
+  trip.march(12)
+  trip.search(1)
+  trip.search(2)
+  expect trip.leader().days_searched == 3
+  trip.march(13)
+  expect trip.leader().days_searched == 0
+}
+
+test "a flag stops a march at a depot that the party would have passed unseen" {
+  flags = each(0, 3)
+  var trip = Expedition.new(calm_seed)
+  name = trip.split(4)
+  trip.give(name, Supplies { flags: 3 })
+  trip.tell(name, [:march(42), :bury(Supplies { food: 80, flags }), :march(200)])
+  trip.wait(30)
+  trip.march(60)
+  expect trip.leader().mile == if flags > 0 { 42 } else { 60 }
+}
