@@ -20,6 +20,11 @@ type Plan { name: Name, activity: Activity, mile: Mile, days_searched: Count }
 
 fn Expedition.pass_day(edit self, leaders_activity: Activity) {
   claim news_goes_on_foot(old self, self)
+  claim @day == old @day + 1
+  claim if old @day < route.last_day { @is_in_season() }
+  claim every name: Name {
+    if @is_out(name) { @has_missed_nothing(name) }
+  }
 
   plans = @break_camp(leaders_activity)
   @day += 1
@@ -29,6 +34,7 @@ fn Expedition.pass_day(edit self, leaders_activity: Activity) {
   prove news_stays_in_camp(old self, morning) and has_same_parties(old self, morning)
   for at, mile in trail.walk(marches) {
     invariant nobody_learned(morning, self) and has_same_parties(morning, self)
+    invariant nobody_set_out(morning, self)
 
     @arrive(plans[at].name, mile)
   }
@@ -53,6 +59,10 @@ fn Expedition.set_out(edit self, plans: [Plan]) -> List<March> {
 
 fn Expedition.make_camp(edit self, plans: [Plan]) {
   proved require every plan in plans { @is_formed(plan.name) }
+  claim every plan in plans { @has_missed_nothing(plan.name) }
+  claim if @day >= route.last_day {
+    every plan in plans { not @is_out(plan.name) }
+  }
 
   for plan in plans {
     invariant news_stays_in_camp(old self, self) and has_same_parties(old self, self)
@@ -63,8 +73,11 @@ fn Expedition.make_camp(edit self, plans: [Plan]) {
   @greet_newcomers(plans)
   names = plans.map(plan => plan.name)
   @exchange_news(names)
-  for plan in plans {
+  for at, plan in plans {
     invariant news_stays_in_camp(old self, self) and has_same_parties(old self, self)
+    invariant if @day >= route.last_day {
+      every earlier in plans[..at] { not @is_out(earlier.name) }
+    }
 
     if @has_worked(plan) { @write_if_missing(plan.name) }
     @rescue_if_due(plan.name)
@@ -75,10 +88,18 @@ fn Expedition.make_camp(edit self, plans: [Plan]) {
 
 fn Expedition.break_camp(edit self, leaders_activity: Activity) -> List<Plan> {
   claim every plan in result { @is_formed(plan.name) }
+  claim every name: Name {
+    if @is_out(name) { result.any(plan => plan.name == name) }
+  }
 
   names = @parties_out()
   var plans = List<Plan>()
-  for name in names {
+  for at, name in names {
+    invariant nobody_set_out(old self, self)
+    invariant every earlier in names[..at] {
+      if @is_out(earlier) { plans.any(plan => plan.name == earlier) }
+    }
+
     activity = if name == :leader { leaders_activity } else { @follow_orders(name) }
     party = @party(name)
     if party.status == :out {
@@ -108,7 +129,13 @@ fn Expedition.greet_newcomers(edit self, plans: [Plan]) {
 
 // Once the leader is off the ice, the others have to finish without further orders.
 fn Expedition.wait_for_the_others(edit self) {
-  while @leader().status != :out and not @parties_out().is_empty() { @pass_day(:rest) }
+  claim if (old self).is_in_season() { @is_under_way() or @is_over() }
+
+  while @leader().status != :out and not @parties_out().is_empty() {
+    invariant if (old self).is_in_season() { @is_in_season() }
+
+    @pass_day(:rest)
+  }
 }
 
 // Where the party can get to today.
@@ -198,6 +225,7 @@ fn runs_out(had: Int, need: Int) -> Bool { 0 < had <= need }
 
 fn Expedition.rescue_if_due(edit self, name: Name) {
   proved require @is_formed(name)
+  claim if @day >= route.last_day { not @is_out(name) }
 
   if @party(name).crew.nights_stranded == 1 {
     @write_news(name, "Too weak to haul. Laid out the signal for the airplane.")

@@ -54,6 +54,12 @@ pub type Expedition {
     go_home,
     end_journey,
   ] { news_stays_in_camp(old self, self) }
+  // After each command, either the leader is still out before the ship sails, or nobody is.
+  claim every pub method {
+    if (old self).is_under_way() { @is_under_way() or @is_over() }
+  }
+  // Only the leader can send a party out.
+  claim every method except [party, split, tell, give] { nobody_set_out(old self, self) }
   // Whatever is refused changes nothing.
   claim every pub method {
     if fails { identical(self, old self) }
@@ -62,6 +68,22 @@ pub type Expedition {
 spec fn has_same_parties(was: Expedition, now: Expedition) -> Bool {
   every name: Name { now.is_formed(name) == was.is_formed(name) }
 }
+
+spec fn Expedition.is_out(self, name: Name) -> Bool { @parties.get(name)?.status == :out }
+
+spec fn nobody_set_out(was: Expedition, now: Expedition) -> Bool {
+  every name: Name {
+    if now.is_out(name) { was.is_out(name) }
+  }
+}
+
+pub spec fn Expedition.is_under_way(self) -> Bool { @is_out(:leader) and @day < route.last_day }
+
+pub spec fn Expedition.is_over(self) -> Bool {
+  @day <= route.last_day and every name: Name { not @is_out(name) }
+}
+
+spec fn Expedition.is_in_season(self) -> Bool { @day < route.last_day or @is_over() }
 
 spec fn is_hauled(load: Supplies, hauler: Party?) -> Bool {
   if hauler is some(party) and party.status != :joined {
@@ -74,6 +96,8 @@ spec fn is_hauled(load: Supplies, hauler: Party?) -> Bool {
 const first_load = Supplies { food: 480, fuel: 120, flags: 10 }
 
 pub fn Expedition.new(seed: Int) -> Expedition {
+  claim result.is_under_way()
+
   var goods = Stores.new()
   goods.move(first_load, :depot(hut), :sleds(:leader))
   leader = Party { name: :leader, crew: Crew { people: crew.everyone } }
@@ -106,6 +130,8 @@ fn Expedition.write_news(edit self, name: Name, text: Str) {
 }
 
 fn Expedition.parties_out(self) -> List<Name> {
+  claim every name: Name { result.has(name) == @is_out(name) }
+
   @parties.keys().filter(name => @party(name).status == :out)
 }
 
@@ -157,6 +183,7 @@ pub data Outcome { pole_visit: PoleVisit?, rescued: Int, diary: List<Entry>, acc
 // The whole story, which can't be had while anyone is still out.
 pub fn Expedition.outcome(self) -> Outcome? {
   claim (result is none) == @parties.any((_, party) => party.status == :out)
+  claim if @is_over() { result is not none }
   claim if result is some(outcome) { outcome.accounts.total() == stores.landed }
 
   // The merged diary has every party's entries, once each, in order of days.

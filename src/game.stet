@@ -17,6 +17,7 @@ pub fn status(trip: Expedition) -> List<Text> {
 pub fn answer(edit trip: Expedition, line: Str) -> List<Text> {
   // Only a command that's carried out changes anything.
   claim identical(trip, old trip) or obey returned _
+  claim if (old trip).is_under_way() { trip.is_under_way() or trip.is_over() }
 
   obey(edit trip, commands.parse(line)) catch e {
     match e {

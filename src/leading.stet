@@ -29,10 +29,14 @@ pub fn Expedition.go_home(edit self) {
 }
 
 fn Expedition.march_until_news(edit self, to: Mile) {
+  claim if (old self).is_in_season() { @is_under_way() or @is_over() }
+
   from = @leader().mile
   first_day = @day
   @party(:leader).has_news = false
   while @leader().mile != to and not @leader().has_news and @leader().status == :out {
+    invariant if (old self).is_in_season() { @is_in_season() }
+
     @pass_day(:march(to))
   }
 
@@ -66,10 +70,13 @@ pub fn Expedition.search(edit self, days: Int) {
 // Returns the days that passed.
 fn Expedition.stay_until_news(edit self, activity: Activity, days: Int) -> Int {
   require days > 0
+  claim if (old self).is_in_season() { @is_under_way() or @is_over() }
 
   first_day = @day
   @party(:leader).has_news = false
   while @day - first_day < days and not @leader().has_news and @leader().status == :out {
+    invariant if (old self).is_in_season() { @is_in_season() }
+
     @pass_day(activity)
   }
 

@@ -17,9 +17,21 @@ fn print_all(lines: [Text]) {
 }
 
 fn play(seed: Int) {
-  var trip = Expedition.new(seed), input = io.stdin()
+  var trip = Expedition.new(seed)
   print_all(screens.opening(seed) + game.status(trip))
+  take_commands(edit trip)
+}
+
+fn take_commands(edit trip: Expedition) {
+  proved require trip.is_under_way()
+
+  // Unless the input can't be read, the game stops only when everyone is home or rescued.
+  claim if succeeds { trip.is_over() }
+
+  var input = io.stdin()
   while trip.leader().status == :out {
+    invariant trip.is_under_way() or trip.is_over()
+
     typed = input.read_line()
     line: Text = if typed is some(bytes) { bytes.utf8_lossy() } else { "quit" }
 

@@ -146,7 +146,11 @@ fn Expedition.exchange_news(edit self, names: [Name]) {
 }
 
 // Follows whatever the leader has done in camp.
-fn Expedition.update_camp(edit self) { @exchange_news(@parties_in_camp()) }
+fn Expedition.update_camp(edit self) {
+  claim nothing_moved(old self, self)
+
+  @exchange_news(@parties_in_camp())
+}
 
 fn Expedition.parties_in_camp(self) -> List<Name> {
   @parties_out().filter(name => @party(name).mile == @leader().mile)

@@ -56,6 +56,7 @@ pub fn Expedition.get(edit self, name: Name, goods: Supplies) {
 
 fn Expedition.hand_over(edit self, goods: Supplies, from: Name, to: Name) {
   proved require @is_formed(to)
+  claim nothing_moved(old self, self)
 
   @check_carried(from, goods)
   @check_room(to, goods)
@@ -75,6 +76,7 @@ pub fn Expedition.join(edit self, name: Name) {
   @party(name).orders.clear()
   @write(:leader, "Took in {name.title()}. We are {@leader().crew.people}.")
   @write(name, "Joined the Leader, and closed this diary.")
+  prove @is_out(:leader) == (old self).is_out(:leader)
   @exchange_news(company)
 }
 
@@ -86,6 +88,8 @@ spec fn Expedition.is_in_camp(self, name: Name) -> Bool {
 
 // The refusal is the same wherever else the party is, so that it gives nothing away.
 fn Expedition.check_in_camp(self, name: Name) {
+  claim succeeds == (name != :leader and @is_in_camp(name))
+
   if name == :leader { fail Refusal { reason: "That's your own party." } }
   is_here = @parties.get(name) is some(other)
     and other.status is :out | :home
