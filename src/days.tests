@@ -1,0 +1,24 @@
+import ./round_trip { Day, Journey }
+
+type Leg { to: Mile, diet: crew.Diet, days: Few }
+
+// This ties the proof in round_trip.stet to the game.
+test "a lone party does no better than the journey that's proved to fall short" (
+  seed: Int,
+  legs: List<Leg>,
+) {
+  var trip = Expedition.new(seed)
+  var journey = Journey { crew: trip.leader().crew, load: trip.load() }
+  for leg in legs {
+    for _ in 0..leg.days {
+      if trip.leader().status != :out { return }
+      trip.set_diet(leg.diet)
+      eaten_before = trip.stores.eaten
+      trip.pass_day(if leg.to == trip.leader().mile { :rest } else { :march(leg.to) })
+      meal = trip.stores.eaten.minus(eaten_before)
+      journey.spend(Day { diet: leg.diet, to: trip.leader().mile, offered: meal })
+      expect journey.mile == trip.leader().mile and journey.crew == trip.leader().crew
+      expect journey.load.covers(trip.load())
+    }
+  }
+}
