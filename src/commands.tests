@@ -7,6 +7,8 @@ expect parse("bury 1 flag, 40 food") == :act(:bury(Supplies { food: 40, flags: 1
 expect parse("take all") == :act(:fill_sleds)
 expect parse("take 3 fuel") == :act(:dig_up(Supplies { fuel: 3 }))
 expect parse(", write x") == :write("x")
+expect parse("give dahl 2 food") == :give(:dahl, Supplies { food: 2 })
+expect parse("get dahl 1 flag") == :get(:dahl, Supplies { flags: 1 })
 expect parse("tell Dahl home") == :tell(:dahl, [])
 
 expect parse("tell dahl march 9;bury 2 food, 1 flag; home")

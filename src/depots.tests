@@ -60,6 +60,17 @@ test "a search goes on from day to day, and starts afresh at another camp" {
   expect trip.leader().days_searched == 0
 }
 
+test "a day of searching restores no strength" {
+  var trip = Expedition.new(calm_seed)
+  trip.set_diet(:half)
+  trip.march(24)
+  trip.set_diet(:full)
+  trip.search(1)
+  expect trip.leader().crew.strength == 10
+  trip.wait(1)
+  expect trip.leader().crew.strength == 11
+}
+
 test "a flag stops a march at a depot that the party would have passed unseen" {
   flags = each(0, 3)
   var trip = Expedition.new(calm_seed)

@@ -188,6 +188,26 @@ test "a starving party with no depot in reach is rescued" {
   expect trip.party(name).status == :rescued
 }
 
+test "the airplane comes on the fourth night without strength" {
+  var trip = Expedition.new(calm_seed)
+  trip.march(12)
+  trip.bury(trip.load())
+  trip.wait(10)
+  expect trip.day == 4 and trip.leader().crew.strength == 0
+  trip.wait(10)
+  expect trip.day == 7 and trip.leader().status == :rescued
+}
+
+test "a party that has come home can be sent out again" {
+  var trip = Expedition.new(calm_seed)
+  name = trip.split(4)
+  trip.wait(1)
+  expect trip.party(name).status == :home
+  trip.tell(name, [:fill_sleds, :march(24)])
+  trip.wait(2)
+  expect trip.party(name).mile == 24
+}
+
 test "a party in the same camp sees a rescue" {
   var trip = Expedition.new(calm_seed)
   trip.march(96)

@@ -25,6 +25,26 @@ test "a refusal says why" {
     == "The depot holds 320 food, 100 fuel."
 }
 
+test "give and get move goods in opposite ways, as far as the sleds have room" {
+  expect answer_to("march 60/split 4/get aldous 9 food")
+    == "The sleds have room for only 0 rations."
+  expect answer_to("march 60/split 4/give aldous 75 food/get aldous 9 food")
+    .contains("In camp: Aldous's party of 4, with 166 food, 25 fuel.")
+  expect answer_to("march 60/split 4/give aldous 76 food")
+    == "Aldous's sleds have room for only 75 rations."
+}
+
+test "the leader's party can't be ordered, supplied or joined" {
+  line = each("tell leader wait", "give leader 1 food", "get leader 1 food", "join leader")
+  expect answer_to(line) == "That's your own party."
+}
+
+test "each camp shows the estimate for turning back there" {
+  outlook = "home on day 10, with 31 days in hand at the tightest (mile 12)."
+  expect answer_to("march 60").ends_with("Turning back now: {outlook}")
+  expect answer_to("march 60/estimate").contains("Outlook: {outlook}")
+}
+
 test "a party is shown as it was last seen, long after it has gone" {
   expect answer_to("parties") == "Everyone is in your party."
   expect answer_to("march 60/split 4/tell aldous march 50; bury 9 food/wait 20/parties") == """

@@ -55,6 +55,32 @@ test "a depot's newer position helps only a party that has heard of it" {
   expect trip.leader().found.has(1) == is_told
 }
 
+test "one support party's draw doesn't change another's count of the depot" {
+  var trip = with_support_party()
+  laggard = trip.split(2)
+  trip.give(laggard, Supplies { food: 30, fuel: 15 })
+  trip.tell(laggard, [:march(110), :wait(9)])
+  trip.wait(6)
+  expect trip.stock_of(1).food == 84
+  expect trip.party(laggard).knowledge.depots.get(1)?.stock.food == 100
+}
+
+test "a depot that one party finds is shown to its company the same evening" {
+  var trip = back_after_a_month(0)
+  name = trip.split(2)
+  trip.tell(name, [:wait(5)])
+  trip.search(10)
+  expect trip.leader().found == [1] and trip.party(name).found == [1]
+}
+
+test "a party that's taken back at the hut is no longer reported to be at home" {
+  var trip = Expedition.new(calm_seed)
+  _ = trip.split(4)
+  trip.wait(1)
+  _ = game.answer(edit trip, "join aldous")
+  expect game.answer(edit trip, "parties") == ["Everyone is in your party."]
+}
+
 test "two parties at one depot on one day can't both have the same rations" {
   var trip = Expedition.new(calm_seed)
   trip.bury(Supplies { food: 240, fuel: 60 })
