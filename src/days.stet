@@ -31,8 +31,8 @@ fn Expedition.pass_day(edit self, leaders_activity: Activity) {
   @leak_fuel()
   marches = @set_out(plans)
   spec morning = self
-  prove news_stays_in_camp(old self, morning) and has_same_parties(old self, morning)
   for at, mile in trail.walk(marches) {
+    // This is the only time when parties move, and nobody learns anything during it.
     invariant nobody_learned(morning, self) and has_same_parties(morning, self)
     invariant nobody_set_out(morning, self)
 
@@ -64,11 +64,7 @@ fn Expedition.make_camp(edit self, plans: [Plan]) {
     every plan in plans { not @is_out(plan.name) }
   }
 
-  for plan in plans {
-    invariant news_stays_in_camp(old self, self) and has_same_parties(old self, self)
-
-    @dine(plan.name, not @has_worked(plan))
-  }
+  for plan in plans { @dine(plan.name, not @has_worked(plan)) }
 
   @greet_newcomers(plans)
   names = plans.map(plan => plan.name)

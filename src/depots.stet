@@ -200,9 +200,11 @@ fn Expedition.withdraw(edit self, name: Name, goods: Supplies) {
     wanted = wanted.minus(share)
   }
 
+  prove news_stays_in_camp(old self, self)  // Only goods have moved so far.
   stamp = @next_stamp()
   withdrawal = Withdrawal { day: @day, taker: name, mile: @party(name).mile, goods }
   @party(name).knowledge.record_withdrawal(stamp, withdrawal)
+  prove news_stays_in_camp(old self, self)  // The withdrawal is news of this camp.
   @write(name, "Took {goods.describe()}, and left {@stock_within_reach(name).describe()}.")
   @exchange_news([name])
 }

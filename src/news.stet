@@ -119,16 +119,10 @@ fn Expedition.exchange_news(edit self, names: [Name]) {
   claim cut_off_heard_nothing(old self, self)
   claim every name in names { @has_missed_nothing(name) }
 
-  for name in names {
-    invariant cut_off_heard_nothing(old self, self)
-
-    @take_stock(name)
-  }
+  for name in names { @take_stock(name) }
 
   // What one party finds or reads in the first round reaches its company in the second.
   for round in 0..2 {
-    invariant cut_off_heard_nothing(old self, self) and news_stays_in_camp(old self, self)
-    invariant has_same_parties(old self, self)
     invariant round == 0 or every name in names { @has_missed_nothing(name) }
 
     for listener in names {
@@ -198,8 +192,6 @@ fn Expedition.read_note(edit self, name: Name, id: DepotId) {
 
   note = copy @depots[id].note
   for (author, report) in @party(name).knowledge.newer_reports(note) {
-    invariant only_one_heard(old self, self, name)
-
     if report.status != :joined { @write(name, "From the notes: {report.describe(author)}.") }
   }
 

@@ -23,6 +23,7 @@ pub fn Expedition.split(edit self, people: Int) -> Name {
   @stores.move(share, :sleds(:leader), :sleds(name))
   @write(:leader, "Gave {name.head} a party of {people}, with {share.describe()}.")
   @write(name, "Took charge of a party of {people}, with {share.describe()}.")
+  prove @is_out(:leader) == (old self).is_out(:leader)  // This keeps the proof quick.
   @update_camp()
   name
 }
@@ -106,6 +107,7 @@ fn Expedition.follow_orders(edit self, name: Name) -> Activity {
   loop {
     invariant news_stays_in_camp(old self, self) and has_same_parties(old self, self)
 
+    spec before = self
     here = @situation(name)
     match conduct.next_step(edit @party(name).orders, here) {
       :bury(goods) => @deposit(name, goods)
@@ -118,6 +120,9 @@ fn Expedition.follow_orders(edit self, name: Name) -> Activity {
       }
       :spend_day(activity) => return activity
     }
+
+    // One step at a time.
+    prove news_stays_in_camp(before, self) and has_same_parties(before, self)
   }
 }
 
