@@ -41,8 +41,9 @@ test "the leader's party can't be ordered, supplied or joined" {
 
 test "each camp shows the estimate for turning back there" {
   outlook = "home on day 10, with 31 days in hand at the tightest (mile 12)."
-  expect answer_to("march 60").ends_with("Turning back now: {outlook}")
-  expect answer_to("march 60/estimate").contains("Outlook: {outlook}")
+  script = each("march 60", "march 60/bury 400 food 100 fuel")
+  expect answer_to(script).ends_with("Turning back now: {outlook}")
+  expect answer_to("{script}/estimate").contains("Outlook: {outlook}")
 }
 
 test "a party is shown as it was last seen, long after it has gone" {
