@@ -14,6 +14,11 @@ fn Expedition.drift_for(self, name: Name, id: DepotId) -> Int {
 }
 
 fn Expedition.can_find(self, name: Name, id: DepotId, days_searched: Count) -> Bool {
+  spec light = @ice.weather(@day, route.region_at(@depots[id].mile))
+  claim if id < @depots.size {
+    result == search.is_found(@drift_for(name, id), @stock_of(id).flags, light, days_searched)
+  }
+
   claim if days_searched * 500 >= @drift_for(name, id) { result }
   claim if days_searched * 500 >= @day * 75 { result }
 
@@ -167,6 +172,7 @@ fn Expedition.write_if_missing(edit self, name: Name) {
 fn Expedition.stock_within_reach(self, name: Name) -> Supplies {
   claim result.food == @party(name).found.sum(id => @stock_of(id).food)
   claim result.fuel == @party(name).found.sum(id => @stock_of(id).fuel)
+  claim result.flags == @party(name).found.sum(id => @stock_of(id).flags)
 
   var stock = nothing
   for id in @party(name).found { stock = stock.plus(@stock_of(id)) }

@@ -130,7 +130,7 @@ fn Expedition.situation(self, name: Name) -> Situation {
   // A support party sees the true stock only of the depots that it has found at this camp.
   claim result.depots == @party(name).knowledge.depots.values()
   claim result.is_missing_a_depot == @party(name).is_missing_a_depot()
-  claim result.stock == @stock_within_reach(name)
+  claim result.stock == @stock_within_reach(name) and result.load == @load_of(name)
 
   party = @party(name)
   Situation {
