@@ -21,6 +21,7 @@
 The game's `help` gives the loads, paces, drift and sight.
 - A party has at least 2 people. A new one is given what it needs to reach its next depot, and
   whatever the leader's party can't haul. Flags weigh nothing, and stay with the leader unless given.
+- A join gives everyone the average strength by heads, rounded down, and the leader's diet.
 - Strength runs from 12 to 0. A day costs 1 on at least half the food, 3 on less, and 2 more without
   enough fuel. A fully fed day without marching or searching restores 1.
 - At 4 strength or less a party goes at two thirds of its pace, and at 0 it can't move. After four
