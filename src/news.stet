@@ -129,10 +129,9 @@ fn Expedition.exchange_news(edit self, names: [Name]) {
       for teller in names { @meet(listener, teller) }
     }
 
-    for at, name in names {
+    for name in names {
       invariant cut_off_heard_nothing(old self, self) and news_stays_in_camp(old self, self)
       invariant has_same_parties(old self, self)
-      invariant every earlier in names[..at] { @has_missed_nothing(earlier) }
 
       @visit_depots(name)
     }

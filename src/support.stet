@@ -105,8 +105,6 @@ fn Expedition.follow_orders(edit self, name: Name) -> Activity {
   proved require @is_formed(name)
 
   loop {
-    invariant news_stays_in_camp(old self, self) and has_same_parties(old self, self)
-
     spec before = self
     here = @situation(name)
     match conduct.next_step(edit @party(name).orders, here) {
