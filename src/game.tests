@@ -102,3 +102,10 @@ test "a party's estimate follows its orders" {
       Blizzards usually cost about 1 day before that point.
     """
 }
+
+test "a party is reported with all the waiting that it still had to do" {
+  expect answer_to("march 60/split 4/tell aldous wait 3/march 80/parties") == """
+    Last heard: Aldous's party was at mile 60 on day 5, fit (12/12), with 100 food, 25 fuel.
+       4 people. Orders: wait 3 days; go home.
+    """
+}
