@@ -244,3 +244,35 @@ test "news of a withdrawal never crosses open ice" (
     }
   }
 }
+
+// Where the calm season has no blizzards.
+type BarrierMile = Int where 1 <= it <= 119
+
+// A party is last heard of in the morning by those who leave it, and in the evening by the rest.
+test "in fair weather, whatever is heard of a party foretells the end of its journey" (
+  legs: List<(BarrierMile, Few)>,
+) {
+  var trip = Expedition.new(calm_seed)
+  name = trip.split(4)
+  trip.tell(name, legs.first_items(3).flat_map(((mile, days)) => [Order.march(mile), :wait(days)]))
+  trip.come_home(:leader)
+
+  var heard = List<Knowledge>()
+  while trip.party(name).status == :out {
+    var morning = copy trip
+    _ = morning.break_camp(:rest)
+    heard.extend([trip.party(name).knowledge, morning.party(name).knowledge])
+    trip.pass_day(:rest)
+  }
+
+  end = trip.party(name).last_report()
+  for known in heard {
+    report = known.parties.get(name) else panic("a party knows itself")
+    foretold = estimate.forecast(known, name, report.orders).end
+    expect (foretold.status, foretold.day, foretold.mile) == (end.status, end.day, end.mile)
+  }
+}
+
+fn Party.last_report(self) -> Report {
+  @knowledge.parties.get(@name) else panic("a party knows itself")
+}
