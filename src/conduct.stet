@@ -30,7 +30,8 @@ pub type Step =
   | finish
   | spend_day(Activity)
 
-// Chooses the next step, and strikes off the orders that it completes.
+// Chooses the next step, and strikes off the orders that it completes. A march or a wait stays
+// until its days have passed, so that the orders are true whenever they're reported.
 pub fn next_step(edit orders: List<Order>, here: Situation) -> Step {
   claim if result is :draw(goods) { goods.rations() <= max(here.crew.room(here.load), 0) }
 
@@ -45,7 +46,7 @@ pub fn next_step(edit orders: List<Order>, here: Situation) -> Step {
       :march(to) if to > here.mile => return :spend_day(:march(to))
       :march(to) if to < here.mile => return head_north(to, here)
       :dig_up(_) | :fill_sleds if here.can_search() => return :spend_day(:search)
-      :wait(days) if days > 1 => orders[0] = :wait(days - 1)
+      :wait(_) => return :spend_day(:rest)
       else => _ = orders.remove(0)
     }
 
@@ -53,6 +54,12 @@ pub fn next_step(edit orders: List<Order>, here: Situation) -> Step {
   }
 
   if here.mile == 0 { :finish } else { head_north(0, here) }
+}
+
+// Counts a day that has passed against the order to wait, if that's what the party was doing.
+pub fn end_day(edit orders: List<Order>) {
+  some(:wait(days)) = orders.first() else return
+  if days > 1 { orders[0] = :wait(days - 1) } else { _ = orders.remove(0) }
 }
 
 fn Situation.can_search(self) -> Bool { @is_missing_a_depot and @days_searched < longest_search }
@@ -69,8 +76,7 @@ fn would_go_hungry(order: Order, here: Situation) -> Bool {
 // Does as much of the order as can be done here, which may be nothing.
 fn carry_out(order: Order, here: Situation) -> Step? {
   match order {
-    :march(_) => none
-    :wait(_) => :spend_day(:rest)
+    :march(_) | :wait(_) => none
     :rations(diet) => :change_diet(diet)
     :bury(goods) => unless_empty(goods.up_to(here.load)).map(part => Step.bury(part))
     :fill_sleds => draw(here.crew.fill_up(here.load, here.stock))

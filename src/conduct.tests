@@ -28,8 +28,11 @@ test "it searches only for a depot that it needs, and not for ever" {
 test "orders are carried out in turn, as far as the sleds allow" {
   here = Situation { crew: four, mile: 60, load: for_days(10) }
   var orders: List<Order> = [:march(60), :fill_sleds, :wait(2), :bury(for_days(99)), :march(70)]
-  expect next_step(edit orders, here) == :spend_day(:rest)
-  expect next_step(edit orders, here) == :spend_day(:rest)
+  for days_left in [2, 1] {
+    expect next_step(edit orders, here) == :spend_day(:rest) and orders[0] == :wait(days_left)
+    end_day(edit orders)
+  }
+
   expect next_step(edit orders, here) == :bury(for_days(10))
   expect next_step(edit orders, here) == :spend_day(:march(70)) and orders == [:march(70)]
 }

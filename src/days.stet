@@ -64,7 +64,10 @@ fn Expedition.make_camp(edit self, plans: [Plan]) {
     every plan in plans { not @is_out(plan.name) }
   }
 
-  for plan in plans { @dine(plan.name, not @has_worked(plan)) }
+  for plan in plans {
+    @dine(plan.name, not @has_worked(plan))
+    conduct.end_day(edit @party(plan.name).orders)
+  }
 
   @greet_newcomers(plans)
   names = plans.map(plan => plan.name)

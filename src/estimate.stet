@@ -165,6 +165,7 @@ fn Rehearsal.spend_day(edit self, activity: Activity) {
   }
 
   @dine(is_resting)
+  conduct.end_day(edit @party.orders)
   is_at_a_stop =
     activity == :march(@party.mile) or @depots.any(depot => depot.is_stocked_at(@party.mile))
   if @party.mile != from and is_at_a_stop { _ = @stop_here() }
