@@ -81,3 +81,15 @@ test "a flag stops a march at a depot that the party would have passed unseen" {
   trip.march(60)
   expect trip.leader().mile == if flags > 0 { 42 } else { 60 }
 }
+
+test "food and flags that two parties bury in one camp go into one depot" {
+  var trip = Expedition.new(calm_seed)
+  for goods in [Supplies { food: 80 }, Supplies { flags: 3 }] {
+    name = trip.split(4)
+    trip.give(name, Supplies { flags: 3 })
+    trip.tell(name, [:march(48), :bury(goods)])
+  }
+
+  trip.wait(5)
+  expect trip.depots.size == 2 and trip.stock_of(1) == Supplies { food: 80, flags: 3 }
+}
