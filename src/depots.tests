@@ -93,3 +93,28 @@ test "food and flags that two parties bury in one camp go into one depot" {
   trip.wait(5)
   expect trip.depots.size == 2 and trip.stock_of(1) == Supplies { food: 80, flags: 3 }
 }
+
+type Chore { is_burying: Bool, food: Few }
+
+// They're the first to camp there, and have food and room enough for all their chores.
+test "parties in one camp work in turn on one stock" (seed: Int, rotas: List<List<Chore>>) {
+  var trip = Expedition.new(seed)
+  trip.trek(108)
+  var stock = 0
+  for rota in rotas.first_items(3) {
+    name = trip.split(2)
+    trip.stores.lose(trip.load_of(name), :sleds(name))
+    trip.stores.move(Supplies { food: 56, fuel: 12 }, :depot(hut), :sleds(name))
+    var chores = List<Order>()
+    for chore in rota.first_items(4) {
+      goods = Supplies { food: chore.food }
+      chores.push(if chore.is_burying { :bury(goods) } else { :dig_up(goods) })
+      stock = if chore.is_burying { stock + chore.food } else { max(stock - chore.food, 0) }
+    }
+
+    trip.tell(name, chores)
+  }
+
+  trip.wait(1)
+  expect trip.depots.size <= 2 and trip.stock_of(1).food == stock
+}
