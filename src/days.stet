@@ -232,7 +232,7 @@ fn Expedition.rescue_if_due(edit self, name: Name) {
 
   if @party(name).crew.is_due_for_rescue() {
     @fly_out(name, "The airplane has found us.")
-    for witness in @parties_out().filter(other => @party(other).mile == @party(name).mile) {
+    for witness in @parties_in_camp(name) {
       @write_news(witness, "The airplane came for {name.title()}.")
     }
 

@@ -189,7 +189,7 @@ fn Expedition.deposit(edit self, name: Name, goods: Supplies) {
 
   @stores.move(goods, :sleds(name), :depot(@party(name).found[0]))
   @write(name, "{if is_new { "Laid a depot with" } else { "Stored" }} {goods.describe()}.")
-  @exchange_news([name])
+  @update_camp(name)
 }
 
 fn Expedition.withdraw(edit self, name: Name, goods: Supplies) {
@@ -212,7 +212,7 @@ fn Expedition.withdraw(edit self, name: Name, goods: Supplies) {
   @party(name).knowledge.record_withdrawal(stamp, withdrawal)
   prove news_stays_in_camp(old self, self)  // The withdrawal is news of this camp.
   @write(name, "Took {goods.describe()}, and left {@stock_within_reach(name).describe()}.")
-  @exchange_news([name])
+  @update_camp(name)
 }
 
 // The cold perishes the seals of buried tins.

@@ -103,7 +103,7 @@ pub fn Expedition.new(seed: Int) -> Expedition {
   leader = Party { name: :leader, crew: Crew { people: crew.everyone } }
   parties = Map.of_pairs([(Name.leader, leader)])
   var trip = Expedition { ice: Ice { seed }, stores: goods, parties }
-  trip.update_camp()
+  trip.update_camp(:leader)
   trip
 }
 

@@ -88,7 +88,6 @@ fn Expedition.stay_until_news(edit self, activity: Activity, days: Int) -> Int {
 fn Expedition.bury(edit self, goods: Supplies) {
   @check_carried(:leader, goods)
   @deposit(:leader, goods)
-  @update_camp()
 }
 
 fn Expedition.dig_up(edit self, goods: Supplies) {
@@ -99,7 +98,6 @@ fn Expedition.dig_up(edit self, goods: Supplies) {
 
   @check_room(:leader, goods)
   @withdraw(:leader, goods)
-  @update_camp()
 }
 
 fn Expedition.fill_sleds(edit self) {
@@ -108,7 +106,6 @@ fn Expedition.fill_sleds(edit self) {
   goods = @leader().crew.fill_up(@load(), stock)
   if goods == nothing { fail Refusal { reason: "The sleds are full." } }
   @withdraw(:leader, goods)
-  @update_camp()
 }
 
 fn Expedition.reachable_stock(self) -> Supplies {
@@ -138,7 +135,7 @@ fn Expedition.check_room(self, name: Name, goods: Supplies) {
 
 fn Expedition.set_diet(edit self, diet: crew.Diet) {
   @change_diet(:leader, diet)
-  @update_camp()
+  @update_camp(:leader)
 }
 
 fn Expedition.change_diet(edit self, name: Name, diet: crew.Diet) {
@@ -150,7 +147,7 @@ pub fn Expedition.add_to_diary(edit self, text: Str) { @write(:leader, text) }
 
 // Anywhere but at the hut, this calls the airplane.
 pub fn Expedition.end_journey(edit self) {
-  company = @parties_in_camp()
+  company = @parties_in_camp(:leader)
   @call_in(:leader, "Gave up, and signaled for the airplane.")
   @exchange_news(company)
   @wait_for_the_others()

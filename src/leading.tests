@@ -60,7 +60,7 @@ test "in fair weather, with well flagged depots, a party's estimate comes true" 
   trip.march(trip.leader().mile + beyond * 6)
   name = trip.split(max(people, 2))
   trip.stores.lose(Supplies { food: cut * 40 }.up_to(trip.load_of(name)), :sleds(name))
-  trip.update_camp()
+  trip.update_camp(:leader)
   ahead = trip.ask_for_estimate(name)
   trip.end_journey()
   last = trip.party(name).diary.last() else panic("it has a diary")

@@ -138,15 +138,15 @@ fn Expedition.exchange_news(edit self, names: [Name]) {
   }
 }
 
-// Follows whatever the leader has done in camp.
-fn Expedition.update_camp(edit self) {
+// Follows whatever this party has done in camp, which all who are there have seen.
+fn Expedition.update_camp(edit self, name: Name) {
   claim nothing_moved(old self, self)
 
-  @exchange_news(@parties_in_camp())
+  @exchange_news(@parties_in_camp(name))
 }
 
-fn Expedition.parties_in_camp(self) -> List<Name> {
-  @parties_out().filter(name => @party(name).mile == @leader().mile)
+fn Expedition.parties_in_camp(self, name: Name) -> List<Name> {
+  @parties_out().filter(other => @party(other).mile == @party(name).mile)
 }
 
 fn Expedition.take_stock(edit self, name: Name) {

@@ -24,7 +24,7 @@ pub fn Expedition.split(edit self, people: Int) -> Name {
   @write(:leader, "Gave {name.head} a party of {people}, with {share.describe()}.")
   @write(name, "Took charge of a party of {people}, with {share.describe()}.")
   prove @is_out(:leader) == (old self).is_out(:leader)  // This keeps the proof quick.
-  @update_camp()
+  @update_camp(:leader)
   name
 }
 
@@ -39,20 +39,20 @@ pub fn Expedition.tell(edit self, name: Name, new_orders: [Order]) {
   @party(name).orders = copy new_orders
   @write(:leader, "Ordered {name.head} to {orders.describe(new_orders)}.")
   @write(name, "Our orders: {orders.describe(new_orders)}.")
-  @update_camp()
+  @update_camp(:leader)
 }
 
 pub fn Expedition.give(edit self, name: Name, goods: Supplies) {
   @check_in_camp(name)
   @hand_over(goods, :leader, name)
   @party(name).status = :out
-  @update_camp()
+  @update_camp(:leader)
 }
 
 pub fn Expedition.get(edit self, name: Name, goods: Supplies) {
   @check_in_camp(name)
   @hand_over(goods, name, :leader)
-  @update_camp()
+  @update_camp(:leader)
 }
 
 fn Expedition.hand_over(edit self, goods: Supplies, from: Name, to: Name) {
@@ -68,7 +68,7 @@ fn Expedition.hand_over(edit self, goods: Supplies, from: Name, to: Name) {
 
 pub fn Expedition.join(edit self, name: Name) {
   @check_in_camp(name)
-  var company = @parties_in_camp()
+  var company = @parties_in_camp(:leader)
   company.push_unique(name)  // It may have been at home.
   load = @load_of(name)
   @party(:leader).crew = @leader().crew.joined_by(@party(name).crew)
