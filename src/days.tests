@@ -33,3 +33,30 @@ test "a party that has come home weak is fit after a month there" {
   trip.join(name)
   expect trip.leader().crew == Crew { people: 12, strength: 12 }
 }
+
+test "each night at the hut restores a point of strength to everyone who's there" (
+  seed: Int,
+  moves: List<Move>,
+  strength: crew.Strength,
+) {
+  var trip = Expedition.new(seed)
+  for move in moves {
+    if trip.leader().status == :out {
+      trip.make(move, :north) catch _ {}
+    }
+  }
+
+  for name in trip.parties.keys() {
+    trip.party(name).crew = Crew { people: trip.party(name).crew.people, strength }
+  }
+
+  for _ in 0..3 {
+    morning = copy trip
+    trip.pass_day(:rest)
+    for name, party in trip.parties {
+      if party.mile == 0 and party.status != :joined {
+        expect party.crew.strength == min(morning.party(name).crew.strength + 1, 12)
+      }
+    }
+  }
+}
