@@ -69,6 +69,7 @@ fn Expedition.make_camp(edit self, plans: [Plan]) {
     conduct.end_day(edit @party(plan.name).orders)
   }
 
+  @rest_at_home()
   @greet_newcomers(plans)
   names = plans.map(plan => plan.name)
   @exchange_news(names)
@@ -217,6 +218,13 @@ fn Expedition.dine(edit self, name: Name, is_resting: Bool) {
   if meal != need and not party.crew.is_stranded() {
     lack = if meal.food < need.food { "Not enough to eat" } else { "No fuel to melt snow" }
     party.write(@day, "{lack}. Strength down to {party.crew.strength}.")
+  }
+}
+
+// A party that has come home makes no plans, but recovers like any other at the hut.
+fn Expedition.rest_at_home(edit self) {
+  for name in Name.all {
+    if @parties.get(name)?.status == :home { @party(name).crew.live_on_seal() }
   }
 }
 
