@@ -109,3 +109,11 @@ test "a party is reported with all the waiting that it still had to do" {
        4 people. Orders: wait 3 days; go home.
     """
 }
+
+test "a stranded party that a join has got moving isn't flown out that night" {
+  relief = "split 2/give aldous 20 fuel/tell aldous march 36; wait 12; rations half; march 24"
+  stranded = "march 24/{relief}/rations half/wait 30/wait 2"
+  expect answer_to(stranded).contains("Day 16, mile 24 on the Barrier. 10 people, stranded")
+  expect answer_to("{stranded}/join aldous/home")
+    .starts_with("Day 17, mile 16: Too weak to haul. Laid out the signal for the airplane.")
+}
