@@ -118,7 +118,7 @@ pub fn days_to_carry(crew: Crew, from: Mile, depots: [Record]) -> Int {
 
 // With light sleds. A stranded party plans for the day when it can move again.
 fn marching_days(crew: Crew, from: Mile, to: Mile) -> Int {
-  haulers = Crew { ..crew, strength: max(crew.strength, 1) }
+  haulers = Crew { ..crew, strength: max(crew.strength, 1), nights_stranded: 0 }
   var mile = from, days = 0
   while mile != to {
     mile = route.advance(mile, to, haulers.pace(route.region_ahead(mile, to), nothing))

@@ -37,8 +37,8 @@ pub data Crew {
   people: People,
   strength: Strength = full_strength,
   diet: Diet = :full,
-  nights_stranded: Int = 0,
-}
+  nights_stranded: Int = 0,  // Toward a rescue, so it's 0 for a party that can move.
+} where strength == 0 or nights_stranded == 0
 
 pub fn Crew.capacity(self) -> Int { @people * rations_per_sled }
 
@@ -112,8 +112,9 @@ pub fn Crew.dine(edit self, load: Supplies, is_resting: Bool) -> Supplies {
   hunger = if meal.food >= @people { 0 } else if meal.food * 2 >= @people { 1 } else { 3 }
   cold = if meal.fuel < need.fuel { 2 } else { 0 }
   change = if hunger + cold == 0 and is_resting { 1 } else { -hunger - cold }
-  @strength = (@strength + change).clamp(0, full_strength)
-  @nights_stranded = if @is_stranded() { @nights_stranded + 1 } else { 0 }
+  strength = (@strength + change).clamp(0, full_strength)
+  nights_stranded = if strength == 0 { @nights_stranded + 1 } else { 0 }
+  self = Crew { ..self, strength, nights_stranded }
   meal
 }
 
