@@ -131,7 +131,9 @@ pub fn Crew.joined_by(self, other: Crew) -> Crew {
   claim result.strength * result.people <= strength_in_all < (result.strength + 1) * result.people
 
   people = @people + other.people
-  Crew { ..self, people, strength: (@strength * @people + other.strength * other.people) / people }
+  strength = (@strength * @people + other.strength * other.people) / people
+  nights_stranded = if strength == 0 { @nights_stranded } else { 0 }
+  Crew { ..self, people, strength, nights_stranded }
 }
 
 pub fn Crew.condition(self) -> Text {
