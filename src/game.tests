@@ -117,3 +117,10 @@ test "a stranded party that a join has got moving isn't flown out that night" {
   expect answer_to("{stranded}/join aldous/home")
     .starts_with("Day 17, mile 16: Too weak to haul. Laid out the signal for the airplane.")
 }
+
+test "an estimate knows that goods which are added to a depot lie under its flags" {
+  camp = "march 24/bury 4 food 1 fuel 8 flags/split 4"
+  orders = "tell aldous bury 20 food 5 fuel; march 48; wait 20; march 24; take all"
+  expect answer_to("{camp}/{orders}/estimate aldous")
+    .contains("\n  Day 26  mile 24   4 days in hand; take 24 food, 6 fuel\n")
+}
