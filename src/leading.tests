@@ -67,3 +67,25 @@ test "in fair weather, with well flagged depots, a party's estimate comes true" 
   expect (ahead.end.status, ahead.end.day, ahead.end.mile)
     == (trip.party(name).status, last.day, last.mile)
 }
+
+// Work in camp takes no luck, so a party can foresee it exactly. It comes back here later, when
+// the Glacier has moved the depot.
+test "a party's estimate is the same before and after its morning's work" (
+  seed: Int,
+  flags: Stage,
+  tasks: List<Task>,
+  absence: Few,
+) {
+  var trip = Expedition.new(seed)
+  trip.trek(130)
+  trip.bury(Supplies { food: 20, fuel: 5, flags })
+  name = trip.split(6)
+  trip.give(name, Supplies { flags: 3 })
+  and_back: List<Order> = [:march(140), :wait(absence), :march(130), :fill_sleds]
+  trip.tell(name, tasks.first_items(4).map(task => task.order(:middle)) + and_back)
+
+  before = trip.ask_for_estimate(name).end
+  _ = trip.break_camp(:rest)
+  after = trip.ask_for_estimate(name).end
+  expect Report { ..before, stamp: after.stamp } == after
+}
