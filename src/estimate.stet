@@ -36,7 +36,7 @@ pub fn forecast(known: Knowledge, name: Name, orders: [Order]) -> Forecast {
     if other == name or other == :leader or report.status != :out { continue }
     for draw in rehearse(other, report, depots).draws {
       // What was drawn before the latest count is in that count already.
-      if draw.depot >= depots.size or draw.day < depots[draw.depot].day { continue }
+      if draw.day < depots[draw.depot].day { continue }
       edit depot = depots[draw.depot]
       depot.stock = depot.stock.minus(draw.goods)
       if depot.mile > 0 {
@@ -64,11 +64,13 @@ pub fn forecast(known: Knowledge, name: Name, orders: [Order]) -> Forecast {
 // The days that blizzards usually add to so many fair ones.
 pub fn usual_blizzards(fair_days: Int) -> Int { (fair_days + 4) / 9 }
 
+// What a party takes from a depot, beyond what it has put there itself.
 type Draw { day: Int, depot: Int, goods: Supplies }
 
 type Rehearsal {
   party: Report,
-  depots: List<Record>,  // Those that it lays itself come last.
+  depots: List<Record>,                // Those that it lays itself come last.
+  buried: Map<Int, Supplies> = Map(),  // What it has put in each of those, and not taken back.
   draws: List<Draw> = [],
   stops: List<Stop> = [],
   nights: List<Night> = [],
@@ -133,10 +135,19 @@ fn Rehearsal.stop_here(edit self) -> Int {
   @stops.size - 1
 }
 
+// Adds to the depot that the party is at, or else lays a new one.
 fn Rehearsal.bury(edit self, goods: Supplies) {
+  at = @depots.find_where(depot => @has_found(depot)) else @depots.size
+  if at == @depots.size {
+    @depots.push(Record { mile: @party.mile, stock: nothing, day: @party.day })
+  }
+
   @party.load = @party.load.minus(goods)
-  @depots.push(Record { mile: @party.mile, stock: goods, day: @party.day })
+  @depots[at].stock = @depots[at].stock.plus(goods)
+  @buried[at] = @buried_in(at).plus(goods)
 }
+
+fn Rehearsal.buried_in(self, depot: Int) -> Supplies { @buried.get(depot) else nothing }
 
 fn Rehearsal.draw(edit self, goods: Supplies) {
   if goods == nothing { return }
@@ -145,11 +156,16 @@ fn Rehearsal.draw(edit self, goods: Supplies) {
   @party.load = @party.load.plus(goods)
 
   var wanted = goods
-  for at in reverse 0..@depots.size {
+  for at in 0..@depots.size {
     share = wanted.up_to(@depots[at].stock)
     if share == nothing or not @has_found(@depots[at]) { continue }
     @depots[at].stock = @depots[at].stock.minus(share)
-    @draws.push(Draw { day: @party.day, depot: at, goods: share })
+    own = share.up_to(@buried_in(at))
+    @buried[at] = @buried_in(at).minus(own)
+    if own != share {
+      @draws.push(Draw { day: @party.day, depot: at, goods: share.minus(own) })
+    }
+
     wanted = wanted.minus(share)
   }
 }

@@ -53,6 +53,17 @@ test "it doesn't count on a depot that was only ordered" {
   expect forecast(known, :leader, []) == forecast(one_depot(5, 1), :leader, [])
 }
 
+test "nor on what was only ordered to be added to one, whether or not that's taken back" {
+  taken = each(0, 9, 12)
+  var known = one_depot(5, 1)
+  known.record_party(:aldous, Report {
+    ..four_at(0, 8, 40),
+    orders: [:march(60), :bury(for_days(9)), :dig_up(for_days(taken))],
+  })
+
+  expect forecast(known, :leader, []).stops[0].taken == for_days(if taken == 12 { 7 } else { 10 })
+}
+
 test "it says where the rations run out" {
   var known = Knowledge.new()
   known.record_party(:leader, four_at(120, 20, 2))
