@@ -124,3 +124,14 @@ test "an estimate knows that goods which are added to a depot lie under its flag
   expect answer_to("{camp}/{orders}/estimate aldous")
     .contains("\n  Day 26  mile 24   4 days in hand; take 24 food, 6 fuel\n")
 }
+
+test "a depot that an estimate passes twice has a row for each visit" {
+  laid = "march 60/bury 372 food 93 fuel 3 flags/march 0/take 48 food 12 fuel"
+  expect answer_to("{laid}/estimate 100") == """
+    Estimate for the Leader's party, from its own records, in fair weather:
+      Day 13  mile 60   1 day in hand
+      Day 15  mile 60   0 days in hand; take 372 food, 93 fuel
+      Day 20  the hut   27 days in hand
+      Outlook: SHORT at mile 75, and home on day 20.
+    """
+}
