@@ -1,6 +1,8 @@
 // This season has no blizzards on the Barrier.
 const calm_seed = 55007
 
+type BarrierMile = Int where 1 <= it <= 119
+
 fn Expedition.has_written(self, name: Name, words: Str) -> Bool {
   @party(name).diary.any(entry => entry.text.contains(words))
 }

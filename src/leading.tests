@@ -89,3 +89,40 @@ test "a party's estimate is the same before and after its morning's work" (
   after = trip.ask_for_estimate(name).end
   expect Report { ..before, stamp: after.stamp } == after
 }
+
+// Plays the party's journey out, and returns each camp where it takes something, and when it came.
+fn Expedition.camps_drawn_on(edit self, name: Name) -> List<(Int, Mile, Supplies)> {
+  var camps = List<(Int, Mile, Supplies)>(), arrived_on = @day, taken = nothing
+  while @party(name).status == :out {
+    morning = copy @party(name)
+    @pass_day(:rest)
+    for withdrawal in morning.knowledge.unknown_withdrawals(@party(name).knowledge) {
+      taken = taken.plus(withdrawal.goods)
+    }
+
+    if @party(name).mile == morning.mile and @party(name).status == :out { continue }
+    if taken != nothing { camps.push((arrived_on, morning.mile, taken)) }
+    arrived_on = @day
+    taken = nothing
+  }
+
+  camps
+}
+
+test "in fair weather, a party takes what its estimate says, where and when it says" (
+  depot: Stage,
+  days_carried: Few,
+  miles: List<BarrierMile>,
+) {
+  var trip = Expedition.new(calm_seed)
+  trip.march(10 + depot * 12)
+  trip.bury(Supplies { food: 40, fuel: 10, flags: 10 })
+  trip.march(5)
+  name = trip.split(4)
+  trip.stores.lose(trip.load_of(name), :sleds(name))
+  trip.give(name, Supplies { food: 4 * days_carried, fuel: days_carried })
+  trip.tell(name, miles.first_items(4).map(mile => Order.march(mile)))
+  draws = trip.ask_for_estimate(name).stops.filter(stop => stop.taken != nothing)
+  trip.fly_out(:leader, "")
+  expect draws.map(stop => (stop.day, stop.mile, stop.taken)) == trip.camps_drawn_on(name)
+}

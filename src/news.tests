@@ -245,9 +245,6 @@ test "news of a withdrawal never crosses open ice" (
   }
 }
 
-// Where the calm season has no blizzards.
-type BarrierMile = Int where 1 <= it <= 119
-
 // A party is last heard of in the morning by those who leave it, and in the evening by the rest.
 test "in fair weather, whatever is heard of a party foretells the end of its journey" (
   legs: List<(BarrierMile, Few)>,
