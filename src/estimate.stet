@@ -73,6 +73,7 @@ type Rehearsal {
   buried: Map<Int, Supplies> = Map(),  // What it has put in each of those, and not taken back.
   draws: List<Draw> = [],
   stops: List<Stop> = [],
+  is_camp_listed: Bool = false,  // The last of the stops is where it is now.
   nights: List<Night> = [],
   first_short: Night? = none,
 }
@@ -127,9 +128,10 @@ fn Rehearsal.tonight(self) -> Night {
 
 // Lists this camp among the stops, unless it's there already, and returns its position.
 fn Rehearsal.stop_here(edit self) -> Int {
-  if @stops.last()?.mile != @party.mile {
+  if not @is_camp_listed {
     Night { day, mile, days_in_hand } = @tonight()
     @stops.push(Stop { day, mile, days_in_hand })
+    @is_camp_listed = true
   }
 
   @stops.size - 1
@@ -186,7 +188,7 @@ fn Rehearsal.spend_day(edit self, activity: Activity) {
     activity == :march(@party.mile) or @depots.any(depot => depot.is_stocked_at(@party.mile))
   if @party.mile != from and is_at_a_stop { _ = @stop_here() }
   @look_for_depots()
-  if @stops.last()?.mile == @party.mile {
+  if @is_camp_listed {
     stop = @stop_here()
     @stops[stop].is_depot_missed = @situation().is_missing_a_depot
   }
@@ -200,7 +202,9 @@ fn Rehearsal.march(edit self, to: Mile) {
   from = @party.mile
   pace = @party.crew.pace(route.region_ahead(from, to), @party.load)
   @party.mile = route.advance(from, knowledge.next_stop(@depots, from, to), pace)
-  if @party.mile != from { @party.days_searched = 0 }
+  if @party.mile == from { return }
+  @party.days_searched = 0
+  @is_camp_listed = false
 }
 
 fn Rehearsal.search(edit self) {
