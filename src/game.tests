@@ -135,3 +135,10 @@ test "a depot that an estimate passes twice has a row for each visit" {
       Outlook: SHORT at mile 75, and home on day 20.
     """
 }
+
+test "a leader who can walk home with light sleds isn't told that it will be flown out" {
+  camp = "march 72/bury 360 food 80 fuel 3 flags/rations half/wait 5/take 30 food 20 fuel"
+  expect answer_to("{camp}/march hut").contains("Day 17, mile 0: Reached the hut")
+  expect answer_to(camp).contains("Turning back now: home on day 17")
+  expect answer_to("{camp}/estimate hut") == answer_to("{camp}/estimate")
+}
