@@ -71,3 +71,36 @@ test "it says where the rations run out" {
   expect ahead.first_short == Night { day: 23, mile: 75, days_in_hand: 0 }
   expect ahead.end.status == :rescued and ahead.end.mile == 50
 }
+
+type Leg = Int where 1 <= it <= 90
+type DaysCarried = Int where 0 <= it <= 9
+
+// A party of four is a leg beyond a depot with more than it can haul, and the hut is a leg more.
+data Homeward { strength: crew.Strength, diet: crew.Diet, days: DaysCarried, near: Leg, far: Leg }
+
+fn Homeward.estimate(self, name: Name, orders: [Order]) -> Forecast {
+  var known = Knowledge.new()
+  stock = Supplies { ..for_days(50), flags: 2 }
+  known.record_depot(1, Record { mile: @near, stock, day: 20 })
+  known.record_party(name, Report {
+    ..four_at(@near + @far - 1, 20, @days),
+    crew: Crew { people: 4, strength: @strength, diet: @diet },
+  })
+
+  forecast(known, name, orders)
+}
+
+test "the way home is the same, whether or not the hut is named" (party: Homeward) {
+  expect party.estimate(:leader, [:march(0)]) == party.estimate(:leader, [])
+}
+
+test "the leader gets home, and fed, wherever a support party in its place would" (
+  party: Homeward,
+) {
+  ours = party.estimate(:leader, [])
+  theirs = party.estimate(:aldous, [])
+  if theirs.end.status == :home {
+    expect ours.end.status == :home
+    expect ours.first_short is none or theirs.first_short is not none
+  }
+}
