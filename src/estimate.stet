@@ -28,13 +28,12 @@ pub data Forecast {
   end: Report,
 }
 
-// Other support parties are expected to reach each depot first. The leader comes last, and so
-// takes all that the sleds will hold.
+// Other support parties are expected to reach each depot first.
 pub fn forecast(known: Knowledge, name: Name, orders: [Order]) -> Forecast {
   var depots = known.depots.values(), expected_withdrawals = List<Withdrawal>()
   for other, report in known.parties {
     if other == name or other == :leader or report.status != :out { continue }
-    for draw in rehearse(other, report, depots).draws {
+    for draw in rehearse(report, depots, :what_it_needs).draws {
       // What was drawn before the latest count is in that count already.
       if draw.day < depots[draw.depot].day { continue }
       edit depot = depots[draw.depot]
@@ -51,7 +50,7 @@ pub fn forecast(known: Knowledge, name: Name, orders: [Order]) -> Forecast {
   }
 
   own = known.parties.get(name) else panic("a party keeps a report of itself")
-  run = rehearse(name, Report { ..own, orders: copy orders, status: :out }, depots)
+  run = rehearse_own(name, Report { ..own, orders: copy orders, status: :out }, depots)
   Forecast {
     expected_withdrawals,
     stops: run.stops,
@@ -78,10 +77,24 @@ type Rehearsal {
   first_short: Night? = none,
 }
 
-fn rehearse(name: Name, party: Report, depots: [Record]) -> Rehearsal {
+// What a party takes from each depot on its way north.
+type Share = what_it_needs | full_sleds
+
+// The leader comes last, and so fills the sleds, unless their weight makes for a worse end.
+fn rehearse_own(name: Name, party: Report, depots: [Record]) -> Rehearsal {
+  light = rehearse(party, depots, :what_it_needs)
+  if name != :leader { return light }
+  laden = rehearse(party, depots, :full_sleds)
+  if light.trouble() < laden.trouble() { light } else { laden }
+}
+
+// Being flown out is worse than going short.
+fn Rehearsal.trouble(self) -> (Bool, Bool) { (@party.status != :home, @first_short is not none) }
+
+fn rehearse(party: Report, depots: [Record], share: Share) -> Rehearsal {
   var run = Rehearsal { party, depots: copy depots }
   while run.party.status == :out {
-    if name == :leader and run.party.orders.is_empty() and run.party.mile > 0 {
+    if share == :full_sleds and run.is_heading_north() {
       run.draw(run.party.crew.fill_up(run.party.load, run.situation().stock))
     }
 
@@ -97,6 +110,11 @@ fn rehearse(name: Name, party: Report, depots: [Record]) -> Rehearsal {
   }
 
   run
+}
+
+fn Rehearsal.is_heading_north(self) -> Bool {
+  is_going_south = @party.orders.first() is some(:march(to)) and to > @party.mile
+  @party.mile > 0 and not is_going_south
 }
 
 fn Rehearsal.has_found(self, depot: Record) -> Bool {
