@@ -73,6 +73,19 @@ test "a depot that one party finds is shown to its company the same evening" {
   expect trip.leader().found == [1] and trip.party(name).found == [1]
 }
 
+test "a party that arrives on the evening when a search succeeds never misses the depot" {
+  var trip = Expedition.new(calm_seed)
+  for line in "march 24/bury 20 food/march 36/wait 28/split 2".split('/') {
+    _ = game.answer(edit trip, line)
+  }
+
+  trip.tell(:aldous, [:wait(1)])
+  trip.go_home()
+  trip.search(1)
+  expect trip.has_written(:leader, "no sign of it") and trip.party(:aldous).found == [1]
+  expect not trip.has_written(:aldous, "no sign of it")
+}
+
 test "a party that's taken back at the hut is no longer reported to be at home" {
   var trip = Expedition.new(calm_seed)
   _ = trip.split(4)
