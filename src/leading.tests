@@ -91,13 +91,17 @@ test "a party's estimate is the same before and after its morning's work" (
 }
 
 // Plays the party's journey out, and returns each camp where it takes something, and when it came.
+// An estimate assumes no leaks, so those of the one depot are made good from the hut.
 fn Expedition.camps_drawn_on(edit self, name: Name) -> List<(Int, Mile, Supplies)> {
   var camps = List<(Int, Mile, Supplies)>(), arrived_on = @day, taken = nothing
+  var stock = @party(name).knowledge.depots.get(1)?.stock else panic("it knows of the depot")
   while @party(name).status == :out {
+    @stores.move(stock.minus(@stock_of(1)), :depot(hut), :depot(1))
     morning = copy @party(name)
     @pass_day(:rest)
     for withdrawal in morning.knowledge.unknown_withdrawals(@party(name).knowledge) {
       taken = taken.plus(withdrawal.goods)
+      stock = stock.minus(withdrawal.goods)
     }
 
     if @party(name).mile == morning.mile and @party(name).status == :out { continue }
@@ -109,11 +113,7 @@ fn Expedition.camps_drawn_on(edit self, name: Name) -> List<(Int, Mile, Supplies
   camps
 }
 
-test "in fair weather, a party takes what its estimate says, where and when it says" (
-  depot: Stage,
-  days_carried: Few,
-  miles: List<BarrierMile>,
-) {
+fn check_draws_against_estimate(depot: Stage, days_carried: Few, miles: [BarrierMile]) {
   var trip = Expedition.new(calm_seed)
   trip.march(10 + depot * 12)
   trip.bury(Supplies { food: 40, fuel: 10, flags: 10 })
@@ -125,4 +125,16 @@ test "in fair weather, a party takes what its estimate says, where and when it s
   draws = trip.ask_for_estimate(name).stops.filter(stop => stop.taken != nothing)
   trip.fly_out(:leader, "")
   expect draws.map(stop => (stop.day, stop.mile, stop.taken)) == trip.camps_drawn_on(name)
+}
+
+test "in fair weather, a party takes what its estimate says, where and when it says" (
+  depot: Stage,
+  days_carried: Few,
+  miles: List<BarrierMile>,
+) {
+  check_draws_against_estimate(depot, days_carried, miles)
+}
+
+test "so does a party that comes back for the last of a depot" {
+  check_draws_against_estimate(3, 3, [46, 1, 46])
 }
