@@ -6,6 +6,13 @@
 - **Who rescues a party, and can anyone die?** The brief ends with everyone "home or rescued", so
   nobody dies. The ship's airplane fetches a party that can't go on, and all who are still out when
   the season ends.
+- **Should a march stop at a depot that's believed to be empty?** Here it doesn't, even if the depot
+  has been refilled and its flags are in sight, though it does stop at an unknown one. So a hungry
+  party can walk past food. The alternative is to stop at any depot in sight that holds rations.
+- **Should a support party go back to full rations by itself?** Here it stays on half until it's
+  told otherwise, so it can be flown out with food on its sleds. Its estimate shows that.
+- **Whom does the verdict count at the Pole?** Here it's the leader's own party. If that has 8, and
+  a support party of 4 arrives beside it, the verdict says that 8 reached the Pole.
 
 ## Rules that must always hold
 1. Every ration is carried, stored, eaten or lost, and the totals match exactly.
@@ -22,26 +29,34 @@ The game's `help` gives the loads, paces, drift and sight.
 - A party has at least 2 people. A new one is given what it needs to reach its next depot, and
   whatever the leader's party can't haul. Flags weigh nothing, and stay with the leader unless given.
 - A join gives everyone the average strength by heads, rounded down, and the leader's diet.
+  If they can then move, the count of nights toward a rescue starts afresh.
 - Strength runs from 12 to 0. A day costs 1 on at least half the food, 3 on less, and 2 more without
   enough fuel. A fully fed day without marching or searching restores 1.
 - At 4 strength or less a party goes at two thirds of its pace, and at 0 it can't move. After four
   nights like that it's flown out, and what's on its sleds is lost.
 - The day's meal comes off the sleds, before anything is taken from that evening's depot.
-- Nobody uses rations at the hut. It doesn't drift or leak, and counts as a depot, with notes.
+- Nobody uses rations at the hut, and each night there restores 1 strength, even to a party that
+  has come home. The hut doesn't drift or leak, and counts as a depot, with notes.
 - A blizzard stops marching and searching in one region for a day, and cuts sight to a quarter.
-- One march in twenty on the Glacier loses a twelfth of the food to a crevasse.
+- One march in twenty on the Glacier loses a twelfth of the food to a crevasse. Crevasses and
+  blizzards go by the mile where the day's march begins.
 - Each twenty miles of ice drifts at its own steady speed, from half to one and a half times the
   usual. Drift is sideways, so a depot keeps its mile.
 - A day's march ends early at a depot believed to hold rations, at an unknown depot that's in sight,
   or on meeting a party from another camp.
 - Burying adds to the depot that has been found at the camp. If there's none, it lays a new one,
   even beside one that's out of sight. `take all` leaves the flags standing.
+- Support parties in one camp do their morning's work one after another, in the order of their
+  names, and each sees what the earlier ones did.
 - A note holds all that its writers knew, so news can arrive at second hand. So can a depot's
   newer position.
 - A support party does as much of a `bury` or `take` as it can. Without a day's rations, it drops an
   order to wait or go south, and all the rest, and goes home. At the hut it can be given new orders.
 - The estimate assumes fair weather, the usual drift and no leaks. It expects other support parties
-  to reach each depot first, and doesn't count on a depot that another party was only ordered to lay.
+  to reach each depot first, unless they were due there before its latest count. It doesn't count on
+  anything that another party was only ordered to bury.
+- The leader's estimate takes nothing from depots on the way south. On the way north it fills the
+  sleds, unless taking only what's needed would save the party from going short or being flown out.
 - `march hut` leaves the game running, and `home` ends it on arrival. `quit`, or the end of the
   input, has the leader flown out unless at the hut. The other parties then finish on their own.
 - Only the leader's own arrival at the Pole counts for the verdict.

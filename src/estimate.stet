@@ -69,7 +69,7 @@ type Draw { day: Int, depot: Int, goods: Supplies }
 type Rehearsal {
   party: Report,
   depots: List<Record>,                // Those that it lays itself come last.
-  buried: Map<Int, Supplies> = Map(),  // What it has put in each of those, and not taken back.
+  buried: Map<Int, Supplies> = Map(),  // What it has put in each depot, and not taken back.
   draws: List<Draw> = [],
   stops: List<Stop> = [],
   is_camp_listed: Bool = false,  // The last of the stops is where it is now.
