@@ -39,6 +39,7 @@ pub fn Expedition.tell(edit self, name: Name, new_orders: [Order]) {
   @party(name).orders = copy new_orders
   @write(:leader, "Ordered {name.head} to {orders.describe(new_orders)}.")
   @write(name, "Our orders: {orders.describe(new_orders)}.")
+  prove @is_out(:leader) == (old self).is_out(:leader)  // This keeps the proof quick.
   @update_camp(:leader)
 }
 
