@@ -142,3 +142,30 @@ test "a leader who can walk home with light sleds isn't told that it will be flo
   expect answer_to(camp).contains("Turning back now: home on day 17")
   expect answer_to("{camp}/estimate hut") == answer_to("{camp}/estimate")
 }
+
+test "a support party comes off half rations in time to walk home" {
+  camp = "march 96/split 4/tell aldous rations half; wait 6"
+  ending = answer_to("{camp}/home")
+  expect ending.contains("""
+      8  Aldous     96  On half rations from today.
+     15  Aldous     81  Too weak for half rations. On full rations from today.
+    """)
+  expect ending.contains(
+    " 21  Aldous      0  Home, worn (6/12), with 30 food, 4 fuel on the sleds."
+  )
+  expect answer_to("{camp}/estimate aldous") == """
+    Estimate for Aldous's party, from its own records, in fair weather:
+      Day 21  the hut   4 days in hand
+      Outlook: home on day 21, with 4 days in hand at the tightest (mile 6).
+      Blizzards usually cost about 1 day before that point.
+    """
+}
+
+test "the leader stays on half rations however weak, and the estimate says what comes of it" {
+  camp = "march 96/rations half/wait 8"
+  expect answer_to("{camp}/estimate").contains(
+    "Outlook: FLOWN OUT from mile 64 on day 23, with 17 days in hand at the tightest (mile 64)."
+  )
+  expect answer_to("{camp}/home")
+    .contains("== Day 20, mile 64 on the Barrier. 12 people, stranded (0/12), on half rations.")
+}
