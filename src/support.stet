@@ -105,6 +105,11 @@ fn Expedition.check_in_camp(self, name: Name) {
 fn Expedition.follow_orders(edit self, name: Name) -> Activity {
   proved require @is_formed(name)
 
+  // It doesn't start a day on the ice weak and on half rations, with a full day's food.
+  claim if @party(name).mile > 0 and @party(name).crew.diet == :half {
+    @party(name).crew.strength > 5 or @load_of(name).food < @party(name).crew.people
+  }
+
   loop {
     spec before = self
     here = @situation(name)

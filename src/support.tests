@@ -1,0 +1,77 @@
+type Larder = Int where 0 <= it <= 60
+
+// A party that's told to eat half rations, at the hut or on the Barrier.
+data LeanParty { people: Few, strength: crew.Strength, camp: BarrierMile?, food: Larder, fuel: Few }
+
+// The party is Aldous's, and it's the only one out. There's food under ten flags at mile 28.
+fn LeanParty.send_out(self, seed: Int, then: [Order]) -> Expedition {
+  var trip = Expedition.new(seed)
+  trip.trek(28)
+  trip.bury(Supplies { food: 40, flags: 10 })
+  trip.trek(@camp else 0)
+  name = trip.split(max(@people, 2))
+  trip.party(name).crew.strength = @strength
+  trip.stores.lose(trip.load_of(name), :sleds(name))
+  trip.stores.move(Supplies { food: @food, fuel: 4 * @fuel }, :depot(hut), :sleds(name))
+  trip.tell(name, [Order.rations(:half)] + then)
+  trip.call_in(:leader, "")
+  trip
+}
+
+// As things stand once the support parties have done their morning's work.
+fn Expedition.at_the_start_of_the_day(self) -> Expedition {
+  var morning = copy self
+  _ = morning.break_camp(:rest)
+  morning
+}
+
+test "no support party starts a day on the ice weak and on half rations, with a full day's food" (
+  seed: Int,
+  lean: LeanParty,
+  tasks: List<Task>,
+) {
+  var trip = lean.send_out(seed, tasks.first_items(4).map(task => task.order(:north)))
+  while trip.party(:aldous).status == :out {
+    morning = trip.at_the_start_of_the_day()
+    party = morning.party(:aldous)
+    has_a_days_food = morning.load_of(:aldous).food >= party.crew.people
+    if party.mile > 0 and party.crew.strength <= 5 and has_a_days_food {
+      expect party.crew.diet == :full
+    }
+
+    trip.pass_day(:rest)
+  }
+}
+
+test "no support party is flown out in mid-season with a day's rations on its sleds" (
+  seed: Int,
+  lean: LeanParty,
+  tasks: List<Task>,
+) {
+  var trip = lean.send_out(seed, tasks.first_items(4).map(task => task.order(:north)))
+  well_fed = Crew { people: trip.party(:aldous).crew.people }
+  while trip.party(:aldous).status == :out {
+    load = trip.at_the_start_of_the_day().load_of(:aldous)
+    trip.pass_day(:rest)
+    if trip.party(:aldous).status == :rescued and trip.day < route.last_day {
+      expect well_fed.days_on(load) == 0
+    }
+  }
+}
+
+test "in fair weather, a party on half rations does what its estimate and the leader's expect" (
+  lean: LeanParty,
+  legs: List<(BarrierMile, Few)>,
+) {
+  plan = legs.first_items(2).flat_map(((mile, days)) => [Order.march(mile), :wait(days)])
+  var trip = lean.send_out(calm_seed, plan)
+  foretold = trip.forecast(:aldous, trip.party(:aldous).orders).end
+  allowed = trip.forecast(:leader, []).expected_withdrawals
+  trip.wait_for_the_others()
+
+  known = trip.party(:aldous).knowledge
+  end = known.parties.get(:aldous) else panic("a party knows itself")
+  expect (foretold.status, foretold.day, foretold.mile, foretold.crew)
+    == (end.status, end.day, end.mile, end.crew)
+  expect allowed == known.withdrawals.values().filter(withdrawal => withdrawal.mile > 0)
+}
