@@ -9,8 +9,6 @@
 - **Should a march stop at a depot that's believed to be empty?** Here it doesn't, even if the depot
   has been refilled and its flags are in sight, though it does stop at an unknown one. So a hungry
   party can walk past food. The alternative is to stop at any depot in sight that holds rations.
-- **Should a support party go back to full rations by itself?** Here it stays on half until it's
-  told otherwise, so it can be flown out with food on its sleds. Its estimate shows that.
 - **Whom does the verdict count at the Pole?** Here it's the leader's own party. If that has 8, and
   a support party of 4 arrives beside it, the verdict says that 8 reached the Pole.
 
@@ -23,6 +21,8 @@
 6. Every expedition ends with everyone home or rescued. Only then are the diaries merged, with
    every entry once, in order of days.
 7. A command that's refused changes nothing.
+8. No support party starts a day on the ice on half rations, at strength 5 or less, with a full
+   day's food.
 
 ## Other rules
 The game's `help` gives the loads, paces, drift and sight.
@@ -52,6 +52,11 @@ The game's `help` gives the loads, paces, drift and sight.
   newer position.
 - A support party does as much of a `bury` or `take` as it can. Without a day's rations, it drops an
   order to wait or go south, and all the rest, and goes home. At the hut it can be given new orders.
+- Away from the hut, a support party on half rations goes back to full, and writes that down, as
+  soon as its strength is 5 or less and its sleds hold 1 food a head. It checks before each thing
+  that it does in the morning, so it then draws for full rations, and undoes an order for half at
+  once. It never goes on half by itself. Every estimate expects this of support parties.
+- The leader's diet changes only by the player's command, and the leader's estimate keeps to it.
 - The estimate assumes fair weather, the usual drift and no leaks. It expects other support parties
   to reach each depot first, unless they were due there before its latest count. It doesn't count on
   anything that another party was only ordered to bury.

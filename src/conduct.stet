@@ -7,6 +7,7 @@ import ./supplies { Count, Supplies, nothing }
 
 pub const spare_days = 2
 pub const longest_search = 4
+const too_weak_for_half_rations = 5  // At this strength or less.
 
 pub data Situation {
   crew: Crew,
@@ -16,6 +17,7 @@ pub data Situation {
   stock: Supplies = nothing,  // In the depots that it has found here.
   is_missing_a_depot: Bool = false,
   days_searched: Count = 0,
+  keeps_its_diet: Bool = false,  // The leader's party does, until the player changes it.
 }
 
 // What a party does with a whole day.
@@ -26,6 +28,7 @@ pub type Step =
   | bury(Supplies)
   | draw(Supplies)
   | change_diet(Diet)
+  | give_up_half_rations
   | turn_back
   | finish
   | spend_day(Activity)
@@ -34,7 +37,10 @@ pub type Step =
 // until its days have passed, so that the orders are true whenever they're reported.
 pub fn next_step(edit orders: List<Order>, here: Situation) -> Step {
   claim if result is :draw(goods) { goods.rations() <= max(here.crew.room(here.load), 0) }
+  claim (result == :give_up_half_rations) == here.needs_full_rations()
+  claim if result == :finish { here.mile == 0 }
 
+  if here.needs_full_rations() { return :give_up_half_rations }
   while orders.first() is some(first) {
     order = copy first
     if would_go_hungry(order, here) {
@@ -63,6 +69,11 @@ pub fn end_day(edit orders: List<Order>) {
 }
 
 fn Situation.can_search(self) -> Bool { @is_missing_a_depot and @days_searched < longest_search }
+
+fn Situation.needs_full_rations(self) -> Bool {
+  if @keeps_its_diet or @mile == 0 or @crew.diet == :full { return false }
+  @crew.strength <= too_weak_for_half_rations and @load.food >= @crew.people
+}
 
 fn would_go_hungry(order: Order, here: Situation) -> Bool {
   is_short = not here.load.covers(here.crew.daily_need())

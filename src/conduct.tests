@@ -42,3 +42,19 @@ test "a party without a day's rations drops its orders" {
   expect next_step(edit orders, Situation { crew: four, mile: 60, load: nothing }) == :turn_back
   expect orders.is_empty()
 }
+
+const lean_four = Crew { people: 4, strength: 5, diet: :half }
+
+test "half rations end at strength 5, with 1 food a head, away from the hut" {
+  here = Situation { crew: lean_four, mile: 1, load: for_days(1) }
+  expect first_step([:wait(1)], here) == :give_up_half_rations
+  expect first_step([], Situation { ..here, load: Supplies { food: 4 } }) == :give_up_half_rations
+
+  otherwise = each(
+    Situation { ..here, crew: Crew { ..lean_four, strength: 6 } },
+    Situation { ..here, load: Supplies { food: 3, fuel: 1 } },
+    Situation { ..here, mile: 0 },
+    Situation { ..here, keeps_its_diet: true },
+  )
+  expect first_step([:wait(1)], otherwise) == :spend_day(:rest)
+}

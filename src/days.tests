@@ -26,7 +26,8 @@ test "a lone party does no better than the journey that's proved to fall short" 
 test "a party that has come home weak is fit after a month there" {
   var trip = Expedition.new(calm_seed)
   name = trip.split(4)
-  trip.tell(name, [:rations(:half), :march(60)])
+  trip.party(name).crew.strength = 2
+  trip.tell(name, [:march(60)])
   trip.wait(30)
   expect trip.party(name).mile == 0 and trip.party(name).crew.strength == 3
   trip.wait(30)

@@ -33,7 +33,7 @@ pub fn forecast(known: Knowledge, name: Name, orders: [Order]) -> Forecast {
   var depots = known.depots.values(), expected_withdrawals = List<Withdrawal>()
   for other, report in known.parties {
     if other == name or other == :leader or report.status != :out { continue }
-    for draw in rehearse(report, depots, :what_it_needs).draws {
+    for draw in rehearse(other, report, depots, :what_it_needs).draws {
       // What was drawn before the latest count is in that count already.
       if draw.day < depots[draw.depot].day { continue }
       edit depot = depots[draw.depot]
@@ -67,6 +67,7 @@ pub fn usual_blizzards(fair_days: Int) -> Int { (fair_days + 4) / 9 }
 type Draw { day: Int, depot: Int, goods: Supplies }
 
 type Rehearsal {
+  name: Name,
   party: Report,
   depots: List<Record>,                // Those that it lays itself come last.
   buried: Map<Int, Supplies> = Map(),  // What it has put in each depot, and not taken back.
@@ -82,17 +83,17 @@ type Share = what_it_needs | full_sleds
 
 // The leader comes last, and so fills the sleds, unless their weight makes for a worse end.
 fn rehearse_own(name: Name, party: Report, depots: [Record]) -> Rehearsal {
-  light = rehearse(party, depots, :what_it_needs)
+  light = rehearse(name, party, depots, :what_it_needs)
   if name != :leader { return light }
-  laden = rehearse(party, depots, :full_sleds)
+  laden = rehearse(name, party, depots, :full_sleds)
   if light.trouble() < laden.trouble() { light } else { laden }
 }
 
 // Being flown out is worse than going short.
 fn Rehearsal.trouble(self) -> (Bool, Bool) { (@party.status != :home, @first_short is not none) }
 
-fn rehearse(party: Report, depots: [Record], share: Share) -> Rehearsal {
-  var run = Rehearsal { party, depots: copy depots }
+fn rehearse(name: Name, party: Report, depots: [Record], share: Share) -> Rehearsal {
+  var run = Rehearsal { name, party, depots: copy depots }
   while run.party.status == :out {
     if share == :full_sleds and run.is_heading_north() {
       run.draw(run.party.crew.fill_up(run.party.load, run.situation().stock))
@@ -103,6 +104,7 @@ fn rehearse(party: Report, depots: [Record], share: Share) -> Rehearsal {
       :bury(goods) => run.bury(goods)
       :draw(goods) => run.draw(goods)
       :change_diet(diet) => run.party.crew.diet = diet
+      :give_up_half_rations => run.party.crew.diet = :full
       :turn_back => if run.first_short is none { run.first_short = run.tonight() }
       :finish => run.party.status = :home
       :spend_day(activity) => run.spend_day(activity)
@@ -137,6 +139,7 @@ fn Rehearsal.situation(self) -> Situation {
       depot => depot.is_stocked_at(@party.mile) and not @has_found(depot)
     ),
     days_searched: @party.days_searched,
+    keeps_its_diet: @name == :leader,
   }
 }
 

@@ -96,13 +96,20 @@ test "the way home is the same, whether or not the hut is named" (party: Homewar
   expect named == party.estimate(:leader, [])
 }
 
-test "the leader gets home, and fed, wherever a support party in its place would" (
+test "the leader gets home, and fed, wherever a support party would on the same diet" (
   party: Homeward,
 ) {
   ours = party.estimate(:leader, [])
   theirs = party.estimate(:aldous, [])
-  if theirs.end.status == :home {
+  if theirs.end.status == :home and theirs.end.crew.diet == party.diet {
     expect ours.end.status == :home
     expect ours.first_short is none or theirs.first_short is not none
   }
+}
+
+test "the leader's estimate keeps to the leader's diet, and nobody's goes on half" (
+  party: Homeward,
+) {
+  expect party.estimate(:leader, []).end.crew.diet == party.diet
+  if party.diet == :full { expect party.estimate(:aldous, []).end.crew.diet == :full }
 }

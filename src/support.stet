@@ -117,6 +117,10 @@ fn Expedition.follow_orders(edit self, name: Name) -> Activity {
       :bury(goods) => @deposit(name, goods)
       :draw(goods) => @withdraw(name, goods)
       :change_diet(diet) => @change_diet(name, diet)
+      :give_up_half_rations => {
+        @party(name).crew.diet = :full
+        @write(name, "Too weak for half rations. On full rations from today.")
+      }
       :turn_back => @write(name, "We haven't a day's rations. Orders or no, we turn for home.")
       :finish => {
         @come_home(name)
@@ -135,6 +139,8 @@ fn Expedition.situation(self, name: Name) -> Situation {
   claim result.depots == @party(name).knowledge.depots.values()
   claim result.is_missing_a_depot == @party(name).is_missing_a_depot()
   claim result.stock == @stock_within_reach(name) and result.load == @load_of(name)
+  claim result.crew == @party(name).crew and result.mile == @party(name).mile
+  claim not result.keeps_its_diet
 
   party = @party(name)
   Situation {

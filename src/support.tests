@@ -75,3 +75,30 @@ test "in fair weather, a party on half rations does what its estimate and the le
     == (end.status, end.day, end.mile, end.crew)
   expect allowed == known.withdrawals.values().filter(withdrawal => withdrawal.mile > 0)
 }
+
+// Returns what Aldous's four write in a day, at strength 5 and beside the depot.
+fn weak_partys_day(food: Larder, then: [Order]) -> List<Text> {
+  lean = LeanParty { people: 4, strength: 5, camp: 28, food, fuel: 2 }
+  var trip = lean.send_out(calm_seed, then)
+  entries_seen = trip.party(:aldous).diary.size
+  trip.pass_day(:rest)
+  trip.party(:aldous).diary[entries_seen..].map(entry => entry.text)
+}
+
+test "a weak party's order for half rations is carried out and undone at once, each time" {
+  undone: List<Text> = [
+    "On half rations from today.",
+    "Too weak for half rations. On full rations from today.",
+  ]
+
+  expect weak_partys_day(60, [:rations(:half), :wait(1)]) == undone + undone
+}
+
+test "a weak party that gets its food from a depot then draws again, for full rations" {
+  expect weak_partys_day(0, []) == [
+    "On half rations from today.",
+    "Took 8 food, and left 32 food, 10 flags.",
+    "Too weak for half rations. On full rations from today.",
+    "Took 8 food, and left 24 food, 10 flags.",
+  ]
+}
