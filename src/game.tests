@@ -169,3 +169,38 @@ test "the leader stays on half rations however weak, and the estimate says what 
   expect answer_to("{camp}/home")
     .contains("== Day 20, mile 64 on the Barrier. 12 people, stranded (0/12), on half rations.")
 }
+
+// The leader leaves three flags at mile 40, and is at mile 70 when Aldous works there.
+fn flags_left_to_aldous(orders: Str) -> Text {
+  "march 40/bury 3 flags/split 4/give aldous 1 flag/tell aldous wait 1; {orders}/march 70"
+}
+
+test "a march stops at a flagged depot that has been refilled" {
+  camp = flags_left_to_aldous("bury 80 food 15 fuel")
+  expect answer_to("{camp}/home").starts_with(
+    "Day 10, mile 40: Found the depot, 90 yards off its recorded position. It holds 80 food, 15 fuel, 3 flags."
+  )
+  expect answer_to("{camp}/home/home").contains("Day 14, mile 0: Reached the hut after 40 miles")
+}
+
+test "it stops even if the depot has been emptied again, and reads who did that" {
+  reply = answer_to("{flags_left_to_aldous("bury 20 food; wait 1; take 20 food")}/home")
+  expect reply.starts_with(
+    "Day 10, mile 40: Found the depot, 90 yards off its recorded position. It holds 3 flags."
+  )
+  expect reply.contains("From the notes: Aldous's party took 20 food at mile 40 on day 6.")
+}
+
+test "it passes a depot that has only been given more flags" {
+  expect answer_to("{flags_left_to_aldous("bury 1 flag")}/home")
+    .contains("Day 13, mile 0: Reached the hut after 70 miles in 6 days.")
+}
+
+test "no estimate counts on a refill that the party hasn't heard of" {
+  expect answer_to("{flags_left_to_aldous("bury 80 food 15 fuel")}/estimate") == """
+    Estimate for the Leader's party, from its own records, in fair weather:
+      Day 13  the hut   32 days in hand
+      Outlook: home on day 13, with 32 days in hand at the tightest (mile 10).
+      Blizzards usually cost about 1 day before that point.
+    """
+}
