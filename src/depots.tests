@@ -118,3 +118,71 @@ test "parties in one camp work in turn on one stock" (seed: Int, rotas: List<Lis
   trip.wait(1)
   expect trip.depots.size <= 2 and trip.stock_of(1).food == stock
 }
+
+type Work = bury_food | bury_fuel | bury_flag | take_all | wait(Few)
+
+// What has become of a depot, as far as the rule for halting goes.
+type History { flags: Count, is_refilled: Bool = false }
+
+// The party is at depot 1. Nobody eats or moves in the days that it waits.
+fn Expedition.work_at_depot(edit self, name: Name, jobs: [Work], edit history: History) {
+  for job in jobs.first_items(3) {
+    match job {
+      :bury_food => @deposit(name, Supplies { food: 1 })
+      :bury_fuel => @deposit(name, Supplies { fuel: 1 })
+      :bury_flag => @deposit(name, Supplies { flags: 1 })
+      :take_all => @withdraw(name, Supplies { ..@stock_of(1), flags: 0 })
+      :wait(days) => @day += days
+    }
+
+    if job is :bury_food | :bury_fuel { history.is_refilled = true }
+    if job == :bury_flag { history.flags += 1 }
+    @update_camp(name)
+  }
+}
+
+fn Expedition.put(edit self, name: Name, mile: Mile) {
+  @party(name).move_to(mile)
+  @update_camp(name)
+}
+
+type Crossing = Site where it > 3
+
+// One party lays a depot, and may go and tell the other that it's empty. It does more work there
+// and is gone. Later the other's march, from three miles off, takes it across the place.
+test "a depot not believed to hold rations halts a march just if it's in sight, and new or refilled" (
+  seed: Int,
+  site: Crossing,
+  flags: Stage,
+  heard_of: List<Work>?,
+  unheard_of: List<Work>,
+  absence: Absence,
+) {
+  (marcher, worker) = each((Name.leader, Name.aldous), (Name.aldous, Name.leader))
+  (from, to) = each((site - 3, site + 3), (site + 3, site - 3))
+  var trip = Expedition.new(seed), history = History { flags: flags / 2 }
+  trip.trek(site)
+  _ = trip.split(6)
+  trip.tell(:aldous, [:march(to)])
+  if worker == :aldous { trip.give(worker, Supplies { flags: 10 }) }
+  trip.put(marcher, from)
+  trip.deposit(worker, Supplies { food: 1, flags: history.flags })
+  var fixed_on = trip.day
+  if heard_of is some(jobs) {
+    trip.work_at_depot(worker, jobs, edit history)
+    trip.work_at_depot(worker, [:take_all], edit history)
+    for mile in [from, site] { trip.put(worker, mile) }
+    fixed_on = trip.day
+    history.is_refilled = false
+  }
+
+  trip.work_at_depot(worker, unheard_of, edit history)
+  trip.fly_out(worker, "")
+  trip.day += absence
+  while trip.party(marcher).mile == from { trip.pass_day(:march(to)) }
+
+  is_in_sight = day_of_finding(trip.ice, site, history.flags, fixed_on, trip.day) == trip.day
+  halts = is_in_sight and (heard_of is none or history.is_refilled)
+  expect trip.party(marcher).mile == if halts { site } else { to }
+  expect trip.party(marcher).found.has(1) == halts
+}
