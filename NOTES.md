@@ -6,9 +6,6 @@
 - **Who rescues a party, and can anyone die?** The brief ends with everyone "home or rescued", so
   nobody dies. The ship's airplane fetches a party that can't go on, and all who are still out when
   the season ends.
-- **Should a march stop at a depot that's believed to be empty?** Here it doesn't, even if the depot
-  has been refilled and its flags are in sight, though it does stop at an unknown one. So a hungry
-  party can walk past food. The alternative is to stop at any depot in sight that holds rations.
 - **Whom does the verdict count at the Pole?** Here it's the leader's own party. If that has 8, and
   a support party of 4 arrives beside it, the verdict says that 8 reached the Pole.
 
@@ -23,6 +20,7 @@
 7. A command that's refused changes nothing.
 8. No support party starts a day on the ice on half rations, at strength 5 or less, with a full
    day's food.
+9. A depot that I believe empty, or have never heard of, halts my march only if I can see it.
 
 ## Other rules
 The game's `help` gives the loads, paces, drift and sight.
@@ -42,8 +40,11 @@ The game's `help` gives the loads, paces, drift and sight.
   blizzards go by the mile where the day's march begins.
 - Each twenty miles of ice drifts at its own steady speed, from half to one and a half times the
   usual. Drift is sideways, so a depot keeps its mile.
-- A day's march ends early at a depot believed to hold rations, at an unknown depot that's in sight,
-  or on meeting a party from another camp.
+- Any party's march ends early for the day at a depot believed to hold rations, at an unknown or
+  refilled depot that's in sight, or on meeting a party from another camp.
+- A depot is refilled if food or fuel has been buried in it since the count in the party's records,
+  even if it has been emptied again. Flags alone aren't a refill. Sight goes by the party's own
+  record of the position.
 - Burying adds to the depot that has been found at the camp. If there's none, it lays a new one,
   even beside one that's out of sight. `take all` leaves the flags standing.
 - Support parties in one camp do their morning's work one after another, in the order of their
@@ -59,7 +60,7 @@ The game's `help` gives the loads, paces, drift and sight.
 - The leader's diet changes only by the player's command, and the leader's estimate keeps to it.
 - The estimate assumes fair weather, the usual drift and no leaks. It expects other support parties
   to reach each depot first, unless they were due there before its latest count. It doesn't count on
-  anything that another party was only ordered to bury.
+  anything that another party was only ordered to bury, or on a refill that it hasn't heard of.
 - The leader's estimate takes nothing from depots on the way south. On the way north it fills the
   sleds, unless taking only what's needed would save the party from going short or being flown out.
 - `march hut` leaves the game running, and `home` ends it on arrival. `quit`, or the end of the

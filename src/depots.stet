@@ -3,7 +3,12 @@ part of expedition
 
 // The ice carries a depot sideways off the trail, so it stays level with its mile.
 // Its note holds all that was known to the parties that have called there.
-type Depot { mile: Mile, laid_on: Count, note: Knowledge = Knowledge.new() }
+type Depot {
+  mile: Mile,
+  laid_on: Count,
+  last_filled: Stamp = 0,  // When food or fuel was last buried in it.
+  note: Knowledge = Knowledge.new(),
+}
 
 fn Expedition.stock_of(self, id: DepotId) -> Supplies { @stores.at(:depot(id)) }
 
@@ -44,15 +49,20 @@ pub proof fn flags_never_hide_a_depot(
   }
 }
 
-// Cuts a march short where the party catches sight of a depot that it has no record of.
+// Whether the party has no record of the depot, or it has been refilled since that record's count.
+// What it holds now mustn't matter, or a march that went by would give a withdrawal away.
+fn Expedition.is_strange(self, name: Name, id: DepotId) -> Bool {
+  record = @party(name).knowledge.depots.get(id) else return true
+  record.stamp < @depots[id].last_filled
+}
+
+// Cuts a march short where the party catches sight of a depot that's new to it, or refilled.
 fn Expedition.first_strange_depot(self, name: Name, to: Mile) -> Mile {
   from = @party(name).mile
   var stop = to
   for id, depot in @depots {
-    is_strange = not @party(name).knowledge.depots.has(id)
-    if is_strange and route.is_between(depot.mile, from, stop) and @can_find(name, id, 0) {
-      stop = depot.mile
-    }
+    is_on_the_way = route.is_between(depot.mile, from, stop)
+    if is_on_the_way and @is_strange(name, id) and @can_find(name, id, 0) { stop = depot.mile }
   }
 
   stop
@@ -187,7 +197,9 @@ fn Expedition.deposit(edit self, name: Name, goods: Supplies) {
     @party(name).found.push(@depots.size - 1)
   }
 
-  @stores.move(goods, :sleds(name), :depot(@party(name).found[0]))
+  id = @party(name).found[0]
+  @stores.move(goods, :sleds(name), :depot(id))
+  if goods.rations() > 0 { @depots[id].last_filled = @next_stamp() }
   @write(name, "{if is_new { "Laid a depot with" } else { "Stored" }} {goods.describe()}.")
   @update_camp(name)
 }

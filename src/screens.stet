@@ -37,6 +37,9 @@ pub fn help() -> List<Text> {
     "The ice carries depots off their recorded positions, and buried fuel slowly leaks.",
     "A depot shows from {search.cairn_sight} yards, and {search.flag_sight} more for each flag, or half as far in haze.",
     "Each day of searching adds {search.sweep_per_day} yards. Finding a depot fixes its position afresh.",
+    "A march stops at a depot that the party believes to hold rations. It stops at any other",
+    "only if it's in sight, and is new to the party or has had food or fuel buried in it since",
+    "the count in the party's records, even if that has been taken again.",
     "",
     "A support party takes what it thinks it needs from each depot on its way home, with",
     "{conduct.spare_days} days to spare, and searches up to {conduct.longest_search} days for one. It takes orders only in your camp.",

@@ -14,3 +14,7 @@ test "the verdict goes by the Pole and by who was flown out" {
   expect last_line(none, 0) == "RETREAT. You never saw the Pole, but everyone walked home."
   expect last_line(none, 2) == "FAILURE. You never saw the Pole, and 2 had to be flown out."
 }
+
+test "the help says when a march stops at a depot" {
+  expect help().join(" ").contains("A march stops at a depot that the party believes to hold")
+}
