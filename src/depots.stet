@@ -58,14 +58,23 @@ fn Expedition.is_strange(self, name: Name, id: DepotId) -> Bool {
 
 // Cuts a march short where the party catches sight of a depot that's new to it, or refilled.
 fn Expedition.first_strange_depot(self, name: Name, to: Mile) -> Mile {
+  // A depot that's out of sight holds nobody up.
+  claim result == to or @sees_a_depot_at(name, result)
+
   from = @party(name).mile
   var stop = to
   for id, depot in @depots {
+    invariant stop == to or @sees_a_depot_at(name, stop)
+
     is_on_the_way = route.is_between(depot.mile, from, stop)
     if is_on_the_way and @is_strange(name, id) and @can_find(name, id, 0) { stop = depot.mile }
   }
 
   stop
+}
+
+spec fn Expedition.sees_a_depot_at(self, name: Name, mile: Int) -> Bool {
+  any id in 0..@depots.size { @depots[id].mile == mile and @can_find(name, id, 0) }
 }
 
 // Finds the depots that are within the party's reach.

@@ -204,3 +204,14 @@ test "no estimate counts on a refill that the party hasn't heard of" {
       Blizzards usually cost about 1 day before that point.
     """
 }
+
+test "an unknown depot that's out of sight doesn't hold up a march" {
+  expect answer_to("march 48/split 4/tell aldous march 30; bury 20 food/wait 14/home")
+    .contains("Day 22, mile 0: Reached the hut after 48 miles in 4 days.")
+}
+
+test "nor does a refilled one" {
+  emptied = "march 40/bury 4 food/take 4 food"
+  expect answer_to("{emptied}/split 4/tell aldous wait 1; bury 80 food/march 70/wait 16/home")
+    .contains("Day 28, mile 0: Reached the hut after 70 miles in 5 days.")
+}
