@@ -215,3 +215,11 @@ test "nor does a refilled one" {
   expect answer_to("{emptied}/split 4/tell aldous wait 1; bury 80 food/march 70/wait 16/home")
     .contains("Day 28, mile 0: Reached the hut after 70 miles in 5 days.")
 }
+
+test "the verdict counts a support party that reaches the Pole beside the leader" {
+  ending = answer_to("split 4/tell aldous march pole/march pole/quit")
+  expect ending.contains(" 32  Leader    320  THE POLE. 8 of us stood on it")
+  expect ending.contains(" 32  Aldous    320  THE POLE. 4 of us stood on it")
+  expect ending.split('\n').last()
+    == "A HOLLOW VICTORY. 12 of you reached the Pole on day 32, but 12 had to be flown out."
+}
