@@ -61,3 +61,40 @@ test "each night at the hut restores a point of strength to everyone who's there
     }
   }
 }
+
+type NearThePole = Int where route.pole - 20 <= it <= route.pole
+
+// Two people who make for the Pole and wait there. Without food, they're soon flown out.
+data Contender { mile: NearThePole, wait: Few?, strength: crew.Strength, has_food: Bool }
+
+test "the visit is of everyone at the Pole on the evening when the leader first gets there" (
+  seed: Int,
+  contenders: List<Contender>,
+  start: NearThePole,
+  delay: Stage,
+) {
+  var trip = Expedition.new(seed)
+  for contender in contenders.first_items(5) {
+    name = trip.split(2)
+    trip.tell(name, [:march(route.pole)])
+    if contender.wait is some(days) { trip.party(name).orders.push(:wait(days)) }
+    if not contender.has_food { trip.stores.lose(trip.load_of(name), :sleds(name)) }
+    trip.party(name).crew.strength = contender.strength
+    trip.put(name, contender.mile)
+  }
+
+  trip.put(:leader, start - 1)
+  for _ in 0..delay { trip.pass_day(:rest) }
+  var still_out = List<Name>()
+  while trip.leader().mile != route.pole {
+    expect trip.pole_visit is none
+    still_out = trip.parties_out()
+    trip.pass_day(:march(route.pole))
+  }
+
+  there = still_out.filter(name => trip.party(name).mile == route.pole)
+  visit = PoleVisit { day: trip.day, people: there.sum(name => trip.party(name).crew.people) }
+  trip.wait(3)  // Others may come, or go.
+  trip.end_journey()
+  expect trip.outcome()?.pole_visit == visit
+}

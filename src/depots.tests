@@ -141,11 +141,6 @@ fn Expedition.work_at_depot(edit self, name: Name, jobs: [Work], edit history: H
   }
 }
 
-fn Expedition.put(edit self, name: Name, mile: Mile) {
-  @party(name).move_to(mile)
-  @update_camp(name)
-}
-
 type Crossing = Site where it > 3
 
 // One party lays a depot, and may go and tell the other that it's empty. It does more work there

@@ -35,6 +35,12 @@ fn Expedition.trek(edit self, to: Mile) {
   while @leader().status == :out and @leader().mile != to { @march(to) }
 }
 
+// Gets a party there with no march, and in no time.
+fn Expedition.put(edit self, name: Name, mile: Mile) {
+  @party(name).move_to(mile)
+  @update_camp(name)
+}
+
 test "a support party's arrival at the Pole doesn't count as the leader's" {
   var trip = Expedition.new(calm_seed)
   name = trip.split(4)
