@@ -6,8 +6,6 @@
 - **Who rescues a party, and can anyone die?** The brief ends with everyone "home or rescued", so
   nobody dies. The ship's airplane fetches a party that can't go on, and all who are still out when
   the season ends.
-- **Whom does the verdict count at the Pole?** Here it's the leader's own party. If that has 8, and
-  a support party of 4 arrives beside it, the verdict says that 8 reached the Pole.
 
 ## Rules that must always hold
 1. Every ration is carried, stored, eaten or lost, and the totals match exactly.
@@ -65,5 +63,7 @@ The game's `help` gives the loads, paces, drift and sight.
   sleds, unless taking only what's needed would save the party from going short or being flown out.
 - `march hut` leaves the game running, and `home` ends it on arrival. `quit`, or the end of the
   input, has the leader flown out unless at the hut. The other parties then finish on their own.
-- Only the leader's own arrival at the Pole counts for the verdict.
+- The verdict counts everyone who's at the Pole on the evening when the leader first gets there,
+  even a party that was waiting, or is flown out that night. Later arrivals don't count, and without
+  the leader there's no visit. Each diary still counts only its own party.
 - Depots that are never emptied count as stored in the closing accounts.

@@ -64,6 +64,7 @@ fn Expedition.make_camp(edit self, plans: [Plan]) {
     every plan in plans { not @is_out(plan.name) }
   }
 
+  @record_pole_visit()
   for plan in plans {
     @dine(plan.name, not @has_worked(plan))
     conduct.end_day(edit @party(plan.name).orders)
@@ -199,7 +200,13 @@ fn Expedition.reach_pole(edit self, name: Name) {
 
   people = @party(name).crew.people
   @write_news(name, "THE POLE. {people} of us stood on it, and every way from here is north.")
-  if name == :leader and @pole_visit is none { @pole_visit = PoleVisit { day: @day, people } }
+}
+
+// The leader's first evening at the Pole counts for everyone who's in that camp.
+fn Expedition.record_pole_visit(edit self) {
+  if @pole_visit is not none or @leader().mile != route.pole { return }
+  people = @parties_in_camp(:leader).sum(name => @party(name).crew.people)
+  @pole_visit = PoleVisit { day: @day, people }
 }
 
 fn Expedition.dine(edit self, name: Name, is_resting: Bool) {

@@ -98,3 +98,17 @@ test "the visit is of everyone at the Pole on the evening when the leader first 
   trip.end_journey()
   expect trip.outcome()?.pole_visit == visit
 }
+
+test "a party at the Pole counts if the airplane comes that night, and not if it has been" {
+  (days_late, people) = each((3, 12), (4, 10))
+  var trip = Expedition.new(calm_seed)
+  name = trip.split(2)
+  trip.stores.lose(trip.load_of(name), :sleds(name))
+  trip.party(name).crew.strength = 0
+  trip.put(name, route.pole)
+  trip.put(:leader, route.pole - 1)
+  trip.wait(days_late)
+  trip.march(route.pole)
+  expect trip.party(name).status == :rescued
+  expect trip.pole_visit == PoleVisit { day: days_late + 1, people }
+}
