@@ -1,12 +1,5 @@
 # Notes
 
-## Open questions
-- **Does the player see every party?** The brief doesn't say. Here the player travels with one
-  party and sees only what it sees. Other parties take orders only while they share its camp.
-- **Who rescues a party, and can anyone die?** The brief ends with everyone "home or rescued", so
-  nobody dies. The ship's airplane fetches a party that can't go on, and all who are still out when
-  the season ends.
-
 ## Rules that must always hold
 1. Every ration is carried, stored, eaten or lost, and the totals match exactly.
 2. I learn what another party took only by meeting someone who knows, or from a note at a depot.
@@ -22,6 +15,10 @@
 
 ## Other rules
 The game's `help` gives the loads, paces, drift and sight.
+- The player travels with one party and sees only what it sees. Other parties take orders only
+  while they share its camp.
+- Nobody dies. The ship's airplane fetches a party that can't go on, and all who are still out when
+  the season ends.
 - A party has at least 2 people. A new one is given what it needs to reach its next depot, and
   whatever the leader's party can't haul. Flags weigh nothing, and stay with the leader unless given.
 - A join gives everyone the average strength by heads, rounded down, and the leader's diet.
