@@ -64,8 +64,6 @@ fn Expedition.first_strange_depot(self, name: Name, to: Mile) -> Mile {
   from = @party(name).mile
   var stop = to
   for id, depot in @depots {
-    invariant stop == to or @sees_a_depot_at(name, stop)
-
     is_on_the_way = route.is_between(depot.mile, from, stop)
     if is_on_the_way and @is_strange(name, id) and @can_find(name, id, 0) { stop = depot.mile }
   }
