@@ -1,5 +1,11 @@
 # Notes
 
+## Open question
+- Should a plan's rehearsal expect notes? Its assumptions rule out meetings, and don't mention
+  notes. Today it expects them, as described below. Without them, emptying a depot would seem to
+  starve a party that passed it weeks before, and the closing estimate wouldn't be what `estimate`
+  prints there.
+
 ## Rules that must always hold
 1. Every ration is carried, stored, eaten or lost, and the totals match exactly.
 2. I learn what another party took only by meeting someone who knows, or from a note at a depot.
@@ -12,9 +18,14 @@
 8. No support party starts a day on the ice on half rations, at strength 5 or less, with a full
    day's food.
 9. A depot that I believe empty, or have never heard of, halts my march only if I can see it.
+10. Writing or rehearsing a plan changes nothing in the expedition, and the rehearsal uses only what
+    my party knows.
+11. A game played by `next` has the same diaries and accounts as those steps typed by hand.
+12. If my records are true, the rehearsal's assumptions hold and no other party touches a depot, my
+    own rows come true.
 
 ## Other rules
-The game's `help` gives the loads, paces, drift and sight.
+The game's `help` gives the loads, paces, drift and sight, and how plans work.
 - The player travels with one party and sees only what it sees. Other parties take orders only
   while they share its camp.
 - Nobody dies. The ship's airplane fetches a party that can't go on, and all who are still out when
@@ -64,3 +75,12 @@ The game's `help` gives the loads, paces, drift and sight.
   even a party that was waiting, or is flown out that night. Later arrivals don't count, and without
   the leader there's no visit. Each diary still counts only its own party.
 - Depots that are never emptied count as stored in the closing accounts.
+- A plan is the player's alone, and is in no diary or note. Only `plan`, `next` and `skip` change it.
+  One that isn't understood leaves the old plan, and one with no steps, even `plan ;`, drops it.
+- A rehearsal ends at a step that would be refused, or during which the leader's journey would end,
+  even on that step's last day. That row has no SHORT, and no estimate follows it.
+- A rehearsal sights a depot only from a camp at its mile, as a real march does. It expects others
+  to take what the estimate would allow for at that point. It doesn't count on what they bury, on
+  what they bring back to the hut, or on their fixing a depot's position.
+- At a depot that it finds, a rehearsal expects a note from each party that was due there before that
+  day. From then on, what that party had taken so far is in the records, and isn't "allowed" for.
