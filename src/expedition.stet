@@ -10,6 +10,7 @@ import ./knowledge { Knowledge, News, Record, Report, Stamp, Withdrawal }
 import ./orders { Order }
 import ./party { Party }
 import ./route { Mile }
+import ./rules { Refusal, Split }
 import ./search
 import ./stores { Accounts, DepotId, Stores, hut }
 import ./supplies { Count, Supplies, nothing }

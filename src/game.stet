@@ -1,7 +1,8 @@
 // Turns each line that the player types into the lines that answer it.
 import printf
 import ./commands { Command, NotUnderstood }
-import ./expedition { Expedition, Refusal }
+import ./expedition { Expedition }
+import ./rules { Refusal }
 import ./screens
 
 pub fn status(trip: Expedition) -> List<Text> {

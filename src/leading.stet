@@ -1,8 +1,6 @@
 // What the player can do. Each action tests all that it needs before it changes anything.
 part of expedition
 
-pub data Refusal { reason: Text }
-
 pub fn Expedition.act(edit self, order: Order) {
   match order {
     :march(to) => @march(to)
@@ -15,10 +13,7 @@ pub fn Expedition.act(edit self, order: Order) {
 }
 
 fn Expedition.march(edit self, to: Mile) {
-  if to == @leader().mile {
-    fail Refusal { reason: "You are at {route.place_name(to)} already." }
-  }
-
+  rules.check_march(@leader().mile, to)
   @march_until_news(to)
 }
 
@@ -86,51 +81,23 @@ fn Expedition.stay_until_news(edit self, activity: Activity, days: Int) -> Int {
 }
 
 fn Expedition.bury(edit self, goods: Supplies) {
-  @check_carried(:leader, goods)
+  rules.check_carried(:leader, @load(), goods)
   @deposit(:leader, goods)
 }
 
 fn Expedition.dig_up(edit self, goods: Supplies) {
-  stock = @reachable_stock()
-  if not stock.covers(goods) {
-    fail Refusal { reason: "The depot holds {stock.describe()}." }
-  }
-
-  @check_room(:leader, goods)
+  rules.check_take(@leader().crew, @load(), @reachable_stock(), goods)
   @withdraw(:leader, goods)
 }
 
 fn Expedition.fill_sleds(edit self) {
-  stock = @reachable_stock()
-  if stock.rations() == 0 { fail Refusal { reason: "The depot has no rations left." } }
-  goods = @leader().crew.fill_up(@load(), stock)
-  if goods == nothing { fail Refusal { reason: "The sleds are full." } }
+  goods = rules.all_that_fits(@leader().crew, @load(), @reachable_stock())
   @withdraw(:leader, goods)
 }
 
 fn Expedition.reachable_stock(self) -> Supplies {
-  if @leader().found.is_empty() { fail Refusal { reason: "You haven't found a depot here." } }
+  rules.check_found(@leader().found)
   @stock_within_reach(:leader)
-}
-
-fn Expedition.check_carried(self, name: Name, goods: Supplies) {
-  load = @load_of(name)
-  if not load.covers(goods) {
-    fail Refusal { reason: "{whose(name)} sleds hold {load.describe()}." }
-  }
-}
-
-fn whose(name: Name) -> Text {
-  if name == :leader { "The" } else { "{name.head}'s" }
-}
-
-fn Expedition.check_room(self, name: Name, goods: Supplies) {
-  room = @party(name).crew.room(@load_of(name))
-  if goods.rations() > room {
-    fail Refusal {
-      reason: "{whose(name)} sleds have room for only {room.with_noun("ration", "rations")}.",
-    }
-  }
 }
 
 fn Expedition.set_diet(edit self, diet: crew.Diet) {

@@ -1,20 +1,11 @@
 // Forming support parties, ordering them about, and taking them back.
 part of expedition
 
-// Returns the new party's name. It gets what it needs to go home, and all that the rest can't haul.
+// Returns the new party's name.
 pub fn Expedition.split(edit self, people: Int) -> Name {
-  whole = copy @leader().crew
-  if not crew.smallest_party <= people <= whole.people - crew.smallest_party {
-    fail Refusal {
-      reason: "You are {whole.people}, and each party needs at least {crew.smallest_party}.",
-    }
-  }
-
-  leaving = Crew { ..whole, people, diet: :full }
-  staying = Crew { ..whole, people: whole.people - people }
-  days = conduct.days_to_carry(leaving, @leader().mile, @leader().knowledge.depots.values())
-  spare = @load().minus(leaving.top_up(nothing, @load(), days))
-  share = @load().minus(Supplies { ..staying.fill_up(nothing, spare), flags: spare.flags })
+  records = @leader().knowledge.depots.values()
+  Split { staying, leaving, share } =
+    rules.split(@leader().crew, people, @load(), @leader().mile, records)
 
   name = @unused_name()
   earlier_diary = @parties.get(name)?.diary else []
@@ -60,8 +51,8 @@ fn Expedition.hand_over(edit self, goods: Supplies, from: Name, to: Name) {
   proved require @is_formed(to)
   claim nothing_moved(old self, self)
 
-  @check_carried(from, goods)
-  @check_room(to, goods)
+  rules.check_carried(from, @load_of(from), goods)
+  rules.check_room(to, @party(to).crew.room(@load_of(to)), goods)
   @stores.move(goods, :sleds(from), :sleds(to))
   @write(from, "Handed {goods.describe()} to {to.title()}.")
   @write(to, "Had {goods.describe()} from {from.title()}.")

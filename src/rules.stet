@@ -1,0 +1,71 @@
+// What the leader's commands allow, and why they refuse. These go only by what can be seen in camp.
+import ./conduct
+import ./crew { Crew, Name }
+import ./knowledge { Record }
+import ./route { Mile }
+import ./stores { DepotId }
+import ./supplies { Supplies, nothing }
+
+pub data Refusal { reason: Text }
+
+pub fn check_march(from: Mile, to: Mile) {
+  if to == from {
+    fail Refusal { reason: "You are at {route.place_name(to)} already." }
+  }
+}
+
+pub fn check_carried(name: Name, load: Supplies, goods: Supplies) {
+  if not load.covers(goods) {
+    fail Refusal { reason: "{whose(name)} sleds hold {load.describe()}." }
+  }
+}
+
+pub fn check_room(name: Name, room: Int, goods: Supplies) {
+  if goods.rations() > room {
+    fail Refusal {
+      reason: "{whose(name)} sleds have room for only {room.with_noun("ration", "rations")}.",
+    }
+  }
+}
+
+fn whose(name: Name) -> Text {
+  if name == :leader { "The" } else { "{name.head}'s" }
+}
+
+pub fn check_found(found: [DepotId]) {
+  if found.is_empty() { fail Refusal { reason: "You haven't found a depot here." } }
+}
+
+pub fn check_take(haulers: Crew, load: Supplies, stock: Supplies, goods: Supplies) {
+  if not stock.covers(goods) {
+    fail Refusal { reason: "The depot holds {stock.describe()}." }
+  }
+
+  check_room(:leader, haulers.room(load), goods)
+}
+
+// What `take all` takes.
+pub fn all_that_fits(haulers: Crew, load: Supplies, stock: Supplies) -> Supplies {
+  if stock.rations() == 0 { fail Refusal { reason: "The depot has no rations left." } }
+  goods = haulers.fill_up(load, stock)
+  if goods == nothing { fail Refusal { reason: "The sleds are full." } }
+  goods
+}
+
+pub data Split { staying: Crew, leaving: Crew, share: Supplies }
+
+// The new party gets what it needs to go home, and all that the rest can't haul.
+pub fn split(whole: Crew, people: Int, load: Supplies, mile: Mile, depots: [Record]) -> Split {
+  if not crew.smallest_party <= people <= whole.people - crew.smallest_party {
+    fail Refusal {
+      reason: "You are {whole.people}, and each party needs at least {crew.smallest_party}.",
+    }
+  }
+
+  leaving = Crew { ..whole, people, diet: :full }
+  staying = Crew { ..whole, people: whole.people - people }
+  days = conduct.days_to_carry(leaving, mile, depots)
+  spare = load.minus(leaving.top_up(nothing, load, days))
+  share = load.minus(Supplies { ..staying.fill_up(nothing, spare), flags: spare.flags })
+  Split { staying, leaving, share }
+}
