@@ -5,7 +5,6 @@ import ./crew { Name }
 import ./knowledge { Knowledge, Record, Report, Withdrawal }
 import ./orders { Order }
 import ./route { Mile }
-import ./search
 import ./supplies { Count, Supplies, nothing }
 
 // A camp at a depot, at the end of an order's march or at the hut.
@@ -214,18 +213,13 @@ fn Rehearsal.spend_day(edit self, activity: Activity) {
     @stops[stop].is_depot_missed = @situation().is_missing_a_depot
   }
 
-  if @party.crew.is_due_for_rescue() or @party.day >= route.last_day {
-    @party.status = if @party.mile == 0 { :home } else { :rescued }
-  }
+  @party.end_if_due()
 }
 
 fn Rehearsal.march(edit self, to: Mile) {
   from = @party.mile
-  pace = @party.crew.pace(route.region_ahead(from, to), @party.load)
-  @party.mile = route.advance(from, knowledge.next_stop(@depots, from, to), pace)
-  if @party.mile == from { return }
-  @party.days_searched = 0
-  @is_camp_listed = false
+  @party.march(to, @depots)
+  if @party.mile != from { @is_camp_listed = false }
 }
 
 fn Rehearsal.search(edit self) {
@@ -235,18 +229,15 @@ fn Rehearsal.search(edit self) {
 }
 
 fn Rehearsal.dine(edit self, is_resting: Bool) {
-  if @party.mile == 0 { return @party.crew.live_on_seal() }
-  meal = @party.crew.dine(@party.load, is_resting)
-  @party.load = @party.load.minus(meal)
-  @nights.push(@tonight())
-  if meal != @party.crew.daily_need() and @first_short is none { @first_short = @tonight() }
+  is_fed = @party.dine(is_resting)
+  if @party.mile > 0 { @nights.push(@tonight()) }
+  if not is_fed and @first_short is none { @first_short = @tonight() }
 }
 
 fn Rehearsal.look_for_depots(edit self) {
   Report { day, mile, days_searched, .. } = copy @party
   for edit depot in @depots {
-    if depot.mile == mile
-        and search.is_found(depot.likely_drift(day), depot.stock.flags, :clear, days_searched) {
+    if depot.mile == mile and depot.is_likely_found(day, days_searched) {
       depot.day = max(depot.day, day)
     }
   }

@@ -2,6 +2,7 @@
 import ./crew { Crew, Name }
 import ./orders { Order }
 import ./route { Mile }
+import ./search
 import ./stores { DepotId }
 import ./supplies { Count, Supplies }
 
@@ -18,6 +19,11 @@ pub fn Record.likely_drift(self, day: Int) -> Int {
   if @mile == 0 { 0 } else { (day - @day) * route.region_at(@mile).drift }
 }
 
+// In clear weather, with the usual drift.
+pub fn Record.is_likely_found(self, day: Int, days_searched: Count) -> Bool {
+  search.is_found(@likely_drift(day), @stock.flags, :clear, days_searched)
+}
+
 // A party that has joined the leader's has no people or load of its own any more.
 pub type Status = out | home | rescued | joined
 
@@ -31,6 +37,33 @@ pub data Report {
   load: Supplies,
   orders: List<Order> = [],
   days_searched: Count = 0,
+}
+
+// A day's march in fair weather. Estimates and rehearsals carry a report forward by this and the
+// next two.
+pub fn Report.march(edit self, to: Mile, depots: [Record]) {
+  from = @mile
+  pace = @crew.pace(route.region_ahead(from, to), @load)
+  @mile = route.advance(from, next_stop(depots, from, to), pace)
+  if @mile != from { @days_searched = 0 }
+}
+
+// Returns false for a night on the ice without a day's rations.
+pub fn Report.dine(edit self, is_resting: Bool) -> Bool {
+  if @mile == 0 {
+    @crew.live_on_seal()
+    return true
+  }
+
+  meal = @crew.dine(@load, is_resting)
+  @load = @load.minus(meal)
+  meal == @crew.daily_need()
+}
+
+pub fn Report.end_if_due(edit self) {
+  if @crew.is_due_for_rescue() or @day >= route.last_day {
+    @status = if @mile == 0 { :home } else { :rescued }
+  }
 }
 
 pub data Withdrawal { day: Int, taker: Name, mile: Mile, goods: Supplies }
