@@ -2,6 +2,7 @@
 import ./crew { Diet, Name }
 import ./orders { Days, Order }
 import ./route { Mile }
+import ./steps { Step }
 import ./supplies { Supplies, nothing }
 
 pub type Command =
@@ -22,6 +23,7 @@ pub type Command =
   | get(Name, Supplies)
   | join(Name)
   | write(Text)
+  | plan(List<Step>)
 
 pub data NotUnderstood { hint: Text }
 
@@ -49,6 +51,7 @@ pub fn parse(line: Str) -> Command {
     ["get", name, _, ..] => :get(parse_name(name), parse_supplies(words[2..]))
     ["join", name] => :join(parse_name(name))
     ["write", _, ..] => :write(text_after("write", line))
+    ["plan", _, ..] => :plan(parse_steps(words[1..]))
     [verb, ..] => :act(parse_order(words) else fail NotUnderstood { hint: usage(verb) })
   }
 }
@@ -73,12 +76,26 @@ fn parse_order(words: [Str]) -> Order? {
   }
 }
 
-// Every list of orders ends with going home, so saying so is allowed only at the end.
+// Every list of orders or steps ends with going home, so saying so is allowed only at the end.
+fn clauses(words: [Str]) -> List<[Str]> {
+  var parts = words.split_where(word => word == ";").filter(clause => not clause.is_empty())
+  if parts.last() is some(["home"] | ["go", "home"]) { _ = parts.pop() }
+  parts
+}
+
 fn parse_orders(words: [Str]) -> List<Order> {
-  var clauses = words.split_where(word => word == ";").filter(clause => not clause.is_empty())
-  if clauses.last() is some(["home"] | ["go", "home"]) { _ = clauses.pop() }
   hint = "Orders are march, wait, bury, take and rations, with ; between them, and home last."
-  clauses.map(clause => parse_order(clause) else fail NotUnderstood { hint })
+  clauses(words).map(clause => parse_order(clause) else fail NotUnderstood { hint })
+}
+
+fn parse_steps(words: [Str]) -> List<Step> {
+  hint = "Steps are march, wait, bury, take, rations and split, with ; between them, and home last."
+  clauses(words).map(clause => parse_step(clause) else fail NotUnderstood { hint })
+}
+
+fn parse_step(words: [Str]) -> Step? {
+  if words is ["split", people] { return :split(try people.to_int()) }
+  :act(try parse_order(words))
 }
 
 fn parse_name(word: Str) -> Name {

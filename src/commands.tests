@@ -14,6 +14,29 @@ expect parse("tell Dahl home") == :tell(:dahl, [])
 expect parse("tell dahl march 9;bury 2 food, 1 flag; home")
   == :tell(:dahl, [:march(9), :bury(Supplies { food: 2, flags: 1 })])
 
+expect parse("Plan march pole;split 4;; take all; home")
+  == :plan([:act(:march(route.pole)), :split(4), :act(:fill_sleds)])
+
+test "a bad place, amount or number of days in a plan gets its usual hint" {
+  step = each("march 400", "wait 0", "bury 5", "take 2 tea")
+  hint = {
+    _ = parse(step)
+    ""
+  } catch problem {
+    problem.hint
+  }
+
+  expect parse("plan wait; {step}") fails NotUnderstood { hint }
+}
+
+test "any other bad step gets the list of steps" {
+  step = each("search", "split four", "split", "home; wait", "march", "rations none", "next")
+  expect parse("plan march 72; {step}") fails NotUnderstood {
+    hint: "Steps are march, wait, bury, take, rations and split, with ; between them, and home last.",
+  }
+}
+
+expect parse("tell dahl split 2") fails NotUnderstood { .. }
 expect parse("tell dahl home; march 9") fails NotUnderstood { .. }
 expect parse("join nansen") fails NotUnderstood { .. }
 expect parse("march") fails NotUnderstood { hint: "Try: march 60, march pole" }

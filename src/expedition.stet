@@ -9,9 +9,11 @@ import ./ice { Ice }
 import ./knowledge { Knowledge, News, Record, Report, Stamp, Withdrawal }
 import ./orders { Order }
 import ./party { Party }
+import ./rehearsal { Rehearsal }
 import ./route { Mile }
 import ./rules { Refusal, Split }
 import ./search
+import ./steps { Step }
 import ./stores { Accounts, DepotId, Stores, hut }
 import ./supplies { Count, Supplies, nothing }
 import ./trail { March }
@@ -177,6 +179,10 @@ pub fn estimate_uses_only_knowledge(
   claim if identical(a.parties.get(name)?.knowledge, b.parties.get(name)?.knowledge) { result }
 
   a.forecast(name, plan) == b.forecast(name, plan)
+}
+
+pub fn Expedition.rehearse(self, plan: [Step]) -> Rehearsal {
+  rehearsal.rehearse(@leader().knowledge, @leader().found, plan)
 }
 
 pub data Outcome { pole_visit: PoleVisit?, rescued: Int, diary: List<Entry>, accounts: Accounts }

@@ -47,6 +47,7 @@ fn obey(edit trip: Expedition, command: Command) -> List<Text> {
     }
     :estimate_of(name) =>
       return screens.return_estimate(name, trip.day, trip.ask_for_estimate(name))
+    :plan(new_plan) => return screens.plan(trip.rehearse(new_plan))
     :quit => trip.end_journey()
     :home => trip.go_home()
     :act(order) => trip.act(order)

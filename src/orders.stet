@@ -13,16 +13,19 @@ pub type Order =
   | fill_sleds
   | rations(Diet)
 
-pub fn describe(orders: [Order]) -> Text {
-  var steps = orders.map(order => match order {
+pub fn Order.describe(self) -> Text {
+  match self {
     :march(to) => "march to {route.place_name(to)}"
     :wait(days) => "wait {days.with_noun("day", "days")}"
     :bury(goods) => "bury {goods.describe()}"
     :dig_up(goods) => "take {goods.describe()}"
     :fill_sleds => "fill the sleds"
     :rations(diet) => "eat {diet.name} rations"
-  })
+  }
+}
 
+pub fn describe(orders: [Order]) -> Text {
+  var steps = orders.map(order => order.describe())
   steps.push("go home")
   steps.join("; ")
 }

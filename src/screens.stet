@@ -8,8 +8,10 @@ import ./expedition { Outcome }
 import ./knowledge { Knowledge, Report }
 import ./orders
 import ./party { Party }
+import ./rehearsal { Rehearsal, Row }
 import ./route { Region }
 import ./search
+import ./steps { Step }
 import ./stores
 import ./supplies { Supplies, nothing }
 
@@ -169,19 +171,48 @@ fn stop_row(stop: Stop) -> Text {
 }
 
 pub fn prospect(ahead: Forecast) -> Text {
-  end = ahead.end
-  fate = if end.status == :home {
-    "home on day {end.day}"
-  } else {
-    "FLOWN OUT from {route.place_name(end.mile)} on day {end.day}"
-  }
-
+  end = fate(ahead.end)
   if ahead.first_short is some(night) {
-    return "SHORT at {route.place_name(night.mile)}, and {fate}."
+    return "SHORT at {route.place_name(night.mile)}, and {end}."
   }
 
-  night = ahead.tightest else return "{fate}."
-  "{fate}, with {days(night.days_in_hand)} in hand at the tightest (mile {night.mile})."
+  night = ahead.tightest else return "{end}."
+  "{end}, with {days(night.days_in_hand)} in hand at the tightest (mile {night.mile})."
+}
+
+fn fate(end: Report) -> Text {
+  if end.status == :home { return "home on day {end.day}" }
+  "FLOWN OUT from {route.place_name(end.mile)} on day {end.day}"
+}
+
+pub fn plan(tried: Rehearsal) -> List<Text> {
+  var lines: List<Text> = ["The plan, in fair weather:"]
+  for at, row in tried.rows {
+    lines.push(step_row(at, row.step, after_step(row)))
+    if row.formed is some(other) {
+      lines.push("     {other.name.title()}, with {other.load.describe()}: {prospect(other.ahead)}")
+    }
+  }
+
+  at = tried.rows.size
+  match tried.ending {
+    :refused(step, refusal) => lines.push(step_row(at, step, "REFUSED. {refusal.reason}"))
+    :journey_over(step, end) => lines.push(step_row(at, step, "{fate(end)}."))
+    :way_home(today, ahead) => lines.append(return_estimate(:leader, today, ahead))
+  }
+
+  lines
+}
+
+fn step_row(at: Int, step: Step, outcome: Str) -> Text {
+  "  {at + 1}. {step.describe()}: {outcome}"
+}
+
+fn after_step(row: Row) -> Text {
+  party = row.party
+  var text = "day {party.day}, {party.crew.condition()}, with {party.load.describe()}."
+  if row.first_short is some(mile) { text.add(" SHORT at {route.place_name(mile)}.") }
+  text
 }
 
 fn days(count: Int) -> Text { count.with_noun("day", "days") }

@@ -1,0 +1,165 @@
+// Tries the player's plan in fair weather, on what the leader's party knows.
+// This module mustn't import the expedition or the ice, which hold the truth.
+import ./conduct { Activity }
+import ./crew { Name }
+import ./estimate { Forecast }
+import ./knowledge { Knowledge, Record, Report }
+import ./orders { Order }
+import ./route { Mile }
+import ./rules { Refusal, Split }
+import ./steps { Step }
+import ./stores { DepotId }
+import ./supplies { Supplies, nothing }
+
+pub data NewParty { name: Name, load: Supplies, ahead: Forecast }
+
+// A step that's done, and the leader's party after it.
+pub data Row { step: Step, party: Report, first_short: Mile?, formed: NewParty? }
+
+// What comes after the last row.
+pub type Ending =
+  | refused(Step, Refusal)
+  | journey_over(Step, Report)
+  | way_home(today: Int, Forecast)
+
+pub data Rehearsal { rows: List<Row>, ending: Ending }
+
+// `found` has the depots that the party has found at its camp, in the order that it found them.
+pub fn rehearse(known: Knowledge, found: [DepotId], plan: [Step]) -> Rehearsal {
+  party = known.parties.get(:leader) else panic("a party keeps a report of itself")
+  var run = Run { party, known, found: copy found }, rows = List<Row>()
+  for step in plan {
+    run.first_short = none
+    formed = run.carry_out(step) catch refusal {
+      return Rehearsal { rows, ending: :refused(step, refusal) }
+    }
+
+    if run.party.status != :out {
+      return Rehearsal { rows, ending: :journey_over(step, run.party) }
+    }
+
+    rows.push(Row { step, party: run.party, first_short: run.first_short, formed })
+  }
+
+  Rehearsal { rows, ending: :way_home(run.party.day, run.forecast(:leader)) }
+}
+
+// The leader's party as it would be by now, with the records that it would have.
+type Run {
+  party: Report,
+  known: Knowledge,
+  found: List<DepotId>,
+  first_short: Mile? = none,  // During this step.
+}
+
+fn Run.forecast(edit self, name: Name) -> Forecast {
+  @known.record_party(:leader, @party)
+  estimate.forecast(@known, name, [])
+}
+
+fn Run.carry_out(edit self, step: Step) -> NewParty? {
+  match step {
+    :act(order) => @act(order)
+    :split(people) => return @split(people)
+  }
+
+  none
+}
+
+fn Run.act(edit self, order: Order) {
+  match order {
+    :march(to) => {
+      rules.check_march(@party.mile, to)
+      while @party.mile != to and @party.status == :out { @spend_day(:march(to)) }
+    }
+    :wait(days) => {
+      first_day = @party.day
+      while @party.day - first_day < days and @party.status == :out { @spend_day(:rest) }
+    }
+    :bury(goods) => {
+      rules.check_carried(:leader, @party.load, goods)
+      @deposit(goods)
+    }
+    :dig_up(goods) => {
+      rules.check_take(@party.crew, @party.load, @reachable_stock(), goods)
+      @withdraw(goods)
+    }
+    :fill_sleds => @withdraw(rules.all_that_fits(@party.crew, @party.load, @reachable_stock()))
+    :rations(diet) => @party.crew.diet = diet
+  }
+}
+
+fn Run.split(edit self, people: Int) -> NewParty {
+  Split { staying, leaving, share } =
+    rules.split(@party.crew, people, @party.load, @party.mile, @known.depots.values())
+
+  // Only the leader forms parties and takes them back, so it knows which names are free.
+  name = Name.all.first_where(name => (@known.parties.get(name)?.status else :joined) == :joined)
+    else panic("there's a name for each of the most parties there can be")
+  @known.record_party(name, Report { ..@party, crew: leaving, load: share })
+  @party.crew = staying
+  @party.load = @party.load.minus(share)
+  NewParty { name, load: share, ahead: @forecast(name) }
+}
+
+fn Run.record(self, id: DepotId) -> Record {
+  @known.depots.get(id) else panic("a party has a record of each depot that it finds")
+}
+
+// Records the depot's stock, and fixes its position afresh.
+fn Run.count(edit self, id: DepotId, stock: Supplies) {
+  @known.record_depot(id, Record { mile: @party.mile, stock, day: @party.day })
+}
+
+fn Run.reachable_stock(self) -> Supplies {
+  rules.check_found(@found)
+  var stock = nothing
+  for id in @found { stock = stock.plus(@record(id).stock) }
+  stock
+}
+
+// Adds to the depot that the party is at, or else lays a new one.
+fn Run.deposit(edit self, goods: Supplies) {
+  if @found.is_empty() {
+    newest = @known.depots.keys().max() else panic("every party knows of the hut")
+    @found.push(newest + 1)
+    @count(newest + 1, nothing)
+  }
+
+  @party.load = @party.load.minus(goods)
+  @count(@found[0], @record(@found[0]).stock.plus(goods))
+}
+
+fn Run.withdraw(edit self, goods: Supplies) {
+  var wanted = goods
+  for id in copy @found {
+    stock = @record(id).stock
+    share = wanted.up_to(stock)
+    @count(id, stock.minus(share))
+    wanted = wanted.minus(share)
+  }
+
+  @party.load = @party.load.plus(goods)
+}
+
+fn Run.spend_day(edit self, activity: Activity) {
+  from = @party.mile
+  @party.day += 1
+  if activity is :march(to) { @party.march(to, @known.depots.values()) }
+  if @party.mile != from { @found.clear() }
+  is_fed = @party.dine(@party.mile == from)
+  if not is_fed and @first_short is none { @first_short = @party.mile }
+  @look_for_depots()
+  @party.end_if_due()
+}
+
+fn Run.look_for_depots(edit self) {
+  for id in @known.depots.keys().sorted() {
+    record = @record(id)
+    if record.mile != @party.mile { continue }
+    if @found.has(id) or record.is_likely_found(@party.day, @party.days_searched) {
+      @found.push_unique(id)
+      @count(id, record.stock)
+    }
+  }
+}
