@@ -5,6 +5,7 @@ import ./crew { Name }
 import ./knowledge { Knowledge, Record, Report, Withdrawal }
 import ./orders { Order }
 import ./route { Mile }
+import ./stores { DepotId }
 import ./supplies { Count, Supplies, nothing }
 
 // A camp at a depot, at the end of an order's march or at the hut.
@@ -27,24 +28,18 @@ pub data Forecast {
   end: Report,
 }
 
-// Other support parties are expected to reach each depot first.
 pub fn forecast(known: Knowledge, name: Name, orders: [Order]) -> Forecast {
   var depots = known.depots.values(), expected_withdrawals = List<Withdrawal>()
-  for other, report in known.parties {
-    if other == name or other == :leader or report.status != :out { continue }
-    for draw in rehearse(other, report, depots, :what_it_needs).draws {
-      // What was drawn before the latest count is in that count already.
-      if draw.day < depots[draw.depot].day { continue }
-      edit depot = depots[draw.depot]
-      depot.stock = depot.stock.minus(draw.goods)
-      if depot.mile > 0 {
-        expected_withdrawals.push(Withdrawal {
-          day: draw.day,
-          taker: other,
-          mile: depot.mile,
-          goods: draw.goods,
-        })
-      }
+  for other in rehearse_others(known, name, edit depots) {
+    for draw in other.draws {
+      mile = depots[draw.depot].mile
+      if mile == 0 { continue }
+      expected_withdrawals.push(Withdrawal {
+        day: draw.day,
+        taker: other.name,
+        mile,
+        goods: draw.goods,
+      })
     }
   }
 
@@ -57,6 +52,43 @@ pub fn forecast(known: Knowledge, name: Name, orders: [Order]) -> Forecast {
     first_short: run.first_short,
     end: run.party,
   }
+}
+
+// Other support parties are expected to reach each depot first, so their draws come off its stock.
+fn rehearse_others(known: Knowledge, name: Name, edit depots: List<Record>) -> List<Rehearsal> {
+  var runs = List<Rehearsal>()
+  for other, report in known.parties {
+    if other == name or other == :leader or report.status != :out { continue }
+    var run = rehearse(other, report, depots, :what_it_needs)
+
+    // What was drawn before the latest count is in that count already.
+    run.draws.retain(draw => draw.day >= depots[draw.depot].day)
+    for draw in run.draws {
+      depots[draw.depot].stock = depots[draw.depot].stock.minus(draw.goods)
+    }
+
+    runs.push(run)
+  }
+
+  runs
+}
+
+// The leader's records, with what it can expect to learn by finding this depot on that day.
+pub fn after_finding(known: Knowledge, id: DepotId, day: Int) -> Knowledge {
+  ids = known.depots.keys()
+  var later = copy known, depots = known.depots.values()
+  for other in rehearse_others(known, :leader, edit depots) {
+    for draw in other.draws {
+      if ids[draw.depot] != id or draw.day >= day { continue }
+      record = later.depot(ids[draw.depot])
+      later.record_depot(ids[draw.depot], Record {
+        ..record,
+        stock: record.stock.minus(draw.goods),
+      })
+    }
+  }
+
+  later
 }
 
 // The days that blizzards usually add to so many fair ones.

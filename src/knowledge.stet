@@ -96,6 +96,10 @@ pub spec fn Knowledge.holds(self, news: News) -> Bool {
 
 pub fn Knowledge.new() -> Knowledge { Knowledge {} }
 
+pub fn Knowledge.depot(self, id: DepotId) -> Record {
+  @depots.get(id) else panic("only a depot that's on record is asked for")
+}
+
 pub fn Knowledge.record_depot(edit self, id: DepotId, record: Record) { @depots[id] = record }
 
 pub fn Knowledge.record_party(edit self, name: Name, report: Report) { @parties[name] = report }

@@ -102,10 +102,6 @@ fn Run.split(edit self, people: Int) -> NewParty {
   NewParty { name, load: share, ahead: @forecast(name) }
 }
 
-fn Run.record(self, id: DepotId) -> Record {
-  @known.depots.get(id) else panic("a party has a record of each depot that it finds")
-}
-
 // Records the depot's stock, and fixes its position afresh.
 fn Run.count(edit self, id: DepotId, stock: Supplies) {
   @known.record_depot(id, Record { mile: @party.mile, stock, day: @party.day })
@@ -114,7 +110,7 @@ fn Run.count(edit self, id: DepotId, stock: Supplies) {
 fn Run.reachable_stock(self) -> Supplies {
   rules.check_found(@found)
   var stock = nothing
-  for id in @found { stock = stock.plus(@record(id).stock) }
+  for id in @found { stock = stock.plus(@known.depot(id).stock) }
   stock
 }
 
@@ -127,13 +123,13 @@ fn Run.deposit(edit self, goods: Supplies) {
   }
 
   @party.load = @party.load.minus(goods)
-  @count(@found[0], @record(@found[0]).stock.plus(goods))
+  @count(@found[0], @known.depot(@found[0]).stock.plus(goods))
 }
 
 fn Run.withdraw(edit self, goods: Supplies) {
   var wanted = goods
   for id in copy @found {
-    stock = @record(id).stock
+    stock = @known.depot(id).stock
     share = wanted.up_to(stock)
     @count(id, stock.minus(share))
     wanted = wanted.minus(share)
@@ -155,11 +151,14 @@ fn Run.spend_day(edit self, activity: Activity) {
 
 fn Run.look_for_depots(edit self) {
   for id in @known.depots.keys().sorted() {
-    record = @record(id)
-    if record.mile != @party.mile { continue }
-    if @found.has(id) or record.is_likely_found(@party.day, @party.days_searched) {
+    if @known.depot(id).mile != @party.mile { continue }
+
+    // Others may have taken its flags, so it's sighted as it would stand by now.
+    later = estimate.after_finding(@known, id, @party.day)
+    if @found.has(id) or later.depot(id).is_likely_found(@party.day, @party.days_searched) {
+      @known = later
       @found.push_unique(id)
-      @count(id, record.stock)
+      @count(id, @known.depot(id).stock)
     }
   }
 }
