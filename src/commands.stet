@@ -24,6 +24,9 @@ pub type Command =
   | join(Name)
   | write(Text)
   | plan(List<Step>)
+  | rehearse
+  | next
+  | skip
 
 pub data NotUnderstood { hint: Text }
 
@@ -52,6 +55,9 @@ pub fn parse(line: Str) -> Command {
     ["join", name] => :join(parse_name(name))
     ["write", _, ..] => :write(text_after("write", line))
     ["plan", _, ..] => :plan(parse_steps(words[1..]))
+    ["plan"] => :rehearse
+    ["next"] => :next
+    ["skip"] => :skip
     [verb, ..] => :act(parse_order(words) else fail NotUnderstood { hint: usage(verb) })
   }
 }
@@ -149,6 +155,11 @@ table Verb    | word: Str  | example: Str                        | purpose: Str 
   join        | "join"     | "join aldous"                       | "take it back into your party"
   estimate    | "estimate" | "estimate, estimate pole"           | "rehearse the way home from here or there"
   estimate_of | "estimate" | "estimate aldous"                   | "ask a party in camp for its own"
+  plan        | "plan"     | "plan march 72; split 4"            | "write a new plan, and rehearse it"
+  rehearse    | "plan"     | "plan"                              | "rehearse what's left of it, from here"
+  drop_plan   | "plan"     | "plan home"                         | "drop what's left of it"
+  next        | "next"     | "next"                              | "do its first step, and strike it off"
+  skip        | "skip"     | "skip"                              | "strike off its first step undone"
   look        | "look"     | "look"                              | "see where you stand"
   depots      | "depots"   | "depots"                            | "list the depots as last heard of"
   parties     | "parties"  | "parties"                           | "list the parties as last heard of"

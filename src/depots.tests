@@ -1,5 +1,3 @@
-import ./game
-
 // On the Barrier or the Glacier, and near enough that the rations outlast the search.
 type Site = Int where 1 <= it <= 135
 type Absence = Int where 1 <= it <= 14
@@ -43,7 +41,7 @@ test "a search ends on the day that the help says, and never later for another f
     var trip = Expedition.new(seed)
     seen_on = trip.lay_and_return(site, flags, absence)
     back_on = trip.day
-    if trip.leader().found.is_empty() { _ = game.answer(edit trip, "search 30") }
+    if trip.leader().found.is_empty() { _ = trip.reply_to("search 30") }
     expect trip.leader().found == [1] and trip.day <= with_fewer_flags
     expect trip.day == day_of_finding(trip.ice, site, flags, seen_on, back_on)
     with_fewer_flags = trip.day

@@ -1,3 +1,5 @@
+import ./game
+
 // This season has no blizzards on the Barrier.
 const calm_seed = 55007
 
@@ -5,6 +7,12 @@ type BarrierMile = Int where 1 <= it <= 119
 
 fn Expedition.has_written(self, name: Name, words: Str) -> Bool {
   @party(name).diary.any(entry => entry.text.contains(words))
+}
+
+// For a player who has no plan.
+fn Expedition.reply_to(edit self, line: Str) -> List<Text> {
+  var plan = List<Step>()
+  game.answer(edit self, edit plan, line)
 }
 
 test "a march out and back eats a day's rations for each night away from the hut" {

@@ -4,23 +4,28 @@ import ./commands { Command, NotUnderstood }
 import ./expedition { Expedition }
 import ./rules { Refusal }
 import ./screens
+import ./steps { Step }
 
-pub fn status(trip: Expedition) -> List<Text> {
+const no_plan = "You have no plan."
+
+pub fn status(trip: Expedition, plan: [Step]) -> List<Text> {
   var lines = screens.status(trip.day, trip.leader(), trip.load())
   mile = trip.leader().mile
   if mile > 0 {
     lines.push("   Turning back now: {screens.prospect(trip.own_estimate(mile))}")
   }
 
+  if plan.first() is some(step) { lines.push("   Next in the plan: {step.describe()}.") }
   lines
 }
 
-pub fn answer(edit trip: Expedition, line: Str) -> List<Text> {
+// The plan is the player's own, and so is kept apart from the expedition.
+pub fn answer(edit trip: Expedition, edit plan: List<Step>, line: Str) -> List<Text> {
   // Only a command that's carried out changes anything.
-  claim identical(trip, old trip) or obey returned _
+  claim (identical(trip, old trip) and plan == old plan) or obey returned _
   claim if (old trip).is_under_way() { trip.is_under_way() or trip.is_over() }
 
-  obey(edit trip, commands.parse(line)) catch e {
+  obey(edit trip, edit plan, commands.parse(line)) catch e {
     match e {
       NotUnderstood(problem) => [problem.hint]
       Refusal(refusal) => [refusal.reason]
@@ -28,12 +33,12 @@ pub fn answer(edit trip: Expedition, line: Str) -> List<Text> {
   }
 }
 
-fn obey(edit trip: Expedition, command: Command) -> List<Text> {
-  claim if fails { identical(trip, old trip) }
+fn obey(edit trip: Expedition, edit plan: List<Step>, command: Command) -> List<Text> {
+  claim if fails { identical(trip, old trip) and plan == old plan }
 
   entries_seen = trip.leader().diary.size
   match command {
-    :look => return status(trip) + screens.trail(trip.leader())
+    :look => return status(trip, plan) + screens.trail(trip.leader())
     :depots => return screens.depots(trip.day, trip.leader().knowledge)
     :help => return screens.help()
     :diary => return trip.leader().diary.map(screens.own_entry)
@@ -47,7 +52,14 @@ fn obey(edit trip: Expedition, command: Command) -> List<Text> {
     }
     :estimate_of(name) =>
       return screens.return_estimate(name, trip.day, trip.ask_for_estimate(name))
-    :plan(new_plan) => return screens.plan(trip.rehearse(new_plan))
+    :plan(new_plan) => {
+      plan = new_plan
+      return rehearse(trip, plan)
+    }
+    :rehearse => return rehearse(trip, plan)
+    :next | :skip if plan.is_empty() => return [no_plan]
+    :next => follow(edit trip, edit plan)
+    :skip => _ = plan.remove(0)
     :quit => trip.end_journey()
     :home => trip.go_home()
     :act(order) => trip.act(order)
@@ -61,5 +73,24 @@ fn obey(edit trip: Expedition, command: Command) -> List<Text> {
   }
 
   news = trip.leader().diary[entries_seen..].map(screens.own_entry)
-  news + if trip.outcome() is some(outcome) { screens.ending(outcome) } else { status(trip) }
+  news + if trip.outcome() is some(outcome) { screens.ending(outcome) } else { status(trip, plan) }
+}
+
+fn rehearse(trip: Expedition, plan: [Step]) -> List<Text> {
+  if plan.is_empty() { [no_plan] } else { screens.plan(trip.rehearse(plan)) }
+}
+
+// Does the first step, and strikes off as much of it as was done.
+fn follow(edit trip: Expedition, edit plan: List<Step>) {
+  step = plan[0]
+  first_day = trip.day
+  match step {
+    :act(order) => trip.act(order)
+    :split(people) => _ = trip.split(people)
+  }
+
+  match step.remainder(trip.day - first_day, trip.leader().mile) {
+    some(rest) => plan[0] = rest
+    none => _ = plan.remove(0)
+  }
 }

@@ -1,8 +1,8 @@
 // Plays the lines, which are separated by slashes, in a season with no blizzards on the Barrier.
 // Returns the last answer.
 fn answer_to(script: Str) -> Text {
-  var trip = Expedition.new(55007), reply = List<Text>()
-  for line in script.split('/') { reply = answer(edit trip, line) }
+  var trip = Expedition.new(55007), plan = List<Step>(), reply = List<Text>()
+  for line in script.split('/') { reply = answer(edit trip, edit plan, line) }
   reply.join("\n")
 }
 
@@ -86,8 +86,8 @@ test "a victory is hollow if a support party is flown out, though the leader wal
   stray = "split 4/tell brandt march 140; wait 30"
   on = "march 230/march 230/bury 36 food 9 fuel 2 flags/march 320"
   back = "home/take all/home/take all/home/take all/home"
-  var trip = Expedition.new(1912), reply = List<Text>()
-  for line in "{out}/{stray}/{on}/{back}".split('/') { reply = answer(edit trip, line) }
+  var trip = Expedition.new(1912), plan = List<Step>(), reply = List<Text>()
+  for line in "{out}/{stray}/{on}/{back}".split('/') { reply = answer(edit trip, edit plan, line) }
   expect trip.leader().status == :home
   expect reply.last()
     == "A HOLLOW VICTORY. 4 of you reached the Pole on day 37, but 4 had to be flown out."
@@ -405,4 +405,120 @@ test "a rehearsal doesn't count on what another party is to bury, or charge for 
   then = each("", "; wait 2; take 30 food")
   expect answer_to("{camp}/tell aldous bury 30 food{then}/plan wait 5; take 99 food")
     .ends_with("The depot holds 40 food, 2 flags.")
+}
+
+test "next does a step and strikes it off, and plan rehearses the rest" {
+  plan = "plan march 36; bury 30 food 8 fuel 1 flags; split 4; march 60"
+  expect answer_to("{plan}/next") == """
+    Day 3, mile 36: Camped after 36 miles in 3 days.
+    == Day 3, mile 36 on the Barrier. 12 people, fit (12/12), on full rations.
+       Sleds: 444 food (37 days), 111 fuel (37 days), 10 flags. 555/600, heavy.
+       Turning back now: home on day 6, with 35 days in hand at the tightest (mile 12).
+       Next in the plan: bury 30 food, 8 fuel, 1 flag.
+    """
+  expect answer_to("{plan}/next/next/next/plan") == """
+    The plan, in fair weather:
+      1. march to mile 60: day 5, fit (12/12), with 304 food, 76 fuel, 9 flags.
+    Estimate for the Leader's party, from its own records, in fair weather:
+      Day  7  mile 36   36 days in hand; take 30 food, 8 fuel
+      Day 10  the hut   37 days in hand
+      Outlook: home on day 10, with 36 days in hand at the tightest (mile 36).
+    """
+  expect answer_to("{plan}/next/next/next/next") == """
+    Day 5, mile 60: Camped after 24 miles in 2 days.
+    == Day 5, mile 60 on the Barrier. 8 people, fit (12/12), on full rations.
+       Sleds: 304 food (38 days), 76 fuel (38 days), 9 flags. 380/400, heavy.
+       Turning back now: home on day 10, with 36 days in hand at the tightest (mile 36).
+    """
+}
+
+test "the next step ends the status, above the map" {
+  expect answer_to("plan march 72/look")
+    .contains("Hut: 320 food, 100 fuel.\n   Next in the plan: march to mile 72.\n   Hut @___")
+}
+
+test "a refused step stays until it's skipped" {
+  refused = "plan march 24; bury 500 food; split 4/next/next"
+  expect answer_to(refused) == "The sleds hold 456 food, 114 fuel, 10 flags."
+  expect answer_to("{refused}/skip") == """
+    == Day 2, mile 24 on the Barrier. 12 people, fit (12/12), on full rations.
+       Sleds: 456 food (38 days), 114 fuel (38 days), 10 flags. 570/600, heavy.
+       Turning back now: home on day 4, with 37 days in hand at the tightest (mile 12).
+       Next in the plan: split 4.
+    """
+  expect answer_to("{refused}/skip/plan") == """
+    The plan, in fair weather:
+      1. split 4: day 2, fit (12/12), with 320 food, 80 fuel, 10 flags.
+         Aldous's party, with 136 food, 34 fuel: home on day 4, with 33 days in hand at the tightest (mile 12).
+    Estimate for the Leader's party, from its own records, in fair weather:
+      Day  4  the hut   39 days in hand
+      Outlook: home on day 4, with 39 days in hand at the tightest (mile 12).
+    """
+}
+
+test "a wait or a march that news stopped stays, with what's left of it" {
+  camp = "march 24/bury 40 food 10 fuel 1 flags/split 4/tell aldous march 48"
+  met = "{camp}/plan march 12; wait 6; march 48/next/next"
+  expect answer_to(met) == """
+    Day 7, mile 12: Met Aldous's party: 4 people, fit (12/12), on full rations, with 76 food, 19 fuel.
+    Day 7, mile 12: Rested for 4 days.
+    == Day 7, mile 12 on the Barrier. 8 people, fit (12/12), on full rations.
+       Sleds: 280 food (35 days), 70 fuel (35 days), 9 flags. 350/400, heavy.
+       In camp: Aldous's party of 4, with 76 food, 19 fuel.
+       Turning back now: home on day 8.
+       Next in the plan: wait 2 days.
+    """
+  expect answer_to("{met}/plan") == """
+    The plan, in fair weather:
+      1. wait 2 days: day 9, fit (12/12), with 264 food, 66 fuel, 9 flags.
+      2. march to mile 48: day 12, fit (12/12), with 240 food, 60 fuel, 9 flags.
+    Estimate for the Leader's party, from its own records, in fair weather:
+      Day 14  mile 24   28 days in hand; take 40 food, 10 fuel
+      Day 16  the hut   32 days in hand
+      Outlook: home on day 16, with 28 days in hand at the tightest (mile 24).
+    """
+  expect answer_to("{met}/next/next") == """
+    Day 10, mile 24: Found the depot, 88 yards off its recorded position. It holds 40 food, 10 fuel, 1 flag.
+    == Day 10, mile 24 on the Barrier. 8 people, fit (12/12), on full rations.
+       Sleds: 256 food (32 days), 64 fuel (32 days), 9 flags. 320/400, heavy.
+       Depot: 40 food, 10 fuel, 1 flag.
+       Turning back now: home on day 12, with 36 days in hand at the tightest (mile 12).
+       Next in the plan: march to mile 48.
+    """
+  expect answer_to("{met}/next/next/next/plan") == "You have no plan."
+}
+
+test "a step that ends with news is done" {
+  camp = "march 24/bury 40 food 1 flag/split 4/tell aldous march 48"
+  expect answer_to("{camp}/plan march 12; wait 4; march 24; split 2/next/next")
+    .ends_with("Next in the plan: march to mile 24.")
+  expect answer_to("{camp}/plan march 12; wait 4; march 24; split 2/next/next/next")
+    .ends_with("Next in the plan: split 2.")
+}
+
+test "with no steps left, there's no plan" {
+  before = each("look", "plan wait/next", "plan wait/skip", "plan wait/plan home")
+  expect answer_to("{before}/{each("plan", "next", "skip", "plan home")}") == "You have no plan."
+}
+
+test "skipping the last step prints the status alone" {
+  expect answer_to("plan wait/skip") == status(Expedition.new(55007), []).join("\n")
+}
+
+test "neither a bad plan nor a step typed by hand changes the plan" {
+  typed = "plan march 12; split 11/plan march 72; search/plan split four/plan march 400/march 12"
+  expect answer_to(typed).ends_with("Next in the plan: march to mile 12.")
+  expect answer_to("{typed}/plan") == """
+    The plan, in fair weather:
+      1. march to mile 12: REFUSED. You are at mile 12 already.
+    """
+  expect answer_to("{typed}/next") == "You are at mile 12 already."
+  expect answer_to("{typed}/skip").ends_with("Next in the plan: split 11.")
+}
+
+test "a game played by next ends as one typed by hand, and the plan is in no diary" {
+  steps = "march 36; bury 30 food 8 fuel 1 flags; split 4; march 60"
+  back = "home/take all/home"
+  expect answer_to("plan {steps}; wait/next/next/next/plan/next/{back}")
+    == answer_to("{steps.replace("; ", "/")}/{back}")
 }

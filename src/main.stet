@@ -4,6 +4,7 @@ import printf
 import ./expedition { Expedition }
 import ./game
 import ./screens
+import ./steps { Step }
 
 // Lead an expedition to the Pole and back. Type help in the game for its commands.
 data Options {
@@ -18,7 +19,7 @@ fn print_all(lines: [Text]) {
 
 fn play(seed: Int) {
   var trip = Expedition.new(seed)
-  print_all(screens.opening(seed) + game.status(trip))
+  print_all(screens.opening(seed) + game.status(trip, []))
   take_commands(edit trip)
 }
 
@@ -28,7 +29,7 @@ fn take_commands(edit trip: Expedition) {
   // Unless the input can't be read, the game stops only when everyone is home or rescued.
   claim if succeeds { trip.is_over() }
 
-  var input = io.stdin()
+  var input = io.stdin(), plan = List<Step>()
   while trip.leader().status == :out {
     invariant trip.is_under_way() or trip.is_over()
 
@@ -37,7 +38,7 @@ fn take_commands(edit trip: Expedition) {
 
     // A terminal has shown the line already.
     if not Terminal.is_terminal(:input) { Console.print("> {printf.replace_control_chars(line)}") }
-    print_all(game.answer(edit trip, line))
+    print_all(game.answer(edit trip, edit plan, line))
   }
 }
 

@@ -1,5 +1,3 @@
-import ./game
-
 fn Expedition.knows_of_withdrawal(self, name: Name, taker: Name) -> Bool {
   @party(name).knowledge.withdrawals.any((_, withdrawal) => withdrawal.taker == taker)
 }
@@ -76,7 +74,7 @@ test "a depot that one party finds is shown to its company the same evening" {
 test "a party that arrives on the evening when a search succeeds never misses the depot" {
   var trip = Expedition.new(calm_seed)
   for line in "march 24/bury 20 food/march 36/wait 28/split 2".split('/') {
-    _ = game.answer(edit trip, line)
+    _ = trip.reply_to(line)
   }
 
   trip.tell(:aldous, [:wait(1)])
@@ -90,8 +88,8 @@ test "a party that's taken back at the hut is no longer reported to be at home" 
   var trip = Expedition.new(calm_seed)
   _ = trip.split(4)
   trip.wait(1)
-  _ = game.answer(edit trip, "join aldous")
-  expect game.answer(edit trip, "parties") == ["Everyone is in your party."]
+  _ = trip.reply_to("join aldous")
+  expect trip.reply_to("parties") == ["Everyone is in your party."]
 }
 
 test "two parties at one depot on one day can't both have the same rations" {
@@ -117,12 +115,10 @@ test "the player can't tell that a distant party has emptied a depot, until reac
   greedy.party(:aldous).orders = [:march(60), :fill_sleds]
 
   script = "wait 9/look/depots/parties/estimate/estimate aldous/join aldous/march 61/diary"
-  for line in script.split('/') {
-    expect game.answer(edit honest, line) == game.answer(edit greedy, line)
-  }
+  for line in script.split('/') { expect honest.reply_to(line) == greedy.reply_to(line) }
 
   expect greedy.stock_of(1).food == 0
-  expect game.answer(edit honest, "home") != game.answer(edit greedy, "home")
+  expect honest.reply_to("home") != greedy.reply_to("home")
 }
 
 // Empties the depot of rations, and forges its note, without any party's knowing.
@@ -196,7 +192,7 @@ test "nothing that's typed in camp shows what has happened elsewhere" (
   asking = "look/depots/parties/estimate/estimate pole/estimate aldous/estimate brandt"
   doing = "take 1 food/take all/get aldous 1 food/tell brandt wait/join corrie/bury 1 fuel/split 2"
   for line in "{asking}/{doing}/{asking}/diary".split('/') {
-    expect game.answer(edit trip, line) == game.answer(edit other, line)
+    expect trip.reply_to(line) == other.reply_to(line)
   }
 }
 

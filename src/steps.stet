@@ -1,5 +1,6 @@
 // The steps of the player's plan.
 import ./orders { Order }
+import ./route { Mile }
 
 pub type Step = act(Order) | split(Int)
 
@@ -7,5 +8,14 @@ pub fn Step.describe(self) -> Text {
   match self {
     :act(order) => order.describe()
     :split(people) => "split {people}"
+  }
+}
+
+// What's still to do of a step that has taken so many days, and has left the leader at this mile.
+pub fn Step.remainder(self, days_spent: Int, mile: Mile) -> Step? {
+  match self {
+    :act(:march(to)) if to != mile => self
+    :act(:wait(days)) if days > days_spent => :act(:wait(days - days_spent))
+    else => none
   }
 }
