@@ -2,9 +2,9 @@
 
 ## Open question
 - Should a plan's rehearsal expect notes? Its assumptions rule out meetings, and don't mention
-  notes. Today it expects them, as described below. Without them, emptying a depot would seem to
-  starve a party that passed it weeks before, and the closing estimate wouldn't be what `estimate`
-  prints there.
+  notes. Today it expects them, as described below. Without them, a party that had emptied one
+  depot would seem to starve there and spare the next, and the closing estimate wouldn't be what
+  `estimate` prints at that point.
 
 ## Rules that must always hold
 1. Every ration is carried, stored, eaten or lost, and the totals match exactly.
@@ -84,3 +84,4 @@ The game's `help` gives the loads, paces, drift and sight, and how plans work.
   what they bring back to the hut, or on their fixing a depot's position.
 - At a depot that it finds, a rehearsal expects a note from each party that was due there before that
   day. From then on, what that party had taken so far is in the records, and isn't "allowed" for.
+  It expects no note from a party that has yet to take back goods of its own.

@@ -73,18 +73,27 @@ fn rehearse_others(known: Knowledge, name: Name, edit depots: List<Record>) -> L
   runs
 }
 
-// The leader's records, with what it can expect to learn by finding this depot on that day.
+// The leader's records, with what it can expect to learn by finding this depot on that day: what
+// has been taken from it, and how far each party that has called there since the last count had
+// got. Without that, those parties would be rehearsed again on what they had left behind.
 pub fn after_finding(known: Knowledge, id: DepotId, day: Int) -> Knowledge {
   ids = known.depots.keys()
+  counted = known.depot(id)
   var later = copy known, depots = known.depots.values()
   for other in rehearse_others(known, :leader, edit depots) {
+    at = other.notes.find_last_where(
+      note => note.mile == counted.mile and counted.day <= note.day < day
+    )
+    if at is some(last) { later.record_party(other.name, other.notes[last]) }
     for draw in other.draws {
-      if ids[draw.depot] != id or draw.day >= day { continue }
-      record = later.depot(ids[draw.depot])
-      later.record_depot(ids[draw.depot], Record {
-        ..record,
-        stock: record.stock.minus(draw.goods),
-      })
+      is_noted = at is some(last) and draw.day <= other.notes[last].day
+      if is_noted or (ids[draw.depot] == id and draw.day < day) {
+        record = later.depot(ids[draw.depot])
+        later.record_depot(ids[draw.depot], Record {
+          ..record,
+          stock: record.stock.minus(draw.goods),
+        })
+      }
     }
   }
 
@@ -103,6 +112,7 @@ type Rehearsal {
   depots: List<Record>,                // Those that it lays itself come last.
   buried: Map<Int, Supplies> = Map(),  // What it has put in each depot, and not taken back.
   draws: List<Draw> = [],
+  notes: List<Report> = [],  // The party as it ends each morning's work at a depot.
   stops: List<Stop> = [],
   is_camp_listed: Bool = false,  // The last of the stops is where it is now.
   nights: List<Night> = [],
@@ -137,8 +147,14 @@ fn rehearse(name: Name, party: Report, depots: [Record], share: Share) -> Rehear
       :change_diet(diet) => run.party.crew.diet = diet
       :give_up_half_rations => run.party.crew.diet = :full
       :turn_back => if run.first_short is none { run.first_short = run.tonight() }
-      :finish => run.party.status = :home
-      :spend_day(activity) => run.spend_day(activity)
+      :finish => {
+        run.party.status = :home
+        run.leave_note()
+      }
+      :spend_day(activity) => {
+        run.leave_note()
+        run.spend_day(activity)
+      }
     }
   }
 
@@ -152,6 +168,10 @@ fn Rehearsal.is_heading_north(self) -> Bool {
 
 fn Rehearsal.has_found(self, depot: Record) -> Bool {
   depot.mile == @party.mile and depot.day >= @party.day
+}
+
+fn Rehearsal.leave_note(edit self) {
+  if @depots.any(depot => @has_found(depot)) { @notes.push(@party) }
 }
 
 fn Rehearsal.situation(self) -> Situation {
@@ -216,6 +236,9 @@ fn Rehearsal.draw(edit self, goods: Supplies) {
     @depots[at].stock = @depots[at].stock.minus(share)
     own = share.up_to(@buried_in(at))
     @buried[at] = @buried_in(at).minus(own)
+
+    // No record counts on what it buried, so going on from an earlier note would leave it short.
+    if own != nothing { @notes.clear() }
     if own != share {
       @draws.push(Draw { day: @party.day, depot: at, goods: share.minus(own) })
     }

@@ -522,3 +522,24 @@ test "a game played by next ends as one typed by hand, and the plan is in no dia
   expect answer_to("plan {steps}; wait/next/next/next/plan/next/{back}")
     == answer_to("{steps.replace("; ", "/")}/{back}")
 }
+
+// Aldous's party sets out from mile 110 with just the food to reach the nearer of two depots.
+fn aldous_between_depots(nearer: Str) -> Text {
+  laid = "march 20/bury 90 food 3 flags/march 80/bury {nearer} 3 flags"
+  "{laid}/march 110/split 4/get aldous 32 food"
+}
+
+test "a rehearsal ends with the estimate that the notes on its way would give" {
+  camp = aldous_between_depots(each("16 food", "20 food", "60 food"))
+  steps = each("wait 3; march 80", "wait 3; march 80; bury 5 food", "wait 3; march 20; take all")
+  typed = "{camp}/plan {steps}/next/next/next/next/estimate"
+  expect answer_to("{camp}/plan {steps}").ends_with(answer_to(typed))
+}
+
+test "a party that's expected to have emptied one depot is still expected at the next" {
+  camp = aldous_between_depots("20 food")
+  steps = "wait 6; march 80; march 20; take 99 food"
+  refusal = answer_to("{camp}/{steps.replace("; ", "/")}")
+  expect refusal == "The depot holds 78 food, 3 flags."
+  expect answer_to("{camp}/plan {steps}").ends_with("REFUSED. {refusal}")
+}
