@@ -342,6 +342,15 @@ fn Task.order(self, ground: Ground) -> Order {
   }
 }
 
+type Intent = act(Task) | split(Few)
+
+fn Intent.step(self, ground: Ground) -> Step {
+  match self {
+    :act(task) => :act(task.order(ground))
+    :split(people) => :split(people)
+  }
+}
+
 fn Expedition.make(edit self, move: Move, ground: Ground) {
   match move {
     :act(task) => @act(task.order(ground))

@@ -543,3 +543,11 @@ test "a party that's expected to have emptied one depot is still expected at the
   expect refusal == "The depot holds 78 food, 3 flags."
   expect answer_to("{camp}/plan {steps}").ends_with("REFUSED. {refusal}")
 }
+
+// The estimate has Brandt's party know that Aldous's will empty the next depot, though it can't.
+test "a rehearsal allows for what the estimate does, even if that turns out not to be taken" {
+  camp = "march 118/bury 20 food 5 fuel 2 flags/march 174/split 2/split 2/bury 1 food 8 fuel"
+  expect answer_to("{camp}/estimate").contains("Allowing 1 food, 4 fuel at mile 174 for Brandt's")
+  expect answer_to("{camp}/plan wait; take 9 fuel").ends_with("The depot holds 4 fuel.")
+  expect answer_to("{camp}/wait/take 9 fuel") == "The depot holds 1 food, 8 fuel."
+}

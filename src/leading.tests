@@ -1,3 +1,5 @@
+import ./game
+
 fn Expedition.check_parties(self) {
   expect @parties.values().sum(party => if party.status == :joined { 0 } else { party.crew.people })
     == 12
@@ -137,4 +139,170 @@ test "in fair weather, a party takes what its estimate says, where and when it s
 
 test "so does a party that comes back for the last of a depot" {
   check_draws_against_estimate(3, 3, [46, 1, 46])
+}
+
+// Whether the day since that morning went as a rehearsal assumes, with nobody else at a depot.
+fn Expedition.went_as_assumed(self, morning: Expedition) -> Bool {
+  for name, party in @parties {
+    was = morning.party(name)
+    if party.blizzards_seen != was.blizzards_seen { return false }
+    if @has_written(name, "Met ") or @has_written(name, "crevasse") { return false }
+    if name == :leader { continue }
+    is_at_a_depot = @depots[1..].any(depot => depot.mile == party.mile)
+    if party.knowledge.withdrawals.any((_, taken) => taken.taker == name) { return false }
+    if is_at_a_depot and party.mile != was.mile { return false }
+  }
+
+  // A rehearsal assumes too that the others take what the estimate allows for.
+  allowed = morning.own_estimate(morning.leader().mile).expected_withdrawals
+  if allowed.any(taken => taken.day < @day) { return false }
+
+  leader = @leader()
+  morning.leader().knowledge.depots.all((id, record) => {
+    sight = 250 + 350 * record.stock.flags + 500 * leader.days_searched
+    is_in_sight = morning.leader().found.has(id) or record.likely_drift(@day) <= sight
+    if record.mile == leader.mile and is_in_sight {
+      leader.found.has(id) and @stock_of(id) == record.stock
+    } else {
+      not leader.found.has(id) and leader.knowledge.depot(id).day == record.day
+    }
+  })
+}
+
+fn Expedition.would_go_as_assumed(self, step: Step) -> Bool {
+  var trip = copy self
+  while trip.leader().status == :out {
+    activity: Activity = match step {
+      :act(:march(to)) if to != trip.leader().mile => :march(to)
+      :act(:wait(days)) if trip.day - @day < days => :rest
+      else => break
+    }
+
+    morning = copy trip
+    trip.pass_day(activity)
+    if not trip.went_as_assumed(morning) { return false }
+  }
+
+  true
+}
+
+// Types `next` until the step is done or the journey is over, and returns a refusal if there's one.
+fn Expedition.follow_whole(edit self, step: Step) -> Text? {
+  var plan: List<Step> = [step]
+  while not plan.is_empty() and @leader().status == :out {
+    before = copy self
+    reply = game.answer(edit self, edit plan, "next")
+    if self == before { return reply[0] }
+  }
+
+  none
+}
+
+// Follows the plan for as long as the assumptions hold, and returns whether that was to its end.
+fn Expedition.check_rehearsal(edit self, plan: [Step]) -> Bool {
+  tried = @rehearse(plan)
+  for row in tried.rows {
+    if not @would_go_as_assumed(row.step) { return false }
+    entries_seen = @leader().diary.size
+    expect @follow_whole(row.step) is none and @leader().status == :out
+    expect (row.party.day, row.party.mile, row.party.crew, row.party.load)
+      == (@day, @leader().mile, @leader().crew, @load())
+    if row.formed is some(other) { expect other.load == @load_of(other.name) }
+
+    // A stranded party doesn't write of its hunger.
+    hunger =
+      @leader().diary[entries_seen..].first_where(entry => entry.text.contains("Strength down"))
+    if row.party.crew.strength > 0 and not @has_written(:leader, "Too weak") {
+      expect row.first_short == hunger?.mile
+    }
+  }
+
+  match tried.ending {
+    :refused(step, refusal) => expect @follow_whole(step) == refusal.reason
+    :journey_over(step, end) => {
+      if not @would_go_as_assumed(step) { return false }
+      expect @follow_whole(step) is none
+      last = @leader().diary.last_where(entry => entry.text.contains("on the sleds."))
+      expect (end.status, end.day, end.mile)
+        == (@leader().status, last?.day else -1, @leader().mile)
+    }
+    :way_home(_, ahead) => if @parties.size == 1 {
+      real = @own_estimate(@leader().mile)
+      expect Forecast { ..ahead, end: Report { ..ahead.end, stamp: real.end.stamp } } == real
+    }
+  }
+
+  true
+}
+
+test "while the assumptions hold, the leader's rows come true" (
+  ground: Ground,
+  earlier: List<Task>,
+  has_searched: Bool,
+  intents: List<Intent>,
+) {
+  var trip = ground.expedition(calm_seed)
+  for task in earlier.first_items(6) {
+    if trip.leader().status == :out {
+      trip.act(task.order(ground)) catch _ {}
+    }
+  }
+
+  if has_searched and trip.leader().status == :out {
+    trip.search(1) catch _ {}
+  }
+
+  if trip.leader().status != :out { return }
+
+  // A random plan is soon refused, so each refusal is checked and then left out.
+  var plan = intents.first_items(12).map(intent => intent.step(ground))
+  loop {
+    var followed = copy trip
+    _ = followed.check_rehearsal(plan)
+    tried = trip.rehearse(plan)
+    if tried.ending is not :refused(_, _) { break }
+    _ = plan.remove(tried.rows.size)
+  }
+}
+
+test "so do they where two depots share a mile, and the newer one was found first" {
+  var trip = back_after_a_month(0)
+  trip.bury(Supplies { food: 5 })
+  trip.search(10)
+  expect trip.leader().found == [2, 1]
+  expect trip.check_rehearsal([
+    :act(:bury(Supplies { flags: 4 })),
+    :act(:march(0)),
+    :act(:wait(30)),
+    :act(:march(24)),
+    :act(:dig_up(Supplies { food: 6 })),
+  ])
+}
+
+fn as_typed(step: Step) -> Text {
+  match step {
+    :act(:march(to)) => "march {to}"
+    :act(:wait(days)) => "wait {days}"
+    :act(:fill_sleds) => "take all"
+    :act(:rations(diet)) => "rations {diet.name}"
+    :act(:bury(_) | :dig_up(_)) | :split(_) => step.describe()
+  }
+}
+
+test "a game played by next is the same as those steps typed by hand" (
+  seed: Int,
+  ground: Ground,
+  intents: List<Intent>,
+) {
+  var followed = ground.expedition(seed), plan = intents.map(intent => intent.step(ground))
+  var typed = copy followed
+  while not plan.is_empty() and followed.leader().status == :out {
+    line = as_typed(plan[0])
+    before = copy followed
+    _ = game.answer(edit followed, edit plan, "plan")
+    _ = game.answer(edit followed, edit plan, "next")
+    _ = typed.reply_to(line)
+    expect followed == typed
+    if followed == before { _ = game.answer(edit followed, edit plan, "skip") }
+  }
 }

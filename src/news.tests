@@ -114,7 +114,7 @@ test "the player can't tell that a distant party has emptied a depot, until reac
   var greedy = copy honest
   greedy.party(:aldous).orders = [:march(60), :fill_sleds]
 
-  script = "wait 9/look/depots/parties/estimate/estimate aldous/join aldous/march 61/diary"
+  script = "wait 9/look/depots/parties/estimate/estimate aldous/join aldous/march 61/diary/plan march 60; take all"
   for line in script.split('/') { expect honest.reply_to(line) == greedy.reply_to(line) }
 
   expect greedy.stock_of(1).food == 0
@@ -191,7 +191,8 @@ test "nothing that's typed in camp shows what has happened elsewhere" (
 
   asking = "look/depots/parties/estimate/estimate pole/estimate aldous/estimate brandt"
   doing = "take 1 food/take all/get aldous 1 food/tell brandt wait/join corrie/bury 1 fuel/split 2"
-  for line in "{asking}/{doing}/{asking}/diary".split('/') {
+  trying = "plan split 2; march {ground.mile(1)}; take all/plan march hut; wait 9; take all"
+  for line in "{asking}/{trying}/{doing}/{asking}/{trying}/diary".split('/') {
     expect trip.reply_to(line) == other.reply_to(line)
   }
 }
