@@ -31,22 +31,33 @@ fn day_of_finding(ice: Ice, site: Site, flags: Int, seen_on: Int, back_on: Int) 
   }
 }
 
-test "a search ends on the day that the help says, and never later for another flag" (
-  seed: Int,
-  site: Site,
-  absence: Absence,
-) {
+fn check_search(seed: Int, site: Site, absence: Absence) {
   var with_fewer_flags = route.last_day
   for flags in 0..=2 {
     var trip = Expedition.new(seed)
     seen_on = trip.lay_and_return(site, flags, absence)
     back_on = trip.day
-    if trip.leader().found.is_empty() { _ = trip.reply_to("search 30") }
+
+    // Other news stops a search too, so it may have to be ordered again.
+    for _ in 0..3 {
+      if trip.leader().found.is_empty() { _ = trip.reply_to("search 30") }
+    }
+
     expect trip.leader().found == [1] and trip.day <= with_fewer_flags
     expect trip.day == day_of_finding(trip.ice, site, flags, seen_on, back_on)
     with_fewer_flags = trip.day
   }
 }
+
+test "a search ends on the day that the help says, and never later for another flag" (
+  seed: Int,
+  site: Site,
+  absence: Absence,
+) {
+  check_search(seed, site, absence)
+}
+
+test "so does a search that the last of the food interrupts" { check_search(21, 135, 14) }
 
 test "a search goes on from day to day, and starts afresh at another camp" {
   var trip = Expedition.new(calm_seed)
