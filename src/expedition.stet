@@ -182,7 +182,19 @@ pub fn estimate_uses_only_knowledge(
 }
 
 pub fn Expedition.rehearse(self, plan: [Step]) -> Rehearsal {
+  claim result == rehearsal.rehearse(@leader().knowledge, @leader().found, plan)
+
   rehearsal.rehearse(@leader().knowledge, @leader().found, plan)
+}
+
+// Again, the two expeditions may differ in all else.
+pub fn rehearsal_uses_only_knowledge(a: Expedition, b: Expedition, plan: [Step]) -> Bool {
+  claim if identical(a.leader().knowledge, b.leader().knowledge)
+      and a.leader().found == b.leader().found {
+    result
+  }
+
+  a.rehearse(plan) == b.rehearse(plan)
 }
 
 pub data Outcome { pole_visit: PoleVisit?, rescued: Int, diary: List<Entry>, accounts: Accounts }

@@ -36,6 +36,14 @@ pub fn answer(edit trip: Expedition, edit plan: List<Step>, line: Str) -> List<T
 fn obey(edit trip: Expedition, edit plan: List<Step>, command: Command) -> List<Text> {
   claim if fails { identical(trip, old trip) and plan == old plan }
 
+  // Of the plan's commands only `next` touches the expedition, and no others touch the plan.
+  claim if command is :plan(_) | :rehearse | :skip { identical(trip, old trip) }
+  claim if command is not :plan(_) | :next | :skip { plan == old plan }
+  claim if command is :plan(new_plan) { succeeds and plan == new_plan }
+
+  // A step does the same to the expedition, whether it's typed or is the next in the plan.
+  claim if step_of(command, old plan) is some(step) { identical(trip, after(old trip, step)) }
+
   entries_seen = trip.leader().diary.size
   match command {
     :look => return status(trip, plan) + screens.trail(trip.leader())
@@ -84,13 +92,31 @@ fn rehearse(trip: Expedition, plan: [Step]) -> List<Text> {
 fn follow(edit trip: Expedition, edit plan: List<Step>) {
   step = plan[0]
   first_day = trip.day
-  match step {
-    :act(order) => trip.act(order)
-    :split(people) => _ = trip.split(people)
-  }
-
+  take_step(edit trip, step)
   match step.remainder(trip.day - first_day, trip.leader().mile) {
     some(rest) => plan[0] = rest
     none => _ = plan.remove(0)
+  }
+}
+
+spec fn step_of(command: Command, plan: [Step]) -> Step? {
+  match command {
+    :act(order) => :act(order)
+    :split(people) => :split(people)
+    :next => plan.first()
+    else => none
+  }
+}
+
+// The expedition after this step, whether it's carried out or refused.
+fn after(take trip: Expedition, step: Step) -> Expedition {
+  take_step(edit trip, step) catch _ {}
+  trip
+}
+
+fn take_step(edit trip: Expedition, step: Step) {
+  match step {
+    :act(order) => trip.act(order)
+    :split(people) => _ = trip.split(people)
   }
 }

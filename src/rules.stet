@@ -56,6 +56,16 @@ pub data Split { staying: Crew, leaving: Crew, share: Supplies }
 
 // The new party gets what it needs to go home, and all that the rest can't haul.
 pub fn split(whole: Crew, people: Int, load: Supplies, mile: Mile, depots: [Record]) -> Split {
+  claim if succeeds {
+    result.staying.people + result.leaving.people == whole.people and load.covers(result.share)
+  }
+
+  // Neither party is left with more than it can haul.
+  claim if succeeds and load.rations() <= whole.capacity() {
+    result.share.rations() <= result.leaving.capacity()
+      and load.rations() - result.share.rations() <= result.staying.capacity()
+  }
+
   if not crew.smallest_party <= people <= whole.people - crew.smallest_party {
     fail Refusal {
       reason: "You are {whole.people}, and each party needs at least {crew.smallest_party}.",
