@@ -48,6 +48,19 @@ pub fn help() -> List<Text> {
     "Every party leaves a note at each depot that it finds. You learn what others took",
     "only from those notes, or by meeting someone who knows.",
     "",
+    "A plan's steps are march, wait, bury, take, rations and split, with ; between them. A last",
+    "home is allowed, and isn't a step. The plan is in no diary or note, and only plan, next and",
+    "skip change it. Your status shows its first step, which next does just as if you had typed it.",
+    "A refused step stays. So does a march or a wait that news cut short, with what's left of it.",
+    "",
+    "A rehearsal changes nothing. Like an estimate, it goes by your own records, with fair weather,",
+    "the usual drift, no leaks and no meetings. Each step is done whole: nothing is taken or searched",
+    "for unasked, and hunger doesn't turn you back. A depot in sight is fixed afresh, and holds",
+    "what's recorded, less what others are expected to have taken before that day. New parties",
+    "are expected to go home. A row gives your day, condition and load after a step, and says where",
+    "you first go SHORT of a day's rations. The estimate from there follows the last row, unless",
+    "a step would be REFUSED or would end your journey. The plan is kept all the same.",
+    "",
     "  Region        From mile   Miles a day, heavy/light   Usual drift a day",
   ])
   for region in Region.all {

@@ -18,3 +18,9 @@ test "the verdict goes by the Pole and by who was flown out" {
 test "the help says when a march stops at a depot" {
   expect help().join(" ").contains("A march stops at a depot that the party believes to hold")
 }
+
+test "the help says how to write, rehearse and follow a plan" {
+  example = each("plan march", "plan home", "next", "skip")
+  expect help().any(line => line.starts_with("  {example} "))
+  expect help().join(" ").contains(each("A rehearsal changes nothing.", "A refused step stays."))
+}
