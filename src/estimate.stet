@@ -55,11 +55,16 @@ pub fn forecast(known: Knowledge, name: Name, orders: [Order]) -> Forecast {
 }
 
 // Other support parties are expected to reach each depot first, so their draws come off its stock.
-fn rehearse_others(known: Knowledge, name: Name, edit depots: List<Record>) -> List<Rehearsal> {
+fn rehearse_others(
+  known: Knowledge,
+  name: Name,
+  edit depots: List<Record>,
+  notes_at: Mile? = none,
+) -> List<Rehearsal> {
   var runs = List<Rehearsal>()
   for other, report in known.parties {
     if other == name or other == :leader or report.status != :out { continue }
-    var run = rehearse(other, report, depots, :what_it_needs)
+    var run = rehearse(other, report, depots, :what_it_needs, notes_at)
 
     // What was drawn before the latest count is in that count already.
     run.draws.retain(draw => draw.day >= depots[draw.depot].day)
@@ -80,10 +85,8 @@ pub fn after_finding(known: Knowledge, id: DepotId, day: Int) -> Knowledge {
   ids = known.depots.keys()
   counted = known.depot(id)
   var later = copy known, depots = known.depots.values()
-  for other in rehearse_others(known, :leader, edit depots) {
-    at = other.notes.find_last_where(
-      note => note.mile == counted.mile and counted.day <= note.day < day
-    )
+  for other in rehearse_others(known, :leader, edit depots, counted.mile) {
+    at = other.notes.find_last_where(note => counted.day <= note.day < day)
     if at is some(last) { later.record_party(other.name, other.notes[last]) }
     for draw in other.draws {
       is_noted = at is some(last) and draw.day <= other.notes[last].day
@@ -112,7 +115,8 @@ type Rehearsal {
   depots: List<Record>,                // Those that it lays itself come last.
   buried: Map<Int, Supplies> = Map(),  // What it has put in each depot, and not taken back.
   draws: List<Draw> = [],
-  notes: List<Report> = [],  // The party as it ends each morning's work at a depot.
+  notes_at: Mile?,
+  notes: List<Report> = [],  // The party as it ends each morning's work at a depot there.
   stops: List<Stop> = [],
   is_camp_listed: Bool = false,  // The last of the stops is where it is now.
   nights: List<Night> = [],
@@ -133,8 +137,14 @@ fn rehearse_own(name: Name, party: Report, depots: [Record]) -> Rehearsal {
 // Being flown out is worse than going short.
 fn Rehearsal.trouble(self) -> (Bool, Bool) { (@party.status != :home, @first_short is not none) }
 
-fn rehearse(name: Name, party: Report, depots: [Record], share: Share) -> Rehearsal {
-  var run = Rehearsal { name, party, depots: copy depots }
+fn rehearse(
+  name: Name,
+  party: Report,
+  depots: [Record],
+  share: Share,
+  notes_at: Mile? = none,
+) -> Rehearsal {
+  var run = Rehearsal { name, party, depots: copy depots, notes_at }
   while run.party.status == :out {
     if share == :full_sleds and run.is_heading_north() {
       run.draw(run.party.crew.fill_up(run.party.load, run.situation().stock))
@@ -171,7 +181,7 @@ fn Rehearsal.has_found(self, depot: Record) -> Bool {
 }
 
 fn Rehearsal.leave_note(edit self) {
-  if @depots.any(depot => @has_found(depot)) { @notes.push(@party) }
+  if @notes_at == @party.mile and @depots.any(depot => @has_found(depot)) { @notes.push(@party) }
 }
 
 fn Rehearsal.situation(self) -> Situation {
