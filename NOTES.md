@@ -1,10 +1,10 @@
 # Notes
 
 ## Open question
-- Should a plan's rehearsal expect notes? Its assumptions rule out meetings, and don't mention
-  notes. Today it expects them, as described below. Without them, a party that had emptied one
-  depot would seem to starve there and spare the next, and the closing estimate wouldn't be what
-  `estimate` prints at that point.
+- What should `split 4 with …` do if the goods are more than the new party can haul, or leave me more
+  than my own can? The ticket lists no such mistake, but no sled may be overloaded (rule 4), and
+  moving or dropping the excess would break rule 13. Today it's refused, as described below. So with
+  full sleds, as on day 0, a party of 4 has to be given exactly 200 rations.
 
 ## Rules that must always hold
 1. Every ration is carried, stored, eaten or lost, and the totals match exactly.
@@ -23,6 +23,7 @@
 11. A game played by `next` has the same diaries and accounts as those steps typed by hand.
 12. If my records are true, the rehearsal's assumptions hold and no other party touches a depot, my
     own rows come true.
+13. A party formed with chosen goods starts with exactly those, and I keep exactly the rest.
 
 ## Other rules
 The game's `help` gives the loads, paces, drift and sight, and how plans work.
@@ -30,8 +31,12 @@ The game's `help` gives the loads, paces, drift and sight, and how plans work.
   while they share its camp.
 - Nobody dies. The ship's airplane fetches a party that can't go on, and all who are still out when
   the season ends.
-- A party has at least 2 people. A new one is given what it needs to reach its next depot, and
-  whatever the leader's party can't haul. Flags weigh nothing, and stay with the leader unless given.
+- A party has at least 2 people. Unless its goods are chosen by `with`, a new one is given what it
+  needs to reach its next depot, and whatever the leader's party can't haul. Flags weigh nothing, and
+  stay with the leader unless given.
+- Chosen goods may be too little to get home on. Mistakes in such a split are answered in this order:
+  its form, its amounts, the party's size, goods that the sleds don't hold, more than the new party
+  can haul, and more left over than the leader's can.
 - A join gives everyone the average strength by heads, rounded down, and the leader's diet.
   If they can then move, the count of nights toward a rescue starts afresh.
 - Strength runs from 12 to 0. A day costs 1 on at least half the food, 3 on less, and 2 more without
