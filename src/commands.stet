@@ -17,7 +17,7 @@ pub type Command =
   | home
   | act(Order)  // The leader can do whatever another party can be told to.
   | search(Days)
-  | split(Int)
+  | split(Int, Supplies?)  // With these goods, or else with the usual share.
   | tell(Name, List<Order>)
   | give(Name, Supplies)
   | get(Name, Supplies)
@@ -48,7 +48,10 @@ pub fn parse(line: Str) -> Command {
     ["home"] | ["go", "home"] => :home
     ["search"] => :search(1)
     ["search", days] => :search(parse_days(days))
-    ["split", people] => :split(people.to_int() else fail NotUnderstood { hint: usage("split") })
+    ["split", ..] => {
+      (people, chosen) = parse_split(words) else fail NotUnderstood { hint: usage("split") }
+      :split(people, chosen)
+    }
     ["tell", name, _, ..] => :tell(parse_name(name), parse_orders(words[2..]))
     ["give", name, _, ..] => :give(parse_name(name), parse_supplies(words[2..]))
     ["get", name, _, ..] => :get(parse_name(name), parse_supplies(words[2..]))
@@ -78,6 +81,15 @@ fn parse_order(words: [Str]) -> Order? {
     ["bury", _, ..] => :bury(parse_supplies(words[1..]))
     ["take", "all"] => :fill_sleds
     ["take", _, ..] => :dig_up(parse_supplies(words[1..]))
+    else => none
+  }
+}
+
+// Returns none if the words don't have the shape of a split.
+fn parse_split(words: [Str]) -> (Int, Supplies?)? {
+  match words {
+    ["split", people] => (try people.to_int(), none)
+    ["split", people, "with", _, ..] => (try people.to_int(), parse_supplies(words[3..]))
     else => none
   }
 }

@@ -10,6 +10,8 @@ expect parse(", write x") == :write("x")
 expect parse("give dahl 2 food") == :give(:dahl, Supplies { food: 2 })
 expect parse("get dahl 1 flag") == :get(:dahl, Supplies { flags: 1 })
 expect parse("tell Dahl home") == :tell(:dahl, [])
+expect parse("split 4") == :split(4, none)
+expect parse("SPLIT 4 WITH 22 fuel, 20 food") == :split(4, Supplies { food: 20, fuel: 22 })
 
 expect parse("tell dahl march 9;bury 2 food, 1 flag; home")
   == :tell(:dahl, [:march(9), :bury(Supplies { food: 2, flags: 1 })])
@@ -34,6 +36,19 @@ test "any other bad step gets the list of steps" {
   expect parse("plan march 72; {step}") fails NotUnderstood {
     hint: "Steps are march, wait, bury, take, rations and split, with ; between them, and home last.",
   }
+}
+
+test "a split's form is checked before its amounts" {
+  line = each(
+    "split",
+    "split 4 with",
+    "split 4 10 food",
+    "split with 10 food",
+    "split four with 10 food",
+    "split four with 0 food",
+  )
+
+  expect parse(line) fails NotUnderstood { hint: "Try: split 4" }
 }
 
 expect parse("tell dahl split 2") fails NotUnderstood { .. }

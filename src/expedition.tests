@@ -261,6 +261,15 @@ test "a split leaves both parties as weak as they were" {
   expect trip.party(name).crew == Crew { people: 4, strength: 9, diet: :full }
 }
 
+test "choosing the usual share makes the usual split" (seed: Int, ground: Ground, people: Few) {
+  var usual = ground.expedition(seed)
+  usual.set_diet(:half)
+  usual.wait(1)
+  var chosen = copy usual
+  name = usual.split(max(people, 2))
+  expect chosen.split(max(people, 2), usual.load_of(name)) == name and chosen == usual
+}
+
 // Aldous lays a depot at mile 42 while the leader waits at the hut.
 fn with_advance_party(flags: Count) -> Expedition {
   var trip = Expedition.new(calm_seed)
@@ -322,6 +331,7 @@ type Move =
   | home
   | search
   | split(Few, List<Task>)
+  | split_with(Few, Parcel)
   | tell(Helper, List<Task>)
   | give(Helper, Parcel)
   | get(Helper, Parcel)
@@ -361,6 +371,7 @@ fn Expedition.make(edit self, move: Move, ground: Ground) {
       name = @split(people)
       @tell(name, tasks.map(task => task.order(ground)))
     }
+    :split_with(people, parcel) => _ = @split(people, parcel.goods())
     :tell(name, tasks) => @tell(name, tasks.map(task => task.order(ground)))
     :give(name, parcel) => @give(name, parcel.goods())
     :get(name, parcel) => @get(name, parcel.goods())

@@ -72,7 +72,7 @@ fn obey(edit trip: Expedition, edit plan: List<Step>, command: Command) -> List<
     :home => trip.go_home()
     :act(order) => trip.act(order)
     :search(days) => trip.search(days)
-    :split(people) => _ = trip.split(people)
+    :split(people, chosen) => _ = trip.split(people, chosen)
     :tell(name, new_orders) => trip.tell(name, new_orders)
     :give(name, goods) => trip.give(name, goods)
     :get(name, goods) => trip.get(name, goods)
@@ -102,7 +102,7 @@ fn follow(edit trip: Expedition, edit plan: List<Step>) {
 spec fn step_of(command: Command, plan: [Step]) -> Step? {
   match command {
     :act(order) => :act(order)
-    :split(people) => :split(people)
+    :split(people, none) => :split(people)
     :next => plan.first()
     else => none
   }

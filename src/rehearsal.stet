@@ -91,7 +91,7 @@ fn Run.act(edit self, order: Order) {
 
 fn Run.split(edit self, people: Int) -> NewParty {
   Split { staying, leaving, share } =
-    rules.split(@party.crew, people, @party.load, @party.mile, @known.depots.values())
+    rules.split(@party.crew, people, none, @party.load, @party.mile, @known.depots.values())
 
   // Only the leader forms parties and takes them back, so it knows which names are free.
   name = Name.all.first_where(name => (@known.parties.get(name)?.status else :joined) == :joined)

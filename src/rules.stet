@@ -54,8 +54,16 @@ pub fn all_that_fits(haulers: Crew, load: Supplies, stock: Supplies) -> Supplies
 
 pub data Split { staying: Crew, leaving: Crew, share: Supplies }
 
-// The new party gets what it needs to go home, and all that the rest can't haul.
-pub fn split(whole: Crew, people: Int, load: Supplies, mile: Mile, depots: [Record]) -> Split {
+// Unless its goods are chosen, the new party gets what it needs to go home, and all that the rest
+// can't haul.
+pub fn split(
+  whole: Crew,
+  people: Int,
+  chosen: Supplies?,
+  load: Supplies,
+  mile: Mile,
+  depots: [Record],
+) -> Split {
   claim if succeeds {
     result.staying.people + result.leaving.people == whole.people and load.covers(result.share)
   }
@@ -74,8 +82,29 @@ pub fn split(whole: Crew, people: Int, load: Supplies, mile: Mile, depots: [Reco
 
   leaving = Crew { ..whole, people, diet: :full }
   staying = Crew { ..whole, people: whole.people - people }
+  if chosen is some(share) {
+    check_carried(:leader, load, share)
+    check_hauled(staying, leaving, load, share)
+    return Split { staying, leaving, share }
+  }
+
   days = conduct.days_to_carry(leaving, mile, depots)
   spare = load.minus(leaving.top_up(nothing, load, days))
   share = load.minus(Supplies { ..staying.fill_up(nothing, spare), flags: spare.flags })
   Split { staying, leaving, share }
+}
+
+fn check_hauled(staying: Crew, leaving: Crew, load: Supplies, share: Supplies) {
+  if share.rations() > leaving.capacity() {
+    fail Refusal {
+      reason: "A party of {leaving.people} can haul only {leaving.capacity()} rations.",
+    }
+  }
+
+  kept = load.minus(share).rations()
+  if kept > staying.capacity() {
+    fail Refusal {
+      reason: "You would keep {kept} rations, and {staying.people} of you can haul only {staying.capacity()}.",
+    }
+  }
 }

@@ -2,10 +2,10 @@
 part of expedition
 
 // Returns the new party's name.
-pub fn Expedition.split(edit self, people: Int) -> Name {
+pub fn Expedition.split(edit self, people: Int, chosen: Supplies? = none) -> Name {
   records = @leader().knowledge.depots.values()
   Split { staying, leaving, share } =
-    rules.split(@leader().crew, people, @load(), @leader().mile, records)
+    rules.split(@leader().crew, people, chosen, @load(), @leader().mile, records)
 
   name = @unused_name()
   earlier_diary = @parties.get(name)?.diary else []
