@@ -112,7 +112,7 @@ fn parse_steps(words: [Str]) -> List<Step> {
 }
 
 fn parse_step(words: [Str]) -> Step? {
-  if words is ["split", people] { return :split(try people.to_int()) }
+  if parse_split(words) is some((people, chosen)) { return :split(people, chosen) }
   :act(try parse_order(words))
 }
 

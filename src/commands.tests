@@ -17,10 +17,10 @@ expect parse("tell dahl march 9;bury 2 food, 1 flag; home")
   == :tell(:dahl, [:march(9), :bury(Supplies { food: 2, flags: 1 })])
 
 expect parse("Plan march pole;split 4;; take all; home")
-  == :plan([:act(:march(route.pole)), :split(4), :act(:fill_sleds)])
+  == :plan([:act(:march(route.pole)), :split(4, none), :act(:fill_sleds)])
 
 test "a bad place, amount or number of days in a plan gets its usual hint" {
-  step = each("march 400", "wait 0", "bury 5", "take 2 tea")
+  step = each("march 400", "wait 0", "bury 5", "take 2 tea", "split 4 with 20")
   hint = {
     _ = parse(step)
     ""
@@ -32,7 +32,19 @@ test "a bad place, amount or number of days in a plan gets its usual hint" {
 }
 
 test "any other bad step gets the list of steps" {
-  step = each("search", "split four", "split", "home; wait", "march", "rations none", "next")
+  step = each(
+    "search",
+    "split four",
+    "split",
+    "split 4 with",
+    "split 4 with; wait",
+    "split four with 0 food",
+    "home; wait",
+    "march",
+    "rations none",
+    "next",
+  )
+
   expect parse("plan march 72; {step}") fails NotUnderstood {
     hint: "Steps are march, wait, bury, take, rations and split, with ; between them, and home last.",
   }

@@ -352,12 +352,13 @@ fn Task.order(self, ground: Ground) -> Order {
   }
 }
 
-type Intent = act(Task) | split(Few)
+type Intent = act(Task) | split(Few) | split_with(Few, Parcel)
 
 fn Intent.step(self, ground: Ground) -> Step {
   match self {
     :act(task) => :act(task.order(ground))
-    :split(people) => :split(people)
+    :split(people) => :split(people, none)
+    :split_with(people, parcel) => :split(people, parcel.goods())
   }
 }
 

@@ -102,7 +102,7 @@ fn follow(edit trip: Expedition, edit plan: List<Step>) {
 spec fn step_of(command: Command, plan: [Step]) -> Step? {
   match command {
     :act(order) => :act(order)
-    :split(people, none) => :split(people)
+    :split(people, chosen) => :split(people, chosen)
     :next => plan.first()
     else => none
   }
@@ -117,6 +117,6 @@ fn after(take trip: Expedition, step: Step) -> Expedition {
 fn take_step(edit trip: Expedition, step: Step) {
   match step {
     :act(order) => trip.act(order)
-    :split(people) => _ = trip.split(people)
+    :split(people, chosen) => _ = trip.split(people, chosen)
   }
 }

@@ -327,6 +327,10 @@ test "a rehearsal refuses a step for the command's own reason" {
   (camp, step) = each(
     ("march 12", "march 12"),
     ("march 12", "split 11"),
+    ("march 12", "split 11 with 11 flags"),
+    ("march 12", "split 4 with 11 flags"),
+    ("march 12", "split 4 with 201 food"),
+    ("march 12", "split 4 with 1 food"),
     ("march 12", "take all"),
     ("wait", "take all"),
     ("wait", "take 1 food"),
@@ -494,6 +498,52 @@ test "next does a step and strikes it off, and plan rehearses the rest" {
        Sleds: 304 food (38 days), 76 fuel (38 days), 9 flags. 380/400, heavy.
        Turning back now: home on day 10, with 36 days in hand at the tightest (mile 36).
     """
+}
+
+test "a rehearsal shows that a party with more goods spares a depot" {
+  out = "march 72; bury 60 food 15 fuel 2 flags; march 152; bury 40 food 10 fuel 4 flags"
+  expect answer_to("plan {out}; split 4").contains("Allowing 16 food, 4 fuel at mile 72")
+  expect answer_to("plan {out}; split 4 with 64 food 16 fuel 1 flag").ends_with("""
+      5. split 4 with 64 food, 16 fuel, 1 flag: day 14, fit (12/12), with 148 food, 37 fuel, 3 flags.
+         Aldous's party, with 64 food, 16 fuel, 1 flag: home on day 26, with 5 days in hand at the tightest (mile 12).
+    Estimate for the Leader's party, from its own records, in fair weather:
+      Day 14  mile 152  18 days in hand; take 40 food, 10 fuel
+      Day 22  mile 72   15 days in hand; take 60 food, 15 fuel
+      Day 28  the hut   18 days in hand
+      Outlook: home on day 28, with 15 days in hand at the tightest (mile 72).
+      Blizzards usually cost about 1 day before that point.
+    """)
+}
+
+test "splits with goods are rehearsed and followed like any other" {
+  splits = "split 4 with 30 food; split 2 with 12 food 3 fuel 2 flags"
+  plan = "plan march 36; bury 200 food 50 fuel; {splits}; march 48"
+  rows = """
+      3. split 4 with 30 food: day 3, fit (12/12), with 214 food, 61 fuel, 10 flags.
+         Aldous's party, with 30 food: home on day 6, with 3 days in hand at the tightest (mile 6).
+      4. split 2 with 12 food, 3 fuel, 2 flags: day 3, fit (12/12), with 202 food, 58 fuel, 8 flags.
+         Brandt's party, with 12 food, 3 fuel, 2 flags: home on day 6, with 3 days in hand at the tightest (mile 6).
+    """
+  way_home = """
+    5 fuel at mile 36 for Aldous's party.
+      Allowing 2 fuel at mile 36 for Brandt's party.
+      Day  5  mile 36   27 days in hand; take 36 food, 20 fuel
+    """
+  expect answer_to(plan).contains(rows) and answer_to(plan).contains(way_home)
+  expect answer_to("{plan}/next/next/next")
+    .ends_with("Next in the plan: split 2 with 12 food, 3 fuel, 2 flags.")
+  expect answer_to("{plan}/next/next/next/next/plan").contains(way_home)
+}
+
+test "a split whose goods aren't on the sleds stays in the plan until they are" {
+  plan = "plan march 72; bury 150 food 80 fuel; split 4 with 20 food 23 fuel; march 84"
+  held = "The sleds hold 258 food, 22 fuel, 10 flags."
+  expect answer_to(plan).ends_with("\n  3. split 4 with 20 food, 23 fuel: REFUSED. {held}")
+  expect answer_to("{plan}/next/next/next") == held
+
+  reply = answer_to("{plan}/next/next/next/take 1 fuel/next")
+  expect reply.starts_with("Day 6, mile 72: Gave Aldous a party of 4, with 20 food, 23 fuel.")
+  expect reply.ends_with("Next in the plan: march to mile 84.")
 }
 
 test "the next step ends the status, above the map" {

@@ -285,7 +285,7 @@ fn as_typed(step: Step) -> Text {
     :act(:wait(days)) => "wait {days}"
     :act(:fill_sleds) => "take all"
     :act(:rations(diet)) => "rations {diet.name}"
-    :act(:bury(_) | :dig_up(_)) | :split(_) => step.describe()
+    :act(:bury(_) | :dig_up(_)) | :split(_, _) => step.describe()
   }
 }
 

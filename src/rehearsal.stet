@@ -60,7 +60,7 @@ fn Run.forecast(edit self, name: Name) -> Forecast {
 fn Run.carry_out(edit self, step: Step) -> NewParty? {
   match step {
     :act(order) => @act(order)
-    :split(people) => return @split(people)
+    :split(people, chosen) => return @split(people, chosen)
   }
 
   none
@@ -89,9 +89,9 @@ fn Run.act(edit self, order: Order) {
   }
 }
 
-fn Run.split(edit self, people: Int) -> NewParty {
+fn Run.split(edit self, people: Int, chosen: Supplies?) -> NewParty {
   Split { staying, leaving, share } =
-    rules.split(@party.crew, people, none, @party.load, @party.mile, @known.depots.values())
+    rules.split(@party.crew, people, chosen, @party.load, @party.mile, @known.depots.values())
 
   // Only the leader forms parties and takes them back, so it knows which names are free.
   name = Name.all.first_where(name => (@known.parties.get(name)?.status else :joined) == :joined)

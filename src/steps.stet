@@ -1,13 +1,15 @@
 // The steps of the player's plan.
 import ./orders { Order }
 import ./route { Mile }
+import ./supplies { Supplies }
 
-pub type Step = act(Order) | split(Int)
+pub type Step = act(Order) | split(Int, Supplies?)
 
 pub fn Step.describe(self) -> Text {
   match self {
     :act(order) => order.describe()
-    :split(people) => "split {people}"
+    :split(people, none) => "split {people}"
+    :split(people, some(goods)) => "split {people} with {goods.describe()}"
   }
 }
 
