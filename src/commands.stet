@@ -161,6 +161,7 @@ table Verb    | word: Str  | example: Str                        | purpose: Str 
   dig_up      | "take"     | "take 20 food, take all"            | "draw on the depot here"
   search      | "search"   | "search, search 3"                  | "look for a depot that has drifted"
   split       | "split"    | "split 4"                           | "form a party, which heads for home"
+  split_with  | "split"    | "split 4 with 40 food 10 fuel"      | "the same, with just those goods"
   tell        | "tell"     | "tell aldous march 90; bury 9 food" | "give it other things to do first"
   give        | "give"     | "give aldous 10 food 1 flag"        | "load its sleds from yours"
   get         | "get"      | "get aldous 10 food"                | "load your sleds from its"

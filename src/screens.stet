@@ -43,6 +43,10 @@ pub fn help() -> List<Text> {
     "only if it's in sight, and is new to the party or has had food or fuel buried in it since",
     "the count in the party's records, even if that has been taken again.",
     "",
+    "A split gives the new party what it needs to reach its next depot, and all that you can't haul.",
+    "If you choose its goods, it gets just those, however little, and you keep the rest. Each party",
+    "has to be able to haul its part. A plan's split can choose goods too.",
+    "",
     "A support party takes what it thinks it needs from each depot on its way home, with",
     "{conduct.spare_days} days to spare, and searches up to {conduct.longest_search} days for one. It takes orders only in your camp.",
     "Every party leaves a note at each depot that it finds. You learn what others took",

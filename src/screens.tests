@@ -19,6 +19,11 @@ test "the help says when a march stops at a depot" {
   expect help().join(" ").contains("A march stops at a depot that the party believes to hold")
 }
 
+test "the help has both forms of a split" {
+  example = each("split 4  ", "split 4 with 40 food 10 fuel  ")
+  expect help().any(line => line.starts_with("  {example}"))
+}
+
 test "the help says how to write, rehearse and follow a plan" {
   example = each("plan march", "plan home", "next", "skip")
   expect help().any(line => line.starts_with("  {example} "))
