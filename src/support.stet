@@ -3,11 +3,29 @@ part of expedition
 
 // Returns the new party's name.
 pub fn Expedition.split(edit self, people: Int, chosen: Supplies? = none) -> Name {
+  // A party formed with chosen goods starts with exactly those, and the leader keeps the rest.
+  claim if succeeds and chosen is some(goods) {
+    @load_of(result) == goods and @load().plus(goods) == (old self).load()
+  }
+
+  // Any goods on the sleds can be chosen, however few, so long as each party can haul its part.
+  claim if chosen is some(goods) {
+    load = (old self).load()
+    staying = (old self).leader().crew.people - people
+    succeeds
+      == (people >= 2
+        and staying >= 2
+        and load.covers(goods)
+        and goods.rations() <= 50 * people
+        and load.rations() - goods.rations() <= 50 * staying)
+  }
+
   records = @leader().knowledge.depots.values()
   Split { staying, leaving, share } =
     rules.split(@leader().crew, people, chosen, @load(), @leader().mile, records)
 
   name = @unused_name()
+  prove @load_of(name) == nothing  // A party that isn't formed carries nothing.
   earlier_diary = @parties.get(name)?.diary else []
   @parties[name] = Party { ..@leader(), name, crew: leaving, diary: earlier_diary }
   @party(:leader).crew = staying
