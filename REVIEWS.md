@@ -1,5 +1,82 @@
 # Reviews
 
+## 2027-01-07, second review, of 7b8b829
+Two more bugs. In each, a support party leaves food in a depot, runs out, and is flown out, with no
+blizzard or crevasse on its way. To see one, type its lines into `tmp/main --season N`. The code
+hasn't changed since the first review, below, so its findings stand too.
+
+### 1. A support party's estimate says that it gets home, but it takes less than it said, and starves
+Season 3:
+
+    march 96
+    bury 28 food 7 fuel 4 flags
+    march 136
+    bury 100 food 25 fuel 4 flags
+    split 4
+    march 176
+    split 4
+    estimate brandt
+    quit
+
+**Right answer.** The estimate and the party should agree. The weather stays fair, Aldous takes just
+what was allowed for, and Brandt learns nothing new before he draws at mile 136. So either he takes
+the 44 food and 11 fuel and gets home, or the estimate says FLOWN OUT while the player can still help.
+
+**What it did.** The estimate:
+
+    Allowing 28 food, 7 fuel at mile 96 for Aldous's party.
+    Day 21  mile 136  2 days in hand; take 44 food, 11 fuel
+    Outlook: home on day 31, with 2 days in hand at the tightest (mile 136).
+
+The diary:
+
+    21  Brandt    136  Took 20 food, 5 fuel, and left 80 food, 20 fuel, 4 flags.
+    25  Brandt     96  Found the depot, 320 yards off its recorded position. It holds 4 flags.
+    34  Brandt     11  The airplane has found us. Flown out, leaving nothing on the sleds.
+
+Nothing warns the player. The same steps as a `plan` also say "home on day 31" for Brandt, and the
+leader's own estimate allows him the 44 food. It happens too when the parties walk together. In season
+31, type `march 96`, `bury 28 food 7 fuel 4 flags`, `march 120`, `bury 160 food 40 fuel 3 flags`,
+`march 144`, `split 4`, `split 4`. Both parties' estimates say that they take 36 food at mile 120 and are
+home on day 24. Each takes 12, and Brandt is flown out from mile 11.
+
+### 2. A support party on half rations draws too little for the full rations that it will go back to
+Season 9:
+
+    march 152
+    bury 100 food 25 fuel 4 flags
+    march 184
+    split 4
+    tell aldous rations half
+    estimate aldous
+    quit
+
+**Right answer.** Aldous takes enough at mile 152 to get home. The help says that a party "takes what
+it thinks it needs from each depot on its way home, with 2 days to spare". His own estimate knows that
+he'll go back to full rations, the depot has plenty, and his sleds have room. Without the `tell`, he
+takes 48 food and is home on day 32.
+
+**What it did.** He takes 14 food, and leaves 86. He goes back to full rations on day 25, eats the last
+of the food on day 30, and is flown out from mile 4. `estimate aldous` does warn of it: "take 14 food,
+12 fuel", and then "SHORT at mile 14, and FLOWN OUT from mile 4 on day 35".
+
+### Small things, for the owner to decide
+- **"At the tightest" isn't always the least in hand.** The place is chosen with the usual blizzards
+  counted in, but the figure is printed without them. No page gives that rule. Season 121: `march 72`,
+  `bury 24 food 6 fuel 3 flags`, `split 4`, `march 152` twice, the same `bury` and `split`, `march 230`,
+  `bury 40 food 10 fuel 3 flags`, `march pole`, `estimate`. The row for mile 230 has 6 days in hand, and
+  the outlook says "7 days in hand at the tightest". That was 1 of 3,000 such games.
+- **A party that's joined at the hut writes on after "closed this diary".** Season 1: `march 24`,
+  `bury 40 food`, `split 4`, `wait 5`, `take 5 food`, `march hut`, `join aldous`, `home`.
+
+### What else was tried, with nothing found
+- 12,000 random games with errands, half rations, joins and second trips from the hut: no crash or
+  hang. The stored and lost goods, added up from the diaries alone, matched the closing accounts, apart
+  from which fuel had leaked. Every withdrawal that a party heard of had happened, and was heard once.
+- Giving to, asking, ordering and joining a party that has come home.
+- Play at a terminal and through a pipe that stays open, Ctrl-D in the middle of a line, a byte order
+  mark, and control characters in `write`.
+
 ## 2027-01-07, of e2966ac
 Two bugs, both wrong answers from the leader's return estimate. To see one, type its lines into
 `tmp/main --season N`.
