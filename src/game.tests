@@ -1,10 +1,12 @@
-// Plays the lines, which are separated by slashes, in a season with no blizzards on the Barrier.
-// Returns the last answer.
-fn answer_to(script: Str) -> Text {
-  var trip = Expedition.new(55007), plan = List<Step>(), reply = List<Text>()
+// Plays the lines, which are separated by slashes, and returns the last answer.
+fn answer_in(season: Int, script: Str) -> Text {
+  var trip = Expedition.new(season), plan = List<Step>(), reply = List<Text>()
   for line in script.split('/') { reply = answer(edit trip, edit plan, line) }
   reply.join("\n")
 }
+
+// This season has no blizzards on the Barrier.
+fn answer_to(script: Str) -> Text { answer_in(55007, script) }
 
 test "the list of depots and the map show what was laid" {
   expect answer_to("march 24/bury 40 food 10 fuel 2 flags/march 60/depots") == """
@@ -658,10 +660,33 @@ test "a party that's expected to have emptied one depot is still expected at the
   expect answer_to("{camp}/plan {steps}").ends_with("REFUSED. {refusal}")
 }
 
-// The estimate has Brandt's party know that Aldous's will empty the next depot, though it can't.
-test "a rehearsal allows for what the estimate does, even if that turns out not to be taken" {
+test "a party takes enough to get past a depot that it expects another to empty" {
+  laid = "march 96/bury 28 food 7 fuel 4 flags/march 136/bury 100 food 25 fuel 4 flags"
+  camp = "{laid}/split 4/march 176/split 4"
+  expect answer_in(3, "{camp}/estimate brandt") == """
+    Estimate for Brandt's party, from its own records, in fair weather:
+      Allowing 28 food, 7 fuel at mile 96 for Aldous's party.
+      Day 21  mile 136  2 days in hand; take 44 food, 11 fuel
+      Day 31  the hut   4 days in hand
+      Outlook: home on day 31, with 2 days in hand at the tightest (mile 136).
+    """
+
+  // The halt at the empty depot costs it a day.
+  ending = answer_in(3, "{camp}/quit")
+  expect ending.contains(" 21  Brandt    136  Took 44 food, 11 fuel, and left 56 food, 14 fuel,")
+  expect ending.contains(" 25  Brandt     96  Found the depot, 320 yards off")
+  expect ending.contains(" 32  Brandt      0  Home, fit (12/12), with 12 food, 3 fuel on")
+}
+
+test "a draw that the estimate and a rehearsal allow for is made" {
   camp = "march 118/bury 20 food 5 fuel 2 flags/march 174/split 2/split 2/bury 1 food 8 fuel"
   expect answer_to("{camp}/estimate").contains("Allowing 1 food, 4 fuel at mile 174 for Brandt's")
-  expect answer_to("{camp}/plan wait; take 9 fuel").ends_with("The depot holds 4 fuel.")
-  expect answer_to("{camp}/wait/take 9 fuel") == "The depot holds 1 food, 8 fuel."
+  expect answer_to("{camp}/estimate aldous").contains("13 days in hand; take 1 food, 4 fuel")
+  expect answer_to("{camp}/plan wait; take 8 fuel").ends_with("The depot holds 4 fuel.")
+  expect answer_to("{camp}/wait/take 8 fuel") == "The depot holds 4 fuel."
+
+  // At the next depot it draws on all that's there, though it had allowed some for Brandt.
+  ending = answer_to("{camp}/wait/quit")
+  expect ending.contains(" 19  Aldous    174  Took 1 food, 4 fuel, and left 4 fuel.")
+  expect ending.contains(" 28  Aldous    118  Took 14 food, 3 fuel, and left 6 food, 2 fuel,")
 }
