@@ -102,3 +102,56 @@ test "a weak party that gets its food from a depot then draws again, for full ra
     "Took 8 food, and left 24 food, 10 flags.",
   ]
 }
+
+// Lays well flagged depots at these stages, and a full one at mile 110, where the leader stays.
+fn with_depots_on_the_barrier(near: [(Stage, Parcel)]) -> Expedition {
+  var trip = Expedition.new(calm_seed)
+  for (stage, parcel) in near.sorted_by(((stage, _)) => stage) {
+    trip.trek(25 + 14 * stage)
+    trip.bury(Supplies { ..parcel.goods(), flags: 3 })
+  }
+
+  trip.trek(110)
+  trip.bury(Supplies { food: 120, fuel: 40, flags: 3 })
+  trip
+}
+
+type Handful = Int where 2 <= it <= 3
+data Homegoer { people: Handful, days_carried: Stage }
+
+fn Expedition.send_home(edit self, party: Homegoer) -> Name {
+  name = @split(party.people)
+  goods = @party(name).crew.top_up(nothing, @stock_of(hut), party.days_carried)
+  @stores.lose(@load_of(name), :sleds(name))
+  @stores.move(goods, :depot(hut), :sleds(name))
+  @update_camp(name)
+  name
+}
+
+test "a party draws what its estimate says, whoever is expected at the depots ahead" (
+  near: List<(Stage, Parcel)>,
+  parties: List<Homegoer>,
+) {
+  var trip = with_depots_on_the_barrier(near.first_items(2))
+  for party in parties.first_items(3) {
+    name = trip.send_home(party)
+    foretold = trip.ask_for_estimate(name).stops.first_where(stop => stop.mile == 110)
+    load = trip.load_of(name)
+    expect trip.at_the_start_of_the_day().load_of(name) == load.plus(foretold?.taken else nothing)
+    trip.wait(1)
+  }
+}
+
+test "in fair weather, no party that sets out from a full depot is flown out for following another" (
+  near: (Stage, Parcel),
+  first: Homegoer,
+  second: Homegoer,
+  days_apart: Few,
+) {
+  var trip = with_depots_on_the_barrier([near])
+  _ = trip.send_home(first)
+  trip.wait(days_apart)
+  name = trip.send_home(second)
+  trip.end_journey()
+  expect trip.party(name).status == :home
+}
