@@ -24,6 +24,7 @@
 12. If my records are true, the rehearsal's assumptions hold and no other party touches a depot, my
     own rows come true.
 13. A party formed with chosen goods starts with exactly those, and I keep exactly the rest.
+14. A support party never counts on goods that it expects another party to take first.
 
 ## Other rules
 The game's `help` gives the loads, paces, drift and sight, and how plans work.
@@ -60,6 +61,8 @@ The game's `help` gives the loads, paces, drift and sight, and how plans work.
   even beside one that's out of sight. `take all` leaves the flags standing.
 - Support parties in one camp do their morning's work one after another, in the order of their
   names, and each sees what the earlier ones did.
+- A support party reckons what it needs afresh before each draw, from its records less what its own
+  estimate then allows for other parties. A split's share goes by the records alone.
 - A note holds all that its writers knew, so news can arrive at second hand. So can a depot's
   newer position.
 - A support party does as much of a `bury` or `take` as it can. Without a day's rations, it drops an

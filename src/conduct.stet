@@ -35,7 +35,13 @@ pub type Step =
 
 // Chooses the next step, and strikes off the orders that it completes. A march or a wait stays
 // until its days have passed, so that the orders are true whenever they're reported.
-pub fn next_step(edit orders: List<Order>, here: Situation) -> Step {
+// `expected` gives its depots less what it allows for other parties. That takes a rehearsal of each
+// of them, so it's asked for only on the way north.
+pub fn next_step(
+  edit orders: List<Order>,
+  here: Situation,
+  expected: fn() -> List<Record>,
+) -> Step {
   claim if result is :draw(goods) { goods.rations() <= max(here.crew.room(here.load), 0) }
   claim (result == :give_up_half_rations) == here.needs_full_rations()
   claim if result == :finish { here.mile == 0 }
@@ -50,7 +56,7 @@ pub fn next_step(edit orders: List<Order>, here: Situation) -> Step {
 
     match order {
       :march(to) if to > here.mile => return :spend_day(:march(to))
-      :march(to) if to < here.mile => return head_north(to, here)
+      :march(to) if to < here.mile => return head_north(to, here, expected())
       :dig_up(_) | :fill_sleds if here.can_search() => return :spend_day(:search)
       :wait(_) => return :spend_day(:rest)
       else => _ = orders.remove(0)
@@ -59,7 +65,7 @@ pub fn next_step(edit orders: List<Order>, here: Situation) -> Step {
     if carry_out(order, here) is some(step) { return step }
   }
 
-  if here.mile == 0 { :finish } else { head_north(0, here) }
+  if here.mile == 0 { :finish } else { head_north(0, here, expected()) }
 }
 
 // Counts a day that has passed against the order to wait, if that's what the party was doing.
@@ -105,14 +111,14 @@ fn unless_empty(goods: Supplies) -> Supplies? {
 fn draw(goods: Supplies) -> Step? { :draw(try unless_empty(goods)) }
 
 // On the way north, a party takes what it needs to get home, and no more.
-fn head_north(to: Mile, here: Situation) -> Step {
-  days = days_to_carry(here.crew, here.mile, here.depots)
+fn head_north(to: Mile, here: Situation, expected: [Record]) -> Step {
+  days = days_to_carry(here.crew, here.mile, expected)
   if draw(here.crew.top_up(here.load, here.stock, days)) is some(step) { return step }
   is_short = here.crew.days_on(here.load) < days
   :spend_day(if is_short and here.can_search() { :search } else { :march(to) })
 }
 
-// The days of rations to set off with, trusting the depots on the way to be as they're recorded.
+// The days of rations to set off with, trusting these depots to be there on the way.
 pub fn days_to_carry(crew: Crew, from: Mile, depots: [Record]) -> Int {
   var mile = from, shortfall = 0, worst_shortfall = 0
   while mile > 0 {

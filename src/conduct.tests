@@ -4,7 +4,12 @@ fn for_days(days: Count) -> Supplies { Supplies { food: 4 * days, fuel: days } }
 
 fn depot(mile: Mile, days: Count) -> Record { Record { mile, stock: for_days(days), day: 0 } }
 
-fn first_step(take orders: List<Order>, here: Situation) -> Step { next_step(edit orders, here) }
+// For a party that allows nothing for others.
+fn decide(edit orders: List<Order>, here: Situation) -> Step {
+  next_step(edit orders, here, () => here.depots)
+}
+
+fn first_step(take orders: List<Order>, here: Situation) -> Step { decide(edit orders, here) }
 
 test "a party carries enough for the next depot, and for what that one lacks" {
   expect days_to_carry(four, 120, []) == 8 + 1 + spare_days
@@ -29,17 +34,17 @@ test "orders are carried out in turn, as far as the sleds allow" {
   here = Situation { crew: four, mile: 60, load: for_days(10) }
   var orders: List<Order> = [:march(60), :fill_sleds, :wait(2), :bury(for_days(99)), :march(70)]
   for days_left in [2, 1] {
-    expect next_step(edit orders, here) == :spend_day(:rest) and orders[0] == :wait(days_left)
+    expect decide(edit orders, here) == :spend_day(:rest) and orders[0] == :wait(days_left)
     end_day(edit orders)
   }
 
-  expect next_step(edit orders, here) == :bury(for_days(10))
-  expect next_step(edit orders, here) == :spend_day(:march(70)) and orders == [:march(70)]
+  expect decide(edit orders, here) == :bury(for_days(10))
+  expect decide(edit orders, here) == :spend_day(:march(70)) and orders == [:march(70)]
 }
 
 test "a party without a day's rations drops its orders" {
   var orders: List<Order> = [each(Order.march(90), Order.wait(3)), :fill_sleds]
-  expect next_step(edit orders, Situation { crew: four, mile: 60, load: nothing }) == :turn_back
+  expect decide(edit orders, Situation { crew: four, mile: 60, load: nothing }) == :turn_back
   expect orders.is_empty()
 }
 

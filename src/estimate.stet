@@ -54,6 +54,13 @@ pub fn forecast(known: Knowledge, name: Name, orders: [Order]) -> Forecast {
   }
 }
 
+// The party's records, less what its estimate allows for other parties.
+pub fn expected_depots(known: Knowledge, name: Name) -> List<Record> {
+  var depots = known.depots.values()
+  _ = rehearse_others(known, name, edit depots)
+  depots
+}
+
 // Other support parties are expected to reach each depot first, so their draws come off its stock.
 fn rehearse_others(
   known: Knowledge,
@@ -151,7 +158,7 @@ fn rehearse(
     }
 
     here = run.situation()
-    match conduct.next_step(edit run.party.orders, here) {
+    match conduct.next_step(edit run.party.orders, here, () => here.depots) {
       :bury(goods) => run.bury(goods)
       :draw(goods) => run.draw(goods)
       :change_diet(diet) => run.party.crew.diet = diet

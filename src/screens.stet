@@ -49,6 +49,7 @@ pub fn help() -> List<Text> {
     "",
     "A support party takes what it thinks it needs from each depot on its way home, with",
     "{conduct.spare_days} days to spare, and searches up to {conduct.longest_search} days for one. It takes orders only in your camp.",
+    "It doesn't count on what its estimate allows for other parties, but draws on all that it finds.",
     "Every party leaves a note at each depot that it finds. You learn what others took",
     "only from those notes, or by meeting someone who knows.",
     "",

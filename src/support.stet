@@ -122,7 +122,13 @@ fn Expedition.follow_orders(edit self, name: Name) -> Activity {
   loop {
     spec before = self
     here = @situation(name)
-    match conduct.next_step(edit @party(name).orders, here) {
+    edit party = @party(name)
+    step = conduct.next_step(
+      edit party.orders,
+      here,
+      () => estimate.expected_depots(party.knowledge, name),
+    )
+    match step {
       :bury(goods) => @deposit(name, goods)
       :draw(goods) => @withdraw(name, goods)
       :change_diet(diet) => @change_diet(name, diet)
