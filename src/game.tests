@@ -690,3 +690,27 @@ test "a draw that the estimate and a rehearsal allow for is made" {
   expect ending.contains(" 19  Aldous    174  Took 1 food, 4 fuel, and left 4 fuel.")
   expect ending.contains(" 28  Aldous    118  Took 14 food, 3 fuel, and left 6 food, 2 fuel,")
 }
+
+test "a depot that's laid behind a party doesn't hide a shortage" {
+  laid = "bury 26 fuel/march 72/bury 60 food 14 fuel 4 flags"
+  camp = "{laid}/march 108/wait 11/split 8 with 24 food 6 fuel/wait 2"
+  expect answer_in(1, "{camp}/estimate").contains("Allowing 56 food, 14 fuel at mile 72")
+  ahead = """
+    Estimate for the Leader's party, from its own records, in fair weather:
+      Allowing 56 food, 14 fuel at mile 72 for Aldous's party.
+      Day 25  mile 108  0 days in hand; take 20 food, 6 fuel
+      Day 28  mile 72   3 days in hand; take 4 food
+      Day 34  the hut   0 days in hand
+      Outlook: SHORT at mile 24, and home on day 34.
+    """
+  expect answer_in(1, "{camp}/bury 20 food 6 fuel/estimate") == ahead
+  expect answer_in(1, "{camp}/plan bury 20 food 6 fuel").ends_with(ahead)
+}
+
+test "nor does refilling one that it has left change what's allowed for it" {
+  laid = "march 72/bury 60 food 15 fuel 4 flags/march 108/bury 4 food 1 fuel 1 flag"
+  camp = "{laid}/split 4 with 4 food 1 fuel/wait 2"
+  reply = answer_to("{camp}/{each("look", "bury 20 food 5 fuel")}/estimate")
+  expect reply.contains("Allowing 28 food, 7 fuel at mile 72 for Aldous's party.")
+  expect reply.contains("Outlook: home on day 20, with 32 days in hand at the tightest (mile 12).")
+}
