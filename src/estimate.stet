@@ -151,6 +151,11 @@ fn rehearse(
   share: Share,
   notes_at: Mile? = none,
 ) -> Rehearsal {
+  // Whatever a count shows may have been buried that day, so nobody draws on it any earlier.
+  claim every draw in result.draws {
+    if 0 <= draw.depot < depots.size { draw.day >= depots[draw.depot].day }
+  }
+
   var run = Rehearsal { name, party, depots: copy depots, notes_at }
   while run.party.status == :out {
     if share == :full_sleds and run.is_heading_north() {

@@ -155,3 +155,23 @@ test "in fair weather, no party that sets out from a full depot is flown out for
   trip.end_journey()
   expect trip.party(name).status == :home
 }
+
+test "nothing that's buried after a party has left changes what's allowed for it" (
+  near: List<(Stage, Parcel)>,
+  camp: Stage,
+  there_before: Parcel?,
+  party: Homegoer,
+  days_later: Few,
+  buried: Parcel,
+) {
+  var trip = with_depots_on_the_barrier(near.first_items(2))
+  trip.trek(114 + camp)
+  if there_before is some(parcel) { trip.bury(parcel.goods()) }
+  _ = trip.send_home(party)
+  trip.wait(days_later)
+  allowed = trip.forecast(:leader, []).expected_withdrawals
+  trip.stores.move(trip.load(), :sleds(:leader), :depot(hut))
+  trip.stores.move(buried.goods(), :depot(hut), :sleds(:leader))
+  trip.bury(buried.goods())
+  expect trip.forecast(:leader, []).expected_withdrawals == allowed
+}
