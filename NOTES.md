@@ -25,6 +25,7 @@
     own rows come true.
 13. A party formed with chosen goods starts with exactly those, and I keep exactly the rest.
 14. A support party never counts on goods that it expects another party to take first.
+15. No estimate has a party draw on goods that were buried after it was due there.
 
 ## Other rules
 The game's `help` gives the loads, paces, drift and sight, and how plans work.
@@ -73,8 +74,11 @@ The game's `help` gives the loads, paces, drift and sight, and how plans work.
   once. It never goes on half by itself. Every estimate expects this of support parties.
 - The leader's diet changes only by the player's command, and the leader's estimate keeps to it.
 - The estimate assumes fair weather, the usual drift and no leaks. It expects other support parties
-  to reach each depot first, unless they were due there before its latest count. It doesn't count on
-  anything that another party was only ordered to bury, or on a refill that it hasn't heard of.
+  to reach each depot first. It doesn't count on anything that another party was only ordered to
+  bury, or on a refill that it hasn't heard of.
+- On any day before a depot's latest count, a party is expected to get nothing from it but what it
+  has buried there itself. It's still expected to make for that depot, and to halt there. If it's
+  due there again, or still, on or after the day of the count, it draws as usual.
 - The leader's estimate takes nothing from depots on the way south. On the way north it fills the
   sleds, unless taking only what's needed would save the party from going short or being flown out.
 - `march hut` leaves the game running, and `home` ends it on arrival. `quit`, or the end of the

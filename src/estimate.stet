@@ -71,10 +71,7 @@ fn rehearse_others(
   var runs = List<Rehearsal>()
   for other, report in known.parties {
     if other == name or other == :leader or report.status != :out { continue }
-    var run = rehearse(other, report, depots, :what_it_needs, notes_at)
-
-    // What was drawn before the latest count is in that count already.
-    run.draws.retain(draw => draw.day >= depots[draw.depot].day)
+    run = rehearse(other, report, depots, :what_it_needs, notes_at)
     for draw in run.draws {
       depots[draw.depot].stock = depots[draw.depot].stock.minus(draw.goods)
     }
@@ -129,6 +126,7 @@ type Rehearsal {
   nights: List<Night> = [],
   first_short: Night? = none,
 }
+  claim every method { is_no_older(@depots, old @depots) }
 
 // What a party takes from each depot on its way north.
 type Share = what_it_needs | full_sleds
@@ -152,12 +150,12 @@ fn rehearse(
   notes_at: Mile? = none,
 ) -> Rehearsal {
   // Whatever a count shows may have been buried that day, so nobody draws on it any earlier.
-  claim every draw in result.draws {
-    if 0 <= draw.depot < depots.size { draw.day >= depots[draw.depot].day }
-  }
+  claim result.draws_after_counts(depots)
 
   var run = Rehearsal { name, party, depots: copy depots, notes_at }
   while run.party.status == :out {
+    invariant run.draws_after_counts(depots) and is_no_older(run.depots, depots)
+
     if share == :full_sleds and run.is_heading_north() {
       run.draw(run.party.crew.fill_up(run.party.load, run.situation().stock))
     }
@@ -183,6 +181,16 @@ fn rehearse(
   run
 }
 
+spec fn Rehearsal.draws_after_counts(self, depots: [Record]) -> Bool {
+  every draw in @draws {
+    if 0 <= draw.depot < depots.size { draw.day >= depots[draw.depot].day }
+  }
+}
+
+spec fn is_no_older(later: [Record], depots: [Record]) -> Bool {
+  later.size >= depots.size and every at in 0..depots.size { later[at].day >= depots[at].day }
+}
+
 fn Rehearsal.is_heading_north(self) -> Bool {
   is_going_south = @party.orders.first() is some(:march(to)) and to > @party.mile
   @party.mile > 0 and not is_going_south
@@ -192,15 +200,21 @@ fn Rehearsal.has_found(self, depot: Record) -> Bool {
   depot.mile == @party.mile and depot.day >= @party.day
 }
 
+// What the party can get from this depot today. A count from a later day doesn't say what was there
+// for it, so then it gets back only what it has buried itself.
+fn Rehearsal.within_reach(self, at: Int) -> Supplies {
+  depot = @depots[at]
+  if not @has_found(depot) { return nothing }
+  if depot.day > @party.day { @buried_in(at) } else { depot.stock }
+}
+
 fn Rehearsal.leave_note(edit self) {
   if @notes_at == @party.mile and @depots.any(depot => @has_found(depot)) { @notes.push(@party) }
 }
 
 fn Rehearsal.situation(self) -> Situation {
   var stock = nothing
-  for depot in @depots {
-    if @has_found(depot) { stock = stock.plus(depot.stock) }
-  }
+  for at in 0..@depots.size { stock = stock.plus(@within_reach(at)) }
 
   Situation {
     crew: @party.crew,
@@ -246,6 +260,11 @@ fn Rehearsal.bury(edit self, goods: Supplies) {
 fn Rehearsal.buried_in(self, depot: Int) -> Supplies { @buried.get(depot) else nothing }
 
 fn Rehearsal.draw(edit self, goods: Supplies) {
+  claim every draw in @draws {
+    (old @draws).has(draw)
+      or (0 <= draw.depot < @depots.size and draw.day >= @depots[draw.depot].day)
+  }
+
   if goods == nothing { return }
   stop = @stop_here()
   @stops[stop].taken = @stops[stop].taken.plus(goods)
@@ -253,8 +272,8 @@ fn Rehearsal.draw(edit self, goods: Supplies) {
 
   var wanted = goods
   for at in 0..@depots.size {
-    share = wanted.up_to(@depots[at].stock)
-    if share == nothing or not @has_found(@depots[at]) { continue }
+    share = wanted.up_to(@within_reach(at))
+    if share == nothing { continue }
     @depots[at].stock = @depots[at].stock.minus(share)
     own = share.up_to(@buried_in(at))
     @buried[at] = @buried_in(at).minus(own)

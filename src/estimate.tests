@@ -113,3 +113,20 @@ test "the leader's estimate keeps to the leader's diet, and nobody's goes on hal
   expect party.estimate(:leader, []).end.crew.diet == party.diet
   if party.diet == :full { expect party.estimate(:aldous, []).end.crew.diet == :full }
 }
+
+test "a party that's due before a depot's latest count still gets back what it buries there" {
+  errand: List<Order> = [:march(75), :bury(for_days(3)), :dig_up(for_days(9))]
+  var known = one_depot(5, 1)
+  known.record_depot(2, Record { mile: 75, stock: for_days(10), day: 15 })
+  known.record_party(:aldous, Report { ..four_at(90, 8, 3), orders: errand })
+  expect forecast(known, :leader, []).expected_withdrawals
+    == [Withdrawal { day: 10, taker: :aldous, mile: 60, goods: for_days(5) }]
+}
+
+test "a party draws on a depot that it passed before the count, if it's due back that day or later" {
+  counted_on = each(13, 14, 15)
+  var known = one_depot(counted_on, 1)
+  known.record_party(:aldous, Report { ..four_at(45, 9, 6), orders: [:march(90)] })
+  allowed = forecast(known, :leader, []).expected_withdrawals
+  expect allowed.map(taken => taken.day) == if counted_on <= 14 { [14] } else { [] }
+}

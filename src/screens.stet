@@ -51,7 +51,8 @@ pub fn help() -> List<Text> {
     "{conduct.spare_days} days to spare, and searches up to {conduct.longest_search} days for one. It takes orders only in your camp.",
     "It doesn't count on what its estimate allows for other parties, but draws on all that it finds.",
     "Every party leaves a note at each depot that it finds. You learn what others took",
-    "only from those notes, or by meeting someone who knows.",
+    "only from those notes, or by meeting someone who knows. An estimate expects a party to get",
+    "nothing more from a depot if it was due there before the day of the latest count.",
     "",
     "A plan's steps are march, wait, bury, take, rations and split, with ; between them. A last",
     "home is allowed, and isn't a step. The plan is in no diary or note, and only plan, next and",

@@ -166,12 +166,13 @@ test "nothing that's buried after a party has left changes what's allowed for it
 ) {
   var trip = with_depots_on_the_barrier(near.first_items(2))
   trip.trek(114 + camp)
-  if there_before is some(parcel) { trip.bury(parcel.goods()) }
+  if there_before is some(parcel) { trip.bury(parcel.goods().up_to(trip.load())) }
   _ = trip.send_home(party)
   trip.wait(days_later)
   allowed = trip.forecast(:leader, []).expected_withdrawals
   trip.stores.move(trip.load(), :sleds(:leader), :depot(hut))
-  trip.stores.move(buried.goods(), :depot(hut), :sleds(:leader))
-  trip.bury(buried.goods())
+  goods = buried.goods().up_to(trip.stock_of(hut))  // The flags may all be in use.
+  trip.stores.move(goods, :depot(hut), :sleds(:leader))
+  trip.bury(goods)
   expect trip.forecast(:leader, []).expected_withdrawals == allowed
 }
