@@ -714,3 +714,23 @@ test "nor does refilling one that it has left change what's allowed for it" {
   expect reply.contains("Allowing 28 food, 7 fuel at mile 72 for Aldous's party.")
   expect reply.contains("Outlook: home on day 20, with 32 days in hand at the tightest (mile 12).")
 }
+
+test "a leader who can walk home isn't told that a search will strand it" {
+  camp = "march 12/bury 36 food 6 fuel/march 220/home/home"
+  expect answer_in(3, "{camp}/estimate") == """
+    Estimate for the Leader's party, from its own records, in fair weather:
+      Day 39  the hut   0 days in hand
+      Outlook: home on day 39.
+    """
+  expect answer_in(3, "{camp}/home").starts_with("Day 39, mile 0: Reached the hut")
+}
+
+test "nor that a needless search will leave it short" {
+  expect answer_to("march 128/bury 8 food 2 fuel/march 144/wait 15/estimate") == """
+    Estimate for the Leader's party, from its own records, in fair weather:
+      Day 31  mile 128  8 days in hand; go on without the depot, which will have drifted out of sight
+      Day 40  the hut   0 days in hand
+      Outlook: home on day 40, with 0 days in hand at the tightest (mile 12).
+      Blizzards usually cost about 1 day before that point.
+    """
+}
