@@ -1,4 +1,5 @@
 import ./crew { Crew }
+import ./rehearsal
 
 fn for_days(days: Count) -> Supplies { Supplies { food: 4 * days, fuel: days } }
 
@@ -129,4 +130,32 @@ test "a party draws on a depot that it passed before the count, if it's due back
   known.record_party(:aldous, Report { ..four_at(45, 9, 6), orders: [:march(90)] })
   allowed = forecast(known, :leader, []).expected_withdrawals
   expect allowed.map(taken => taken.day) == if counted_on <= 14 { [14] } else { [] }
+}
+
+type Age = Int where 0 <= it <= 60
+
+// A depot without flags, some days after its count.
+data Cairn { mile: Leg, days: DaysCarried, age: Age }
+
+// A plan's march searches for nothing, and is rehearsed by other code.
+test "the leader's estimate ends no worse than marching straight to the hut" (
+  strength: crew.Strength,
+  diet: crew.Diet,
+  days: DaysCarried,
+  mile: Leg,
+  cairns: List<Cairn>,
+) {
+  var known = Knowledge.new()
+  haulers = Crew { people: 4, strength, diet }
+  known.record_party(:leader, Report { ..four_at(mile, 60, days), crew: haulers })
+  for id, cairn in cairns.first_items(3) {
+    record = Record { mile: cairn.mile, stock: for_days(cairn.days), day: 60 - cairn.age }
+    known.record_depot(id, record)
+  }
+
+  ahead = forecast(known, :leader, [])
+  if rehearsal.rehearse(known, [], [:act(:march(0))]).rows.first() is some(at_the_hut) {
+    expect ahead.end.status == :home
+    expect ahead.first_short is none or at_the_hut.first_short is not none
+  }
 }
