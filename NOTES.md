@@ -26,6 +26,7 @@
 13. A party formed with chosen goods starts with exactly those, and I keep exactly the rest.
 14. A support party never counts on goods that it expects another party to take first.
 15. No estimate has a party draw on goods that were buried after it was due there.
+16. My estimate never ends worse than it would with no search.
 
 ## Other rules
 The game's `help` gives the loads, paces, drift and sight, and how plans work.
@@ -81,6 +82,8 @@ The game's `help` gives the loads, paces, drift and sight, and how plans work.
   due there again, or still, on or after the day of the count, it draws as usual.
 - The leader's estimate takes nothing from depots on the way south. On the way north it fills the
   sleds, unless taking only what's needed would save the party from going short or being flown out.
+  It searches as a support party would, unless making no search at all ends better, laden or light.
+  Getting home counts first, and then not going short. It doesn't pick and choose among searches.
 - `march hut` leaves the game running, and `home` ends it on arrival. `quit`, or the end of the
   input, has the leader flown out unless at the hut. The other parties then finish on their own.
 - The verdict counts everyone who's at the Pole on the evening when the leader first gets there,

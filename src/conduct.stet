@@ -17,6 +17,7 @@ pub data Situation {
   stock: Supplies = nothing,  // In the depots that it has found here.
   is_missing_a_depot: Bool = false,
   days_searched: Count = 0,
+  may_search: Bool = true,       // The leader's estimate tries the way home without, too.
   keeps_its_diet: Bool = false,  // The leader's party does, until the player changes it.
 }
 
@@ -45,6 +46,7 @@ pub fn next_step(
   claim if result is :draw(goods) { goods.rations() <= max(here.crew.room(here.load), 0) }
   claim (result == :give_up_half_rations) == here.needs_full_rations()
   claim if result == :finish { here.mile == 0 }
+  claim if result == :spend_day(:search) { here.may_search }
 
   if here.needs_full_rations() { return :give_up_half_rations }
   while orders.first() is some(first) {
@@ -74,7 +76,9 @@ pub fn end_day(edit orders: List<Order>) {
   if days > 1 { orders[0] = :wait(days - 1) } else { _ = orders.remove(0) }
 }
 
-fn Situation.can_search(self) -> Bool { @is_missing_a_depot and @days_searched < longest_search }
+fn Situation.can_search(self) -> Bool {
+  @may_search and @is_missing_a_depot and @days_searched < longest_search
+}
 
 fn Situation.needs_full_rations(self) -> Bool {
   if @keeps_its_diet or @mile == 0 or @crew.diet == :full { return false }

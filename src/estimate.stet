@@ -71,7 +71,7 @@ fn rehearse_others(
   var runs = List<Rehearsal>()
   for other, report in known.parties {
     if other == name or other == :leader or report.status != :out { continue }
-    run = rehearse(other, report, depots, :what_it_needs, notes_at)
+    run = rehearse(other, report, depots, :what_it_needs, notes_at: notes_at)
     for draw in run.draws {
       depots[draw.depot].stock = depots[draw.depot].stock.minus(draw.goods)
     }
@@ -116,6 +116,7 @@ type Draw { day: Int, depot: Int, goods: Supplies }
 type Rehearsal {
   name: Name,
   party: Report,
+  may_search: Bool,
   depots: List<Record>,                // Those that it lays itself come last.
   buried: Map<Int, Supplies> = Map(),  // What it has put in each depot, and not taken back.
   draws: List<Draw> = [],
@@ -131,13 +132,30 @@ type Rehearsal {
 // What a party takes from each depot on its way north.
 type Share = what_it_needs | full_sleds
 
-// The leader comes last, and so fills the sleds, unless their weight makes for a worse end.
+// The leader searches as a support party would, unless making no search at all ends better.
 fn rehearse_own(name: Name, party: Report, depots: [Record]) -> Rehearsal {
-  light = rehearse(name, party, depots, :what_it_needs)
-  if name != :leader { return light }
-  laden = rehearse(name, party, depots, :full_sleds)
+  // The leader's estimate never ends worse than it would with no search, laden or light.
+  claim if name == :leader {
+    result.trouble() <= rehearse(name, party, depots, :what_it_needs, may_search: false).trouble()
+      and result.trouble()
+        <= rehearse(name, party, depots, :full_sleds, may_search: false).trouble()
+  }
+
+  if name != :leader { return rehearse(name, party, depots, :what_it_needs) }
+  searching = rehearse_leader(party, depots, may_search: true)
+  if searching.trouble() == no_trouble { return searching }
+  direct = rehearse_leader(party, depots, may_search: false)
+  if direct.trouble() < searching.trouble() { direct } else { searching }
+}
+
+// The leader comes last, and so fills the sleds, unless their weight makes for a worse end.
+fn rehearse_leader(party: Report, depots: [Record], may_search: Bool) -> Rehearsal {
+  light = rehearse(:leader, party, depots, :what_it_needs, may_search)
+  laden = rehearse(:leader, party, depots, :full_sleds, may_search)
   if light.trouble() < laden.trouble() { light } else { laden }
 }
+
+const no_trouble = (false, false)
 
 // Being flown out is worse than going short.
 fn Rehearsal.trouble(self) -> (Bool, Bool) { (@party.status != :home, @first_short is not none) }
@@ -147,12 +165,13 @@ fn rehearse(
   party: Report,
   depots: [Record],
   share: Share,
+  may_search: Bool = true,
   notes_at: Mile? = none,
 ) -> Rehearsal {
   // Whatever a count shows may have been buried that day, so nobody draws on it any earlier.
   claim result.draws_after_counts(depots)
 
-  var run = Rehearsal { name, party, depots: copy depots, notes_at }
+  var run = Rehearsal { name, party, may_search, depots: copy depots, notes_at }
   while run.party.status == :out {
     invariant run.draws_after_counts(depots) and is_no_older(run.depots, depots)
 
@@ -226,6 +245,7 @@ fn Rehearsal.situation(self) -> Situation {
       depot => depot.is_stocked_at(@party.mile) and not @has_found(depot)
     ),
     days_searched: @party.days_searched,
+    may_search: @may_search,
     keeps_its_diet: @name == :leader,
   }
 }

@@ -159,3 +159,17 @@ test "the leader's estimate ends no worse than marching straight to the hut" (
     expect ahead.first_short is none or at_the_hut.first_short is not none
   }
 }
+
+test "the leader's estimate searches if that ends better or just as well, and another's does anyway" {
+  (name, days_carried, days_buried, searches) = each(
+    (Name.leader, 2, 10, true),  // It would go short without the depot.
+    (Name.leader, 5, 10, true),  // It gets home fed either way.
+    (Name.leader, 1, 1, false),  // It goes short either way, but only the search strands it.
+    (Name.aldous, 1, 1, true),
+  )
+
+  var known = Knowledge.new()
+  known.record_party(name, four_at(50, 60, days_carried))
+  known.record_depot(1, Record { mile: 50, stock: for_days(days_buried), day: 10 })
+  expect forecast(known, name, []).stops.any(stop => stop.days_searched > 0) == searches
+}

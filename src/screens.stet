@@ -53,6 +53,8 @@ pub fn help() -> List<Text> {
     "Every party leaves a note at each depot that it finds. You learn what others took",
     "only from those notes, or by meeting someone who knows. An estimate expects a party to get",
     "nothing more from a depot if it was due there before the day of the latest count.",
+    "Your own estimate makes no search at all if that ends better: getting home counts first,",
+    "and then not going short. In a tie, it searches.",
     "",
     "A plan's steps are march, wait, bury, take, rations and split, with ; between them. A last",
     "home is allowed, and isn't a step. The plan is in no diary or note, and only plan, next and",
