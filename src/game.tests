@@ -734,3 +734,18 @@ test "nor that a needless search will leave it short" {
       Blizzards usually cost about 1 day before that point.
     """
 }
+
+test "a party on half rations draws enough for the full rations that it will go back to" {
+  camp = "march 152/bury 100 food 25 fuel 4 flags/march 184/split 4/tell aldous rations half"
+  expect answer_in(9, "{camp}/estimate aldous") == """
+    Estimate for Aldous's party, from its own records, in fair weather:
+      Day 21  mile 152  2 days in hand; take 42 food, 12 fuel
+      Day 32  the hut   4 days in hand
+      Outlook: home on day 32, with 2 days in hand at the tightest (mile 152).
+    """
+  expect answer_in(9, "{camp}/estimate").contains("Allowing 42 food, 12 fuel at mile 152")
+
+  ending = answer_in(9, "{camp}/quit")
+  expect ending.contains(" 21  Aldous    152  Took 42 food, 12 fuel, and left 58 food, 11 fuel,")
+  expect ending.contains(" 32  Aldous      0  Home, worn (6/12), with 24 food, 4 fuel on")
+}
