@@ -176,3 +176,15 @@ test "nothing that's buried after a party has left changes what's allowed for it
   trip.bury(goods)
   expect trip.forecast(:leader, []).expected_withdrawals == allowed
 }
+
+test "in fair weather, a party that sets out from a full depot never goes short, on any diet" (
+  near: List<(Stage, Parcel)>,
+  party: Homegoer,
+) {
+  var trip = with_depots_on_the_barrier(near.first_items(2))
+  name = trip.send_home(party)
+  trip.party(name).crew.strength = each(0..=12)
+  trip.tell(name, [:rations(each(crew.Diet.all))])
+  trip.end_journey()
+  expect trip.party(name).status == :home and not trip.has_written(name, "Strength down")
+}
