@@ -71,8 +71,11 @@ The game's `help` gives the loads, paces, drift and sight, and how plans work.
   order to wait or go south, and all the rest, and goes home. At the hut it can be given new orders.
 - Away from the hut, a support party on half rations goes back to full, and writes that down, as
   soon as its strength is 5 or less and its sleds hold 1 food a head. It checks before each thing
-  that it does in the morning, so it then draws for full rations, and undoes an order for half at
-  once. It never goes on half by itself. Every estimate expects this of support parties.
+  that it does in the morning, so it undoes an order for half at once. It never goes on half by
+  itself. Every estimate expects this of support parties.
+- On its way north, a support party reckons at full rations, whatever it's eating: how much to draw,
+  how long the depots ahead will last, and whether it's short enough to search. Its days in hand are
+  shown at its present diet, and an order to `take` goes by that too.
 - The leader's diet changes only by the player's command, and the leader's estimate keeps to it.
 - The estimate assumes fair weather, the usual drift and no leaks. It expects other support parties
   to reach each depot first. It doesn't count on anything that another party was only ordered to

@@ -114,11 +114,13 @@ fn unless_empty(goods: Supplies) -> Supplies? {
 
 fn draw(goods: Supplies) -> Step? { :draw(try unless_empty(goods)) }
 
-// On the way north, a party takes what it needs to get home, and no more.
+// On the way north, a party takes what it needs to get home, and no more. A support party reckons
+// that at full rations, since it goes back to them when it weakens.
 fn head_north(to: Mile, here: Situation, expected: [Record]) -> Step {
-  days = days_to_carry(here.crew, here.mile, expected)
-  if draw(here.crew.top_up(here.load, here.stock, days)) is some(step) { return step }
-  is_short = here.crew.days_on(here.load) < days
+  eaters = if here.keeps_its_diet { here.crew } else { Crew { ..here.crew, diet: :full } }
+  days = days_to_carry(eaters, here.mile, expected)
+  if draw(eaters.top_up(here.load, here.stock, days)) is some(step) { return step }
+  is_short = eaters.days_on(here.load) < days
   :spend_day(if is_short and here.can_search() { :search } else { :march(to) })
 }
 

@@ -63,3 +63,18 @@ test "half rations end at strength 5, with 1 food a head, away from the hut" {
   )
   expect first_step([:wait(1)], otherwise) == :spend_day(:rest)
 }
+
+test "on half rations, a support party draws and searches for full ones, but the leader doesn't" {
+  here = Situation {
+    crew: Crew { ..four, diet: :half },
+    mile: 60,
+    load: Supplies { food: 12, fuel: 6 },
+  }
+
+  at_depot = Situation { ..here, stock: for_days(30) }
+  out_of_sight = Situation { ..here, is_missing_a_depot: true }
+  expect first_step([], at_depot) == :draw(Supplies { food: 12 })
+  expect first_step([], out_of_sight) == :spend_day(:search)
+  expect first_step([], Situation { ..each(at_depot, out_of_sight), keeps_its_diet: true })
+    == :spend_day(:march(0))
+}

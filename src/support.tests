@@ -94,12 +94,11 @@ test "a weak party's order for half rations is carried out and undone at once, e
   expect weak_partys_day(60, [:rations(:half), :wait(1)]) == undone + undone
 }
 
-test "a weak party that gets its food from a depot then draws again, for full rations" {
+test "a weak party that gets its food from a depot draws once, for full rations" {
   expect weak_partys_day(0, []) == [
     "On half rations from today.",
-    "Took 8 food, and left 32 food, 10 flags.",
+    "Took 16 food, and left 24 food, 10 flags.",
     "Too weak for half rations. On full rations from today.",
-    "Took 8 food, and left 24 food, 10 flags.",
   ]
 }
 
