@@ -749,3 +749,12 @@ test "a party on half rations draws enough for the full rations that it will go 
   expect ending.contains(" 21  Aldous    152  Took 42 food, 12 fuel, and left 58 food, 11 fuel,")
   expect ending.contains(" 32  Aldous      0  Home, worn (6/12), with 24 food, 4 fuel on")
 }
+
+test "a party that's a day from the hut walks home, and doesn't search until it's stranded" {
+  camp = "march 12/bury 40 food 10 fuel/march 152/wait 9/split 4"
+  ending = answer_in(337, "{camp}/quit")
+  expect ending.contains(" 38  Aldous     12  The depot should be here, but there's no sign of it.")
+  expect ending.contains(" 39  Aldous      0  Home, fit (12/12), with nothing on the sleds.")
+  expect answer_in(337, camp)
+    .ends_with("Turning back now: home on day 36, with 1 day in hand at the tightest (mile 12).")
+}
