@@ -173,3 +173,12 @@ test "the leader's estimate searches if that ends better or just as well, and an
   known.record_depot(1, Record { mile: 50, stock: for_days(days_buried), day: 10 })
   expect forecast(known, name, []).stops.any(stop => stop.days_searched > 0) == searches
 }
+
+test "no estimate has a party search within a day's march of the hut" {
+  name = each(Name.leader, Name.aldous)
+  mile = each(1, 15, 16)
+  var known = Knowledge.new()
+  known.record_party(name, four_at(mile, 60, 2))
+  known.record_depot(1, Record { mile, stock: for_days(10), day: 30 })
+  expect forecast(known, name, []).stops.any(stop => stop.days_searched > 0) == (mile > 15)
+}

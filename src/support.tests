@@ -187,3 +187,54 @@ test "in fair weather, a party that sets out from a full depot never goes short,
   trip.end_journey()
   expect trip.party(name).status == :home and not trip.has_written(name, "Strength down")
 }
+
+type NearTheHut = Int where 1 <= it <= 18
+
+// Two people who are short of fuel, beside a depot that has drifted out of sight. There may be
+// another on their way, whose food Brandt's party may be expected to take.
+data Straggler {
+  mile: NearTheHut,
+  strength: crew.Strength,
+  food: Larder,
+  other_depot: NearTheHut?,
+  is_behind_brandt: Bool,
+}
+
+// The party is Aldous's, and the leader is off the ice.
+fn Straggler.expedition(self) -> Expedition {
+  var trip = Expedition.new(calm_seed)
+  for mile in [@other_depot else @mile, @mile] {
+    trip.put(:leader, mile)
+    trip.bury(Supplies { food: 1 })
+  }
+
+  trip.put(:leader, 30)
+  for _ in 0..if @is_behind_brandt { 2 } else { 1 } {
+    _ = trip.send_home(Homegoer { people: 2, days_carried: 0 })
+  }
+
+  trip.fly_out(:leader, "")
+  trip.party(:aldous).crew.strength = @strength
+  trip.stores.move(Supplies { food: @food, fuel: 1 }, :depot(hut), :sleds(:aldous))
+  trip.day += 40
+  trip.put(:aldous, @mile)
+  trip
+}
+
+test "a party that's short searches unasked just when the day's march wouldn't end at the hut" (
+  party: Straggler,
+  first_to: NearTheHut?,
+) {
+  to = min(first_to else 0, party.mile - 1)
+  var trip = party.expedition()
+  trip.party(:aldous).orders = [:march(to)]
+  var marching = copy trip
+  would_be_home = marching.days_march(:aldous, :march(to)) == 0
+  expect trip.follow_orders(:aldous) == if would_be_home { :march(0) } else { :search }
+}
+
+test "an order to take goods makes it search, however near the hut it is" (party: Straggler) {
+  var trip = party.expedition()
+  trip.party(:aldous).orders = [each(Order.fill_sleds, Order.dig_up(Supplies { food: 1 }))]
+  expect trip.follow_orders(:aldous) == :search
+}
