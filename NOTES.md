@@ -65,6 +65,9 @@ The game's `help` gives the loads, paces, drift and sight, and how plans work.
   names, and each sees what the earlier ones did.
 - A support party reckons what it needs afresh before each draw, from its records less what its own
   estimate then allows for other parties. A split's share goes by the records alone.
+- A support party doesn't search unasked when that day's march, in fair weather, would end at the hut.
+  A march that an order or a nearer depot would halt doesn't, even if that depot is expected to be
+  empty. Every estimate expects this, of the leader's party too.
 - A note holds all that its writers knew, so news can arrive at second hand. So can a depot's
   newer position.
 - A support party does as much of a `bury` or `take` as it can. Without a day's rations, it drops an

@@ -121,7 +121,13 @@ fn head_north(to: Mile, here: Situation, expected: [Record]) -> Step {
   days = days_to_carry(eaters, here.mile, expected)
   if draw(eaters.top_up(here.load, here.stock, days)) is some(step) { return step }
   is_short = eaters.days_on(here.load) < days
-  :spend_day(if is_short and here.can_search() { :search } else { :march(to) })
+  will_search = is_short and here.can_search() and here.end_of_march(to) != 0
+  :spend_day(if will_search { :search } else { :march(to) })
+}
+
+// Where today's march would end, in fair weather.
+fn Situation.end_of_march(self, to: Mile) -> Mile {
+  knowledge.fair_march(@crew, @load, @depots, @mile, to)
 }
 
 // The days of rations to set off with, trusting these depots to be there on the way.

@@ -43,8 +43,7 @@ pub data Report {
 // next two.
 pub fn Report.march(edit self, to: Mile, depots: [Record]) {
   from = @mile
-  pace = @crew.pace(route.region_ahead(from, to), @load)
-  @mile = route.advance(from, next_stop(depots, from, to), pace)
+  @mile = fair_march(@crew, @load, depots, from, to)
   if @mile != from { @days_searched = 0 }
 }
 
@@ -151,6 +150,12 @@ pub fn Report.describe(self, name: Name) -> Text {
     :rescued => "{name.title()} was flown out from {place} on day {@day}"
     :joined => "{name.title()} joined the Leader on day {@day}"
   }
+}
+
+// Where a day's march ends in fair weather.
+pub fn fair_march(haulers: Crew, load: Supplies, depots: [Record], from: Mile, to: Mile) -> Mile {
+  pace = haulers.pace(route.region_ahead(from, to), load)
+  route.advance(from, next_stop(depots, from, to), pace)
 }
 
 // A march halts at each depot that's believed to hold rations.

@@ -51,6 +51,8 @@ pub fn help() -> List<Text> {
     "{conduct.spare_days} days to spare, and searches up to {conduct.longest_search} days for one. It takes orders only in your camp.",
     "It reckons at full rations, whatever it's eating. It doesn't count on what its estimate allows",
     "for other parties, though it draws on all that's really in a depot that it has found.",
+    "It doesn't search when that day's march, in fair weather, would end at the hut, unless it has",
+    "an order to take goods. Every estimate expects that, of your party too.",
     "Every party leaves a note at each depot that it finds. You learn what others took",
     "only from those notes, or by meeting someone who knows. An estimate expects a party to get",
     "nothing more from a depot if it was due there before the day of the latest count.",

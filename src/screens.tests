@@ -29,3 +29,17 @@ test "the help says how to write, rehearse and follow a plan" {
   expect help().any(line => line.starts_with("  {example} "))
   expect help().join(" ").contains(each("A rehearsal changes nothing.", "A refused step stays."))
 }
+
+test "the help says how a party reckons its needs, and when it and an estimate search" {
+  expect help()
+    .join(" ")
+    .contains(
+      each(
+        "It reckons at full rations",
+        "It doesn't count on what its estimate allows for other parties",
+        "It doesn't search when that day's march, in fair weather, would end at the hut",
+        "nothing more from a depot if it was due there before the day of the latest count",
+        "Your own estimate makes no search at all if that ends better",
+      )
+    )
+}
