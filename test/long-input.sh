@@ -17,3 +17,14 @@ grep -q '^  20001\. wait 99 days: FLOWN OUT from mile 24 ' game.txt
 [ "$(grep -c ' Took charge of a party of 2, with 80 food, 20 fuel\.$' game.txt)" = 200 ]
 grep -q '^Total         800   220    10$' game.txt
 if grep -q "$(printf '\033')" game.txt; then echo "an escape was printed"; exit 1; fi
+
+# A party allows for the others only on its way north, or this would take minutes.
+{
+  printf 'march 60\nbury 40 food 2 flags\nmarch 96\nsplit 2\nsplit 2\n'
+  for name in aldous brandt; do
+    awk -v name=$name 'BEGIN { printf "tell %s", name; for (i = 0; i < 5000; i++) printf " rations half; rations full;"; print "" }'
+  done
+} | timeout 60 "$PROGRAM" --season 1 > orders.txt
+
+[ "$(grep -c ' On half rations from today\.$' orders.txt)" = 10000 ]
+grep -q ' Brandt      0  Home, ' orders.txt
