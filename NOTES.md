@@ -1,10 +1,13 @@
 # Notes
 
-## Open question
-- What should `split 4 with …` do if the goods are more than the new party can haul, or leave me more
-  than my own can? The ticket lists no such mistake, but no sled may be overloaded (rule 4), and
-  moving or dropping the excess would break rule 13. Today it's refused, as described below. So with
-  full sleds, as on day 0, a party of 4 has to be given exactly 200 rations.
+## Open questions
+- Should a support party that's short search for a depot that it expects others to have emptied?
+  Today it does, as for any depot that its records say is stocked, though its estimate doesn't expect
+  that. It reckons on nothing from that depot (rule 14), but the search can cost it up to 4 days.
+- Should an estimate still have a party make for, and halt at, a depot that was counted after it was
+  due there? Today it does, and gets nothing (rule 15), since a record doesn't say when its depot was
+  laid. So a depot that I lay further along a party's way, after it has passed, can still change
+  what's allowed for it at the others.
 
 ## Rules that must always hold
 1. Every ration is carried, stored, eaten or lost, and the totals match exactly.
@@ -37,9 +40,9 @@ The game's `help` gives the loads, paces, drift and sight, and how plans work.
 - A party has at least 2 people. Unless its goods are chosen by `with`, a new one is given what it
   needs to reach its next depot, and whatever the leader's party can't haul. Flags weigh nothing, and
   stay with the leader unless given.
-- Chosen goods may be too little to get home on. Mistakes in such a split are answered in this order:
-  its form, its amounts, the party's size, goods that the sleds don't hold, more than the new party
-  can haul, and more left over than the leader's can.
+- Chosen goods may be too little to get home on, but are refused if they would overload either party.
+  Mistakes in such a split are answered in this order: its form, its amounts, the party's size, goods
+  that the sleds don't hold, more than the new party can haul, and more left over than the leader's can.
 - A join gives everyone the average strength by heads, rounded down, and the leader's diet.
   If they can then move, the count of nights toward a rescue starts afresh.
 - Strength runs from 12 to 0. A day costs 1 on at least half the food, 3 on less, and 2 more without
