@@ -170,6 +170,7 @@ fn rehearse(
 ) -> Rehearsal {
   // Whatever a count shows may have been buried that day, so nobody draws on it any earlier.
   claim result.draws_after_counts(depots)
+  claim if not may_search { Rehearsal.search never called }
 
   var run = Rehearsal { name, party, may_search, depots: copy depots, notes_at }
   while run.party.status == :out {
