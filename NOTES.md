@@ -1,14 +1,5 @@
 # Notes
 
-## Open questions
-- Should a support party that's short search for a depot that it expects others to have emptied?
-  Today it does, as for any depot that its records say is stocked, though its estimate doesn't expect
-  that. It reckons on nothing from that depot (rule 14), but the search can cost it up to 4 days.
-- Should an estimate still have a party make for, and halt at, a depot that was counted after it was
-  due there? Today it does, and gets nothing (rule 15), since a record doesn't say when its depot was
-  laid. So a depot that I lay further along a party's way, after it has passed, can still change
-  what's allowed for it at the others.
-
 ## Rules that must always hold
 1. Every ration is carried, stored, eaten or lost, and the totals match exactly.
 2. I learn what another party took only by meeting someone who knows, or from a note at a depot.
