@@ -1,6 +1,6 @@
-const four = Crew { people: 4 }
+import ./helpers { for_days }
 
-fn for_days(days: Count) -> Supplies { Supplies { food: 4 * days, fuel: days } }
+const four = Crew { people: 4 }
 
 fn depot(mile: Mile, days: Count) -> Record { Record { mile, stock: for_days(days), day: 0 } }
 

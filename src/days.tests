@@ -1,3 +1,4 @@
+import ./helpers { calm_season }
 import ./round_trip { Day, Journey }
 
 type Leg { to: Mile, diet: crew.Diet, days: Few }
@@ -24,7 +25,7 @@ test "a lone party does no better than the journey that's proved to fall short" 
 }
 
 test "a party that has come home weak is fit after a month there" {
-  var trip = Expedition.new(calm_seed)
+  var trip = Expedition.new(calm_season)
   name = trip.split(4)
   trip.party(name).crew.strength = 2
   trip.tell(name, [:march(60)])
@@ -101,7 +102,7 @@ test "the visit is of everyone at the Pole on the evening when the leader first 
 
 test "a party at the Pole counts if the airplane comes that night, and not if it has been" {
   (days_late, people) = each((3, 12), (4, 10))
-  var trip = Expedition.new(calm_seed)
+  var trip = Expedition.new(calm_season)
   name = trip.split(2)
   trip.stores.lose(trip.load_of(name), :sleds(name))
   trip.party(name).crew.strength = 0

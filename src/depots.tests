@@ -1,3 +1,5 @@
+import ./helpers { calm_season }
+
 // On the Barrier or the Glacier, and near enough that the rations outlast the search.
 type Site = Int where 1 <= it <= 135
 type Absence = Int where 1 <= it <= 14
@@ -60,7 +62,7 @@ test "a search ends on the day that the help says, and never later for another f
 test "so does a search that the last of the food interrupts" { check_search(21, 135, 14) }
 
 test "a search goes on from day to day, and starts afresh at another camp" {
-  var trip = Expedition.new(calm_seed)
+  var trip = Expedition.new(calm_season)
   trip.march(12)
   trip.search(1)
   trip.search(2)
@@ -70,7 +72,7 @@ test "a search goes on from day to day, and starts afresh at another camp" {
 }
 
 test "a day of searching restores no strength" {
-  var trip = Expedition.new(calm_seed)
+  var trip = Expedition.new(calm_season)
   trip.set_diet(:half)
   trip.march(24)
   trip.set_diet(:full)
@@ -82,7 +84,7 @@ test "a day of searching restores no strength" {
 
 test "a flag stops a march at a depot that the party would have passed unseen" {
   flags = each(0, 3)
-  var trip = Expedition.new(calm_seed)
+  var trip = Expedition.new(calm_season)
   name = trip.split(4)
   trip.give(name, Supplies { flags: 3 })
   trip.tell(name, [:march(42), :bury(Supplies { food: 80, flags }), :march(200)])
@@ -92,7 +94,7 @@ test "a flag stops a march at a depot that the party would have passed unseen" {
 }
 
 test "food and flags that two parties bury in one camp go into one depot" {
-  var trip = Expedition.new(calm_seed)
+  var trip = Expedition.new(calm_season)
   for goods in [Supplies { food: 80 }, Supplies { flags: 3 }] {
     name = trip.split(4)
     trip.give(name, Supplies { flags: 3 })

@@ -1,7 +1,6 @@
 import ./crew { Crew }
+import ./helpers { for_days }
 import ./rehearsal
-
-fn for_days(days: Count) -> Supplies { Supplies { food: 4 * days, fuel: days } }
 
 fn four_at(mile: Mile, day: Int, days: Count) -> Report {
   Report { day, mile, crew: Crew { people: 4 }, load: for_days(days) }

@@ -1,7 +1,5 @@
 import ./game
-
-// This season has no blizzards on the Barrier.
-const calm_seed = 55007
+import ./helpers { calm_season }
 
 type BarrierMile = Int where 1 <= it <= 119
 
@@ -16,7 +14,7 @@ fn Expedition.reply_to(edit self, line: Str) -> List<Text> {
 }
 
 test "a march out and back eats a day's rations for each night away from the hut" {
-  var trip = Expedition.new(calm_seed)
+  var trip = Expedition.new(calm_season)
   trip.march(36)
   expect trip.day == 3 and trip.load() == Supplies { food: 444, fuel: 111, flags: 10 }
   expect trip.outcome() is none
@@ -50,7 +48,7 @@ fn Expedition.put(edit self, name: Name, mile: Mile) {
 }
 
 test "a support party's arrival at the Pole doesn't count as the leader's" {
-  var trip = Expedition.new(calm_seed)
+  var trip = Expedition.new(calm_season)
   name = trip.split(4)
   trip.tell(name, [:march(route.pole)])
   trip.go_home()
@@ -59,7 +57,7 @@ test "a support party's arrival at the Pole doesn't count as the leader's" {
 }
 
 test "the leader's first arrival at the Pole is the one that counts" {
-  var trip = Expedition.new(calm_seed)
+  var trip = Expedition.new(calm_season)
   trip.trek(route.pole)
   first = PoleVisit { day: trip.day, people: 12 }
   _ = trip.split(2)
@@ -71,13 +69,13 @@ test "the leader's first arrival at the Pole is the one that counts" {
 }
 
 test "the season ends, however long the player waits" {
-  var trip = Expedition.new(calm_seed)
+  var trip = Expedition.new(calm_season)
   trip.wait(Int.max_value())
   expect trip.day == route.last_day and trip.leader().status == :home
 }
 
 test "what's on the sleds is lost when a party is flown out" {
-  var trip = Expedition.new(calm_seed)
+  var trip = Expedition.new(calm_season)
   trip.march(12)
   trip.end_journey()
   expect trip.outcome()?.accounts.lost == Supplies { food: 468, fuel: 117, flags: 10 }
@@ -85,7 +83,7 @@ test "what's on the sleds is lost when a party is flown out" {
 
 // Lays a depot at mile 24 on day 2, and is back there on day 32.
 fn back_after_a_month(flags: Count) -> Expedition {
-  var trip = Expedition.new(calm_seed)
+  var trip = Expedition.new(calm_season)
   trip.march(24)
   trip.bury(Supplies { food: 20, flags })
   trip.march(36)
@@ -131,7 +129,7 @@ test "burying beside a depot that wasn't found lays a second one, and both can b
 }
 
 test "buried fuel leaks, and the records don't know until it's counted" {
-  var trip = Expedition.new(calm_seed)
+  var trip = Expedition.new(calm_season)
   trip.march(12)
   trip.bury(Supplies { fuel: 100 })
   trip.march(0)
@@ -143,7 +141,7 @@ test "buried fuel leaks, and the records don't know until it's counted" {
 
 // Lays a depot at mile 60 on day 5, and parts with Aldous's four at mile 96 on day 8.
 fn with_support_party() -> Expedition {
-  var trip = Expedition.new(calm_seed)
+  var trip = Expedition.new(calm_season)
   trip.march(60)
   trip.bury(Supplies { food: 100, fuel: 25, flags: 4 })
   trip.march(96)
@@ -160,13 +158,13 @@ test "a support party walks home, and eats from the depot on its way" {
 }
 
 test "a new party takes what the rest can't haul" {
-  var trip = Expedition.new(calm_seed)
+  var trip = Expedition.new(calm_season)
   name = trip.split(5)
   expect trip.load().rations() == 350 and trip.load_of(name).rations() == 250
 }
 
 test "no party is left with fewer than two" {
-  var trip = Expedition.new(calm_seed)
+  var trip = Expedition.new(calm_season)
   expect trip.split(each(-1, 0, 1, 11, 12, Int.max_value())) fails Refusal { .. }
   for _ in 0..5 { _ = trip.split(2) }
   expect trip.split(2) fails Refusal { .. }
@@ -180,7 +178,7 @@ test "orders can't reach a party that has left" {
 }
 
 test "a party lays a depot as it was told, even after the leader has gone home" {
-  var trip = Expedition.new(calm_seed)
+  var trip = Expedition.new(calm_season)
   name = trip.split(4)
   trip.tell(name, [:march(48), :bury(Supplies { food: 80 })])
   trip.go_home()
@@ -196,7 +194,7 @@ test "a starving party recovers if it reaches a depot" {
 }
 
 test "a starving party with no depot in reach is rescued" {
-  var trip = Expedition.new(calm_seed)
+  var trip = Expedition.new(calm_season)
   trip.march(96)
   name = trip.split(2)
   trip.get(name, trip.load_of(name))
@@ -205,7 +203,7 @@ test "a starving party with no depot in reach is rescued" {
 }
 
 test "the airplane comes on the fourth night without strength" {
-  var trip = Expedition.new(calm_seed)
+  var trip = Expedition.new(calm_season)
   trip.march(12)
   trip.bury(trip.load())
   trip.wait(10)
@@ -215,7 +213,7 @@ test "the airplane comes on the fourth night without strength" {
 }
 
 test "a party that has come home can be sent out again" {
-  var trip = Expedition.new(calm_seed)
+  var trip = Expedition.new(calm_season)
   name = trip.split(4)
   trip.wait(1)
   expect trip.party(name).status == :home
@@ -225,7 +223,7 @@ test "a party that has come home can be sent out again" {
 }
 
 test "a party in the same camp sees a rescue" {
-  var trip = Expedition.new(calm_seed)
+  var trip = Expedition.new(calm_season)
   trip.march(96)
   name = trip.split(2)
   trip.get(name, trip.load_of(name))
@@ -253,7 +251,7 @@ test "a join shares out strength by heads, whichever party is the stronger" {
 }
 
 test "a split leaves both parties as weak as they were" {
-  var trip = Expedition.new(calm_seed)
+  var trip = Expedition.new(calm_season)
   trip.set_diet(:half)
   trip.march(36)
   name = trip.split(4)
@@ -272,7 +270,7 @@ test "choosing the usual share makes the usual split" (seed: Int, ground: Ground
 
 // Aldous lays a depot at mile 42 while the leader waits at the hut.
 fn with_advance_party(flags: Count) -> Expedition {
-  var trip = Expedition.new(calm_seed)
+  var trip = Expedition.new(calm_season)
   name = trip.split(4)
   if flags > 0 { trip.give(name, Supplies { flags }) }
   trip.tell(name, [:march(42), :bury(Supplies { food: 80, flags })])

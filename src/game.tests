@@ -1,12 +1,4 @@
-// Plays the lines, which are separated by slashes, and returns the last answer.
-fn answer_in(season: Int, script: Str) -> Text {
-  var trip = Expedition.new(season), plan = List<Step>(), reply = List<Text>()
-  for line in script.split('/') { reply = answer(edit trip, edit plan, line) }
-  reply.join("\n")
-}
-
-// This season has no blizzards on the Barrier.
-fn answer_to(script: Str) -> Text { answer_in(55007, script) }
+import ./helpers { answer_in, answer_to, calm_season }
 
 test "the list of depots and the map show what was laid" {
   expect answer_to("march 24/bury 40 food 10 fuel 2 flags/march 60/depots") == """
@@ -618,7 +610,7 @@ test "with no steps left, there's no plan" {
 }
 
 test "skipping the last step prints the status alone" {
-  expect answer_to("plan wait/skip") == status(Expedition.new(55007), []).join("\n")
+  expect answer_to("plan wait/skip") == status(Expedition.new(calm_season), []).join("\n")
 }
 
 test "neither a bad plan nor a step typed by hand changes the plan" {

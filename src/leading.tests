@@ -1,4 +1,5 @@
 import ./game
+import ./helpers { calm_season }
 
 fn Expedition.check_parties(self) {
   expect @parties.values().sum(party => if party.status == :joined { 0 } else { party.crew.people })
@@ -56,7 +57,7 @@ test "in fair weather, with well flagged depots, a party's estimate comes true" 
   beyond: Few,
   cut: Stage,
 ) {
-  var trip = Expedition.new(calm_seed)
+  var trip = Expedition.new(calm_season)
   trip.march(10 + depot * 12)
   trip.bury(Supplies { food: 40, flags: 5 })
   trip.march(trip.leader().mile + beyond * 6)
@@ -116,7 +117,7 @@ fn Expedition.camps_drawn_on(edit self, name: Name) -> List<(Int, Mile, Supplies
 }
 
 fn check_draws_against_estimate(depot: Stage, days_carried: Few, miles: [BarrierMile]) {
-  var trip = Expedition.new(calm_seed)
+  var trip = Expedition.new(calm_season)
   trip.march(10 + depot * 12)
   trip.bury(Supplies { food: 40, fuel: 10, flags: 10 })
   trip.march(5)
@@ -241,7 +242,7 @@ test "while the assumptions hold, the leader's rows come true" (
   has_searched: Bool,
   intents: List<Intent>,
 ) {
-  var trip = ground.expedition(calm_seed)
+  var trip = ground.expedition(calm_season)
   for task in earlier.first_items(6) {
     if trip.leader().status == :out {
       trip.act(task.order(ground)) catch _ {}

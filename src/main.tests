@@ -1,10 +1,14 @@
 import server/scenarios { run_command }
+import ./helpers { calm_season }
 
 fn with_game(scene: fn()) { scenarios.run(main, autostart: false, scene) }
 
 test "a short outing ends with the diary, the stores and a verdict" with scenarios {
   with_game(() => {
-    run = run_command("--season 55007", input: "march 24\nwrite Too cold.\ndance\nhome\nlook\n")
+    run = run_command(
+      "--season {calm_season}",
+      input: "march 24\nwrite Too cold.\ndance\nhome\nlook\n",
+    )
     expect run.exit_code == 0 and run.stderr == ""
     expect run.stdout.contains("> dance\nThat isn't a command. Type help for the list.\n")
     expect run.stdout.ends_with("""

@@ -1,3 +1,5 @@
+import ./helpers { calm_season }
+
 fn Expedition.knows_of_withdrawal(self, name: Name, taker: Name) -> Bool {
   @party(name).knowledge.withdrawals.any((_, withdrawal) => withdrawal.taker == taker)
 }
@@ -15,7 +17,7 @@ test "the leader learns of a withdrawal only on reading the note" {
 }
 
 test "a depot that isn't found gives up no note" {
-  var trip = Expedition.new(calm_seed)
+  var trip = Expedition.new(calm_season)
   trip.march(60)
   trip.bury(Supplies { food: 100, fuel: 25 })
   trip.march(96)
@@ -38,7 +40,7 @@ test "news travels from a note to a second party, and from that party to the lea
 }
 
 test "a depot's newer position helps only a party that has heard of it" {
-  var trip = Expedition.new(calm_seed)
+  var trip = Expedition.new(calm_season)
   trip.march(24)
   trip.bury(Supplies { food: 20 })
   trip.march(36)
@@ -72,7 +74,7 @@ test "a depot that one party finds is shown to its company the same evening" {
 }
 
 test "a party that arrives on the evening when a search succeeds never misses the depot" {
-  var trip = Expedition.new(calm_seed)
+  var trip = Expedition.new(calm_season)
   for line in "march 24/bury 20 food/march 36/wait 28/split 2".split('/') {
     _ = trip.reply_to(line)
   }
@@ -85,7 +87,7 @@ test "a party that arrives on the evening when a search succeeds never misses th
 }
 
 test "a party that's taken back at the hut is no longer reported to be at home" {
-  var trip = Expedition.new(calm_seed)
+  var trip = Expedition.new(calm_season)
   _ = trip.split(4)
   trip.wait(1)
   _ = trip.reply_to("join aldous")
@@ -93,7 +95,7 @@ test "a party that's taken back at the hut is no longer reported to be at home" 
 }
 
 test "two parties at one depot on one day can't both have the same rations" {
-  var trip = Expedition.new(calm_seed)
+  var trip = Expedition.new(calm_season)
   trip.bury(Supplies { food: 240, fuel: 60 })
   trip.march(60)
   trip.bury(Supplies { food: 20, fuel: 5, flags: 2 })
@@ -130,7 +132,7 @@ fn Expedition.rob(edit self, id: DepotId) {
 }
 
 test "a support party trusts its record of a depot that has been emptied" {
-  var honest = Expedition.new(calm_seed)
+  var honest = Expedition.new(calm_season)
   for mile in [48, 96] {
     honest.march(mile)
     honest.bury(Supplies { food: 100, fuel: 25, flags: 4 })
@@ -259,7 +261,7 @@ test "news of a withdrawal never crosses open ice" (
 test "in fair weather, whatever is heard of a party foretells the end of its journey" (
   legs: List<(BarrierMile, Few)>,
 ) {
-  var trip = Expedition.new(calm_seed)
+  var trip = Expedition.new(calm_season)
   name = trip.split(4)
   trip.tell(name, legs.first_items(3).flat_map(((mile, days)) => [Order.march(mile), :wait(days)]))
   trip.come_home(:leader)

@@ -1,3 +1,5 @@
+import ./helpers { calm_season }
+
 type Larder = Int where 0 <= it <= 60
 
 // A party that's told to eat half rations, at the hut or on the Barrier.
@@ -64,7 +66,7 @@ test "in fair weather, a party on half rations does what its estimate and the le
   legs: List<(BarrierMile, Few)>,
 ) {
   plan = legs.first_items(2).flat_map(((mile, days)) => [Order.march(mile), :wait(days)])
-  var trip = lean.send_out(calm_seed, plan)
+  var trip = lean.send_out(calm_season, plan)
   foretold = trip.forecast(:aldous, trip.party(:aldous).orders).end
   allowed = trip.forecast(:leader, []).expected_withdrawals
   trip.wait_for_the_others()
@@ -79,7 +81,7 @@ test "in fair weather, a party on half rations does what its estimate and the le
 // Returns what Aldous's four write in a day, at strength 5 and beside the depot.
 fn weak_partys_day(food: Larder, then: [Order]) -> List<Text> {
   lean = LeanParty { people: 4, strength: 5, camp: 28, food, fuel: 2 }
-  var trip = lean.send_out(calm_seed, then)
+  var trip = lean.send_out(calm_season, then)
   entries_seen = trip.party(:aldous).diary.size
   trip.pass_day(:rest)
   trip.party(:aldous).diary[entries_seen..].map(entry => entry.text)
@@ -104,7 +106,7 @@ test "a weak party that gets its food from a depot draws once, for full rations"
 
 // Lays well flagged depots at these stages, and a full one at mile 110, where the leader stays.
 fn with_depots_on_the_barrier(near: [(Stage, Parcel)]) -> Expedition {
-  var trip = Expedition.new(calm_seed)
+  var trip = Expedition.new(calm_season)
   for (stage, parcel) in near.sorted_by(((stage, _)) => stage) {
     trip.trek(25 + 14 * stage)
     trip.bury(Supplies { ..parcel.goods(), flags: 3 })
@@ -202,7 +204,7 @@ data Straggler {
 
 // The party is Aldous's, and the leader is off the ice.
 fn Straggler.expedition(self) -> Expedition {
-  var trip = Expedition.new(calm_seed)
+  var trip = Expedition.new(calm_season)
   for mile in [@other_depot else @mile, @mile] {
     trip.put(:leader, mile)
     trip.bury(Supplies { food: 1 })
