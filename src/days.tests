@@ -1,4 +1,5 @@
 import ./helpers { calm_season }
+import ./moves { Few, Ground, Move, Stage }
 import ./round_trip { Day, Journey }
 
 type Leg { to: Mile, diet: crew.Diet, days: Few }
@@ -41,13 +42,7 @@ test "each night at the hut restores a point of strength to everyone who's there
   moves: List<Move>,
   strength: crew.Strength,
 ) {
-  var trip = Expedition.new(seed)
-  for move in moves {
-    if trip.leader().status == :out {
-      trip.make(move, :north) catch _ {}
-    }
-  }
-
+  var trip = Ground.north.play(seed, moves)
   for name in trip.parties.keys() {
     trip.party(name).crew = Crew { people: trip.party(name).crew.people, strength }
   }

@@ -1,4 +1,5 @@
 import ./helpers { calm_season }
+import ./moves { Few, Stage, trek }
 
 // On the Barrier or the Glacier, and near enough that the rations outlast the search.
 type Site = Int where 1 <= it <= 135
@@ -7,12 +8,12 @@ type Absence = Int where 1 <= it <= 14
 // Lays a depot, spends some days a mile beyond it, and comes back. Returns the day it was last
 // seen.
 fn Expedition.lay_and_return(edit self, site: Site, flags: Count, absence: Absence) -> Int {
-  @trek(site)
+  trek(edit self, site)
   @bury(Supplies { food: 1, flags })
-  @trek(site + 1)
+  trek(edit self, site + 1)
   seen_on = @day - 1  // A blizzard may have kept the party beside the depot.
   @wait(absence)
-  @trek(site)
+  trek(edit self, site)
   seen_on
 }
 
@@ -110,7 +111,7 @@ type Chore { is_burying: Bool, food: Few }
 // They're the first to camp there, and have food and room enough for all their chores.
 test "parties in one camp work in turn on one stock" (seed: Int, rotas: List<List<Chore>>) {
   var trip = Expedition.new(seed)
-  trip.trek(108)
+  trek(edit trip, 108)
   var stock = 0
   for rota in rotas.first_items(3) {
     name = trip.split(2)
@@ -167,7 +168,7 @@ test "a depot not believed to hold rations halts a march just if it's in sight, 
   (marcher, worker) = each((Name.leader, Name.aldous), (Name.aldous, Name.leader))
   (from, to) = each((site - 3, site + 3), (site + 3, site - 3))
   var trip = Expedition.new(seed), history = History { flags: flags / 2 }
-  trip.trek(site)
+  trek(edit trip, site)
   _ = trip.split(6)
   trip.tell(:aldous, [:march(to)])
   if worker == :aldous { trip.give(worker, Supplies { flags: 10 }) }

@@ -1,7 +1,6 @@
 import ./game
 import ./helpers { calm_season }
-
-type BarrierMile = Int where 1 <= it <= 119
+import ./moves { Few, Ground, trek }
 
 fn Expedition.has_written(self, name: Name, words: Str) -> Bool {
   @party(name).diary.any(entry => entry.text.contains(words))
@@ -36,11 +35,6 @@ test "one party that makes straight for the Pole has to be rescued" (seed: Int) 
   expect outcome.rescued == 12 and trip.has_written(:leader, "The airplane has found us.")
 }
 
-// Marches on through any news.
-fn Expedition.trek(edit self, to: Mile) {
-  while @leader().status == :out and @leader().mile != to { @march(to) }
-}
-
 // Gets a party there with no march, and in no time.
 fn Expedition.put(edit self, name: Name, mile: Mile) {
   @party(name).move_to(mile)
@@ -58,11 +52,11 @@ test "a support party's arrival at the Pole doesn't count as the leader's" {
 
 test "the leader's first arrival at the Pole is the one that counts" {
   var trip = Expedition.new(calm_season)
-  trip.trek(route.pole)
+  trek(edit trip, route.pole)
   first = PoleVisit { day: trip.day, people: 12 }
   _ = trip.split(2)
-  trip.trek(route.pole - 1)
-  trip.trek(route.pole)
+  trek(edit trip, route.pole - 1)
+  trek(edit trip, route.pole)
   expect trip.leader().mile == route.pole and trip.day > first.day
   trip.end_journey()
   expect trip.outcome()?.pole_visit == first and trip.outcome()?.rescued == 12
@@ -287,93 +281,4 @@ test "the leader's march stops for a party coming the other way, and for a stran
 
   trip.march(100)
   expect trip.leader().mile == 42 and trip.leader().found == [1]
-}
-
-// These are the moves of expeditions played at random. Few places and names are used, so that
-// parties and depots often coincide.
-type Stage = Int where 0 <= it <= 5
-type Few = Int where 1 <= it <= 8
-type Helper = Name where it is :aldous | :brandt | :corrie
-type Parcel { days: Stage, fuel: Stage, flags: Bool }
-
-// The stages of one expedition are 28 miles apart. The last in the south is the Pole.
-table Ground | first_stage: Mile {
-  north      | 0
-  middle     | 90
-  south      | 180
-}
-
-fn Ground.mile(self, stage: Stage) -> Mile { @first_stage + 28 * stage }
-
-// Random moves would seldom get far, so an expedition on the farther grounds is led there first.
-fn Ground.expedition(self, seed: Int) -> Expedition {
-  var trip = Expedition.new(seed)
-  if self == :north { return trip }
-  trip.trek(@mile(1))
-  trip.bury(Supplies { food: 20, fuel: 5, flags: 2 })
-  trip.trek(@mile(3))
-  trip
-}
-
-type Task =
-  | march(Stage)
-  | wait(Few)
-  | bury(Parcel)
-  | dig_up(Parcel)
-  | fill_sleds
-  | rations(crew.Diet)
-
-type Move =
-  | act(Task)
-  | trek(Stage)
-  | home
-  | search
-  | split(Few, List<Task>)
-  | split_with(Few, Parcel)
-  | tell(Helper, List<Task>)
-  | give(Helper, Parcel)
-  | get(Helper, Parcel)
-  | join(Helper)
-
-fn Parcel.goods(self) -> Supplies {
-  Supplies { food: 1 + 15 * @days, fuel: 4 * @fuel, flags: if @flags { 1 } else { 0 } }
-}
-
-fn Task.order(self, ground: Ground) -> Order {
-  match self {
-    :march(stage) => :march(ground.mile(stage))
-    :wait(days) => :wait(days)
-    :bury(parcel) => :bury(parcel.goods())
-    :dig_up(parcel) => :dig_up(parcel.goods())
-    :fill_sleds => :fill_sleds
-    :rations(diet) => :rations(diet)
-  }
-}
-
-type Intent = act(Task) | split(Few) | split_with(Few, Parcel)
-
-fn Intent.step(self, ground: Ground) -> Step {
-  match self {
-    :act(task) => :act(task.order(ground))
-    :split(people) => :split(people, none)
-    :split_with(people, parcel) => :split(people, parcel.goods())
-  }
-}
-
-fn Expedition.make(edit self, move: Move, ground: Ground) {
-  match move {
-    :act(task) => @act(task.order(ground))
-    :trek(stage) => @trek(ground.mile(stage))
-    :home => @go_home()
-    :search => @search(2)
-    :split(people, tasks) => {
-      name = @split(people)
-      @tell(name, tasks.map(task => task.order(ground)))
-    }
-    :split_with(people, parcel) => _ = @split(people, parcel.goods())
-    :tell(name, tasks) => @tell(name, tasks.map(task => task.order(ground)))
-    :give(name, parcel) => @give(name, parcel.goods())
-    :get(name, parcel) => @get(name, parcel.goods())
-    :join(name) => @join(name)
-  }
 }

@@ -1,5 +1,6 @@
 import ./game
 import ./helpers { calm_season }
+import ./moves { BarrierMile, Few, Ground, Intent, Move, Stage, Task, trek }
 
 fn Expedition.check_parties(self) {
   expect @parties.values().sum(party => if party.status == :joined { 0 } else { party.crew.people })
@@ -29,7 +30,7 @@ test "whatever the player does, everyone is accounted for and every diary is kep
     if trip.leader().status != :out { break }
     expect trip.outcome() is none
     before = copy trip
-    trip.make(move, ground) catch _ { expect trip == before }
+    ground.make(edit trip, move) catch _ { expect trip == before }
     trip.check_parties()
     for name, party in before.parties {
       expect trip.party(name).diary.first_items(party.diary.size) == party.diary
@@ -80,7 +81,7 @@ test "a party's estimate is the same before and after its morning's work" (
   absence: Few,
 ) {
   var trip = Expedition.new(seed)
-  trip.trek(130)
+  trek(edit trip, 130)
   trip.bury(Supplies { food: 20, fuel: 5, flags })
   name = trip.split(6)
   trip.give(name, Supplies { flags: 3 })
@@ -242,13 +243,7 @@ test "while the assumptions hold, the leader's rows come true" (
   has_searched: Bool,
   intents: List<Intent>,
 ) {
-  var trip = ground.expedition(calm_season)
-  for task in earlier.first_items(6) {
-    if trip.leader().status == :out {
-      trip.act(task.order(ground)) catch _ {}
-    }
-  }
-
+  var trip = ground.play(calm_season, earlier.first_items(6).map(task => Move.act(task)))
   if has_searched and trip.leader().status == :out {
     trip.search(1) catch _ {}
   }

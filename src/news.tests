@@ -1,4 +1,5 @@
 import ./helpers { calm_season }
+import ./moves { BarrierMile, Few, Ground, Move, Parcel, Stage, Task, trek }
 
 fn Expedition.knows_of_withdrawal(self, name: Name, taker: Name) -> Bool {
   @party(name).knowledge.withdrawals.any((_, withdrawal) => withdrawal.taker == taker)
@@ -50,7 +51,7 @@ test "a depot's newer position helps only a party that has heard of it" {
   is_told = each(false, true)
   trip.tell(scout, [:march(24), :fill_sleds, :march(if is_told { 36 } else { 0 })])
   trip.wait(6)
-  trip.trek(24)
+  trek(edit trip, 24)
   expect trip.has_written(scout, "Found the depot")
   expect trip.leader().found.has(1) == is_told
 }
@@ -157,14 +158,14 @@ test "no party can tell what has happened at a depot until someone calls there" 
   for move in moves {
     if trip.leader().status != :out { break }
     var robbed = copy trip
-    trip.make(move, ground) catch _ {}
+    ground.make(edit trip, move) catch _ {}
     for id in 0..robbed.depots.size {
       if robbed.depots[id].note == trip.depots[id].note and not trip.leader().found.has(id) {
         robbed.rob(id)
       }
     }
 
-    robbed.make(move, ground) catch _ {}
+    ground.make(edit robbed, move) catch _ {}
     expect robbed.parties == trip.parties
   }
 }
@@ -174,13 +175,7 @@ test "nothing that's typed in camp shows what has happened elsewhere" (
   ground: Ground,
   moves: List<Move>,
 ) {
-  var trip = ground.expedition(seed)
-  for move in moves {
-    if trip.leader().status == :out {
-      trip.make(move, ground) catch _ {}
-    }
-  }
-
+  var trip = ground.play(seed, moves)
   if trip.leader().status != :out { return }
   var other = copy trip
   for id, depot in trip.depots {
@@ -234,10 +229,10 @@ test "news of a withdrawal never crosses open ice" (
 ) {
   var trip = ground.expedition(seed)
   for (stage, tasks) in plans.first_items(4) {
-    trip.make(:act(:march(stage)), ground) catch _ {}
+    ground.make(edit trip, :act(:march(stage))) catch _ {}
     if trip.leader().status != :out { break }
-    trip.make(:act(:bury(Parcel { days: 3, fuel: 3, flags: true })), ground) catch _ {}
-    trip.make(:split(2, tasks), ground) catch _ {}
+    ground.make(edit trip, :act(:bury(Parcel { days: 3, fuel: 3, flags: true }))) catch _ {}
+    ground.make(edit trip, :split(2, tasks)) catch _ {}
   }
 
   while not trip.parties_out().is_empty() {

@@ -1,4 +1,5 @@
 import ./helpers { calm_season }
+import ./moves { BarrierMile, Few, Parcel, Stage, Task, trek }
 
 type Larder = Int where 0 <= it <= 60
 
@@ -8,9 +9,9 @@ data LeanParty { people: Few, strength: crew.Strength, camp: BarrierMile?, food:
 // The party is Aldous's, and it's the only one out. There's food under ten flags at mile 28.
 fn LeanParty.send_out(self, seed: Int, then: [Order]) -> Expedition {
   var trip = Expedition.new(seed)
-  trip.trek(28)
+  trek(edit trip, 28)
   trip.bury(Supplies { food: 40, flags: 10 })
-  trip.trek(@camp else 0)
+  trek(edit trip, @camp else 0)
   name = trip.split(max(@people, 2))
   trip.party(name).crew.strength = @strength
   trip.stores.lose(trip.load_of(name), :sleds(name))
@@ -108,11 +109,11 @@ test "a weak party that gets its food from a depot draws once, for full rations"
 fn with_depots_on_the_barrier(near: [(Stage, Parcel)]) -> Expedition {
   var trip = Expedition.new(calm_season)
   for (stage, parcel) in near.sorted_by(((stage, _)) => stage) {
-    trip.trek(25 + 14 * stage)
+    trek(edit trip, 25 + 14 * stage)
     trip.bury(Supplies { ..parcel.goods(), flags: 3 })
   }
 
-  trip.trek(110)
+  trek(edit trip, 110)
   trip.bury(Supplies { food: 120, fuel: 40, flags: 3 })
   trip
 }
@@ -166,7 +167,7 @@ test "nothing that's buried after a party has left changes what's allowed for it
   buried: Parcel,
 ) {
   var trip = with_depots_on_the_barrier(near.first_items(2))
-  trip.trek(114 + camp)
+  trek(edit trip, 114 + camp)
   if there_before is some(parcel) { trip.bury(parcel.goods().up_to(trip.load())) }
   _ = trip.send_home(party)
   trip.wait(days_later)
