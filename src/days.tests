@@ -1,5 +1,5 @@
 import ./helpers { calm_season }
-import ./moves { Few, Ground, Move, Stage }
+import ./moves { Few, Ground, Move, Stage, trek }
 import ./round_trip { Day, Journey }
 
 type Leg { to: Mile, diet: crew.Diet, days: Few }
@@ -56,6 +56,72 @@ test "each night at the hut restores a point of strength to everyone who's there
       }
     }
   }
+}
+
+test "the airplane comes on the fourth night without strength" {
+  var trip = Expedition.new(calm_season)
+  trip.march(12)
+  trip.bury(trip.load())
+  trip.wait(10)
+  expect trip.day == 4 and trip.leader().crew.strength == 0
+  trip.wait(10)
+  expect trip.day == 7 and trip.leader().status == :rescued
+}
+
+test "what's on the sleds is lost when a party is flown out" {
+  var trip = Expedition.new(calm_season)
+  trip.march(12)
+  trip.end_journey()
+  expect trip.outcome()?.accounts.lost == Supplies { food: 468, fuel: 117, flags: 10 }
+}
+
+test "a starving party recovers if it reaches a depot" {
+  var trip = with_support_party()
+  trip.get(:aldous, trip.load_of(:aldous))
+  trip.wait(14)
+  expect trip.has_written(:aldous, "Too weak to haul") and trip.party(:aldous).status == :home
+}
+
+test "a starving party with no depot in reach is rescued" {
+  var trip = Expedition.new(calm_season)
+  trip.march(96)
+  name = trip.split(2)
+  trip.get(name, trip.load_of(name))
+  trip.wait(10)
+  expect trip.party(name).status == :rescued
+}
+
+test "a party in the same camp sees a rescue" {
+  var trip = Expedition.new(calm_season)
+  trip.march(96)
+  name = trip.split(2)
+  trip.get(name, trip.load_of(name))
+  trip.wait(1)
+  trip.march(0)
+  trip.wait(9)
+  expect trip.has_written(:leader, "The airplane came for Aldous's party.")
+  expect trip.leader().knowledge.parties.get(name)?.status == :rescued
+}
+
+test "a support party's arrival at the Pole doesn't count as the leader's" {
+  var trip = Expedition.new(calm_season)
+  name = trip.split(4)
+  trip.tell(name, [:march(route.pole)])
+  trip.go_home()
+  expect trip.has_written(name, "THE POLE. 4 of us")
+  expect trip.outcome() is some(Outcome { pole_visit: none, rescued: 4, .. })
+}
+
+test "the leader's first arrival at the Pole is the one that counts" {
+  var trip = Expedition.new(calm_season)
+  trek(edit trip, route.pole)
+  first = PoleVisit { day: trip.day, people: 12 }
+  _ = trip.split(2)
+  trek(edit trip, route.pole - 1)
+  trek(edit trip, route.pole)
+  expect trip.leader().mile == route.pole and trip.day > first.day
+  trip.end_journey()
+  expect trip.outcome()?.pole_visit == first and trip.outcome()?.rescued == 12
 }
 
 type NearThePole = Int where route.pole - 20 <= it <= route.pole

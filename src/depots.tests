@@ -1,6 +1,34 @@
 import ./helpers { calm_season }
 import ./moves { Few, Stage, trek }
 
+test "a depot without flags drifts out of sight, and has to be searched for" {
+  var trip = back_after_a_month(0)
+  expect trip.leader().mile == 24 and trip.has_written(:leader, "no sign of it")
+  expect trip.dig_up(Supplies { food: 1 }) fails Refusal { .. }
+
+  trip.search(10)
+  drift = 30 * trip.ice.drift_per_day(24)
+  expect trip.day - 32 <= drift.ceil_div(search.sweep_per_day) + 1
+  trip.fill_sleds()
+  expect trip.has_written(:leader, "Took 20 food, and left nothing.")
+}
+
+test "a well flagged depot is seen at once, however far it has drifted in a month" {
+  trip = back_after_a_month(5)
+  drift = 30 * trip.ice.drift_per_day(24)
+  expect trip.day == 32 and trip.has_written(:leader, "Found the depot, {drift} yards off")
+}
+
+test "finding a depot fixes its position afresh" {
+  var trip = back_after_a_month(0)
+  trip.search(10)
+  trip.march(30)
+  trip.march(24)
+  drift = 2 * trip.ice.drift_per_day(24)
+  expect trip.has_written(:leader, "Found the depot, {drift} yards off")
+  expect trip.leader().found == [1] and trip.leader().days_searched == 0
+}
+
 // On the Barrier or the Glacier, and near enough that the rations outlast the search.
 type Site = Int where 1 <= it <= 135
 type Absence = Int where 1 <= it <= 14
@@ -83,15 +111,23 @@ test "a day of searching restores no strength" {
   expect trip.leader().crew.strength == 11
 }
 
-test "a flag stops a march at a depot that the party would have passed unseen" {
-  flags = each(0, 3)
+test "burying beside a depot that wasn't found lays a second one, and both can be drawn on" {
+  var trip = back_after_a_month(0)
+  trip.bury(Supplies { food: 5 })
+  trip.search(10)
+  trip.dig_up(Supplies { food: 24 })
+  expect trip.depots.size == 3 and trip.stock_within_reach(:leader) == Supplies { food: 1 }
+}
+
+test "buried fuel leaks, and the records don't know until it's counted" {
   var trip = Expedition.new(calm_season)
-  name = trip.split(4)
-  trip.give(name, Supplies { flags: 3 })
-  trip.tell(name, [:march(42), :bury(Supplies { food: 80, flags }), :march(200)])
-  trip.wait(30)
-  trip.march(60)
-  expect trip.leader().mile == if flags > 0 { 42 } else { 60 }
+  trip.march(12)
+  trip.bury(Supplies { fuel: 100 })
+  trip.march(0)
+  trip.wait(60)
+  leaked = trip.stores.lost.fuel
+  expect leaked > 0 and trip.stock_of(1).fuel == 100 - leaked
+  expect trip.leader().knowledge.depots.get(1)?.stock == Supplies { fuel: 100 }
 }
 
 test "food and flags that two parties bury in one camp go into one depot" {
@@ -129,6 +165,38 @@ test "parties in one camp work in turn on one stock" (seed: Int, rotas: List<Lis
 
   trip.wait(1)
   expect trip.depots.size <= 2 and trip.stock_of(1).food == stock
+}
+
+// Aldous lays a depot at mile 42 while the leader waits at the hut.
+fn with_advance_party(flags: Count) -> Expedition {
+  var trip = Expedition.new(calm_season)
+  name = trip.split(4)
+  if flags > 0 { trip.give(name, Supplies { flags }) }
+  trip.tell(name, [:march(42), :bury(Supplies { food: 80, flags })])
+  trip.wait(4)
+  trip
+}
+
+test "the leader's march stops for a party coming the other way, and for a strange depot" {
+  var trip = with_advance_party(1)
+  trip.march(100)
+  expect trip.leader().mile == trip.party(:aldous).mile and 12 < trip.leader().mile < 27
+  expect trip.has_written(:leader, "Met Aldous's party: 4 people")
+  expect trip.has_written(:aldous, "Met the Leader's party: 8 people")
+
+  trip.march(100)
+  expect trip.leader().mile == 42 and trip.leader().found == [1]
+}
+
+test "a flag stops a march at a depot that the party would have passed unseen" {
+  flags = each(0, 3)
+  var trip = Expedition.new(calm_season)
+  name = trip.split(4)
+  trip.give(name, Supplies { flags: 3 })
+  trip.tell(name, [:march(42), :bury(Supplies { food: 80, flags }), :march(200)])
+  trip.wait(30)
+  trip.march(60)
+  expect trip.leader().mile == if flags > 0 { 42 } else { 60 }
 }
 
 type Work = bury_food | bury_fuel | bury_flag | take_all | wait(Few)

@@ -1,5 +1,86 @@
 import ./helpers { calm_season }
-import ./moves { BarrierMile, Few, Parcel, Stage, Task, trek }
+import ./moves { BarrierMile, Few, Ground, Parcel, Stage, Task, trek }
+
+test "a new party takes what the rest can't haul" {
+  var trip = Expedition.new(calm_season)
+  name = trip.split(5)
+  expect trip.load().rations() == 350 and trip.load_of(name).rations() == 250
+}
+
+test "no party is left with fewer than two" {
+  var trip = Expedition.new(calm_season)
+  expect trip.split(each(-1, 0, 1, 11, 12, Int.max_value())) fails Refusal { .. }
+  for _ in 0..5 { _ = trip.split(2) }
+  expect trip.split(2) fails Refusal { .. }
+}
+
+test "a split leaves both parties as weak as they were" {
+  var trip = Expedition.new(calm_season)
+  trip.set_diet(:half)
+  trip.march(36)
+  name = trip.split(4)
+  expect trip.leader().crew == Crew { people: 8, strength: 9, diet: :half }
+  expect trip.party(name).crew == Crew { people: 4, strength: 9, diet: :full }
+}
+
+test "choosing the usual share makes the usual split" (seed: Int, ground: Ground, people: Few) {
+  var usual = ground.expedition(seed)
+  usual.set_diet(:half)
+  usual.wait(1)
+  var chosen = copy usual
+  name = usual.split(max(people, 2))
+  expect chosen.split(max(people, 2), usual.load_of(name)) == name and chosen == usual
+}
+
+test "a party that's taken back and formed again carries on with its diary" {
+  var trip = with_support_party()
+  trip.join(:aldous)
+  expect trip.leader().crew.people == 12 and trip.load_of(:aldous) == nothing
+  expect trip.split(2) == :aldous and trip.has_written(:aldous, "a party of 4")
+}
+
+test "a join shares out strength by heads, whichever party is the stronger" {
+  (ours, theirs, joined) = each((12, 2, 8), (2, 12, 5), (0, 2, 0))
+  var trip = with_support_party()
+  trip.party(:leader).crew.strength = ours
+  trip.party(:aldous).crew.strength = theirs
+  trip.join(:aldous)
+  expect trip.leader().crew == Crew { people: 12, strength: joined }
+}
+
+test "a support party walks home, and eats from the depot on its way" {
+  var trip = with_support_party()
+  expect trip.load_of(:aldous) == Supplies { food: 20, fuel: 5 }
+  trip.wait(8)
+  expect trip.party(:aldous).status == :home and trip.load_of(:aldous) == nothing
+  expect trip.stock_of(1).food == 84
+}
+
+test "orders can't reach a party that has left" {
+  var trip = with_support_party()
+  trip.wait(1)
+  expect trip.tell(:aldous, []) fails Refusal { reason: "Aldous's party isn't in this camp." }
+  expect trip.join(:dahl) fails Refusal { reason: "Dahl's party isn't in this camp." }
+}
+
+test "a party lays a depot as it was told, even after the leader has gone home" {
+  var trip = Expedition.new(calm_season)
+  name = trip.split(4)
+  trip.tell(name, [:march(48), :bury(Supplies { food: 80 })])
+  trip.go_home()
+  expect trip.depots[1].mile == 48 and trip.stock_of(1) == Supplies { food: 80 }
+  expect trip.outcome()?.rescued == 0
+}
+
+test "a party that has come home can be sent out again" {
+  var trip = Expedition.new(calm_season)
+  name = trip.split(4)
+  trip.wait(1)
+  expect trip.party(name).status == :home
+  trip.tell(name, [:fill_sleds, :march(24)])
+  trip.wait(2)
+  expect trip.party(name).mile == 24
+}
 
 type Larder = Int where 0 <= it <= 60
 
