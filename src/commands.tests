@@ -31,7 +31,7 @@ test "a bad place, amount or number of days in a plan gets its usual hint" {
   expect parse("plan wait; {step}") fails NotUnderstood { hint }
 }
 
-test "any other bad step gets the list of steps" {
+test "a plan's step that has no known form gets the list of steps" {
   step = each(
     "search",
     "split four",

@@ -17,13 +17,13 @@ test "a party carries enough for the next depot, and for what that one lacks" {
   expect days_to_carry(four, 120, [depot(60, 1)]) == 7 + spare_days
 }
 
-test "on the way home it takes what it needs, and leaves the rest" {
+test "on the way home a party takes what it needs, and leaves the rest" {
   here = Situation { crew: four, mile: 60, load: for_days(1), stock: for_days(30) }
   expect first_step([], here) == :draw(for_days(5))
   expect first_step([], Situation { ..here, load: for_days(6) }) == :spend_day(:march(0))
 }
 
-test "it searches only for a depot that it needs, and not for ever" {
+test "a party searches only for a depot that it needs, and not for ever" {
   here = Situation { crew: four, mile: 60, load: for_days(1), is_missing_a_depot: true }
   expect first_step([], here) == :spend_day(:search)
   expect first_step([], Situation { ..here, load: for_days(6) }) == :spend_day(:march(0))

@@ -129,7 +129,7 @@ type NearThePole = Int where route.pole - 20 <= it <= route.pole
 // Two people who make for the Pole and wait there. Without food, they're soon flown out.
 data Contender { mile: NearThePole, wait: Few?, strength: crew.Strength, has_food: Bool }
 
-test "the visit is of everyone at the Pole on the evening when the leader first gets there" (
+test "the verdict counts everyone at the Pole on the evening when the leader first gets there" (
   seed: Int,
   contenders: List<Contender>,
   start: NearThePole,

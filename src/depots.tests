@@ -88,7 +88,9 @@ test "a search ends on the day that the help says, and never later for another f
   check_search(seed, site, absence)
 }
 
-test "so does a search that the last of the food interrupts" { check_search(21, 135, 14) }
+test "a search that the last of the food interrupts still ends on the day that the help says" {
+  check_search(21, 135, 14)
+}
 
 test "a search goes on from day to day, and starts afresh at another camp" {
   var trip = Expedition.new(calm_season)

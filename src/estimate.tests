@@ -29,13 +29,13 @@ test "the estimate goes from depot to depot" {
   expect ahead.end.status == :home and ahead.first_short is none
 }
 
-test "it allows for a search where the usual drift outruns the flags" {
+test "an estimate allows for a search where the usual drift outruns the flags" {
   ahead = forecast(one_depot(5, 0), :leader, [])
   expect not ahead.stops[0].is_depot_missed
   expect ahead.stops[0].days_searched == 1 and ahead.end.day == 28
 }
 
-test "it allows for a party that's known to be ahead, but not if the count came after it" {
+test "an estimate allows for a party that's known to be ahead, but not if the count came after it" {
   counted_on = each(5, 15)
   var known = one_depot(counted_on, 1)
   known.record_party(:aldous, four_at(90, 8, 3))
@@ -43,7 +43,7 @@ test "it allows for a party that's known to be ahead, but not if the count came 
   expect ahead.stops[0].taken == for_days(if counted_on == 5 { 5 } else { 10 })
 }
 
-test "it doesn't count on a depot that was only ordered" {
+test "an estimate doesn't count on a depot that was only ordered" {
   var known = one_depot(5, 1)
   known.record_party(:aldous, Report {
     ..four_at(0, 8, 40),
@@ -53,7 +53,7 @@ test "it doesn't count on a depot that was only ordered" {
   expect forecast(known, :leader, []) == forecast(one_depot(5, 1), :leader, [])
 }
 
-test "nor on what was only ordered to be added to one, whether or not that's taken back" {
+test "an estimate doesn't count on an order to add to a depot, whether or not that's taken back" {
   taken = each(0, 9, 12)
   var known = one_depot(5, 1)
   known.record_party(:aldous, Report {
@@ -64,7 +64,7 @@ test "nor on what was only ordered to be added to one, whether or not that's tak
   expect forecast(known, :leader, []).stops[0].taken == for_days(if taken == 12 { 7 } else { 10 })
 }
 
-test "it says where the rations run out" {
+test "an estimate says where the rations run out" {
   var known = Knowledge.new()
   known.record_party(:leader, four_at(120, 20, 2))
   ahead = forecast(known, :leader, [])
@@ -90,7 +90,7 @@ fn Homeward.estimate(self, name: Name, orders: [Order]) -> Forecast {
   forecast(known, name, orders)
 }
 
-test "the way home is the same, whether or not the hut is named" (party: Homeward) {
+test "the estimate of the way home is the same, whether or not the hut is named" (party: Homeward) {
   var named = party.estimate(:leader, [:march(0)])
   named.end.orders.clear()  // A party that's flown out hasn't finished its march.
   expect named == party.estimate(:leader, [])

@@ -139,7 +139,7 @@ test "in fair weather, a party takes what its estimate says, where and when it s
   check_draws_against_estimate(depot, days_carried, miles)
 }
 
-test "so does a party that comes back for the last of a depot" {
+test "a party that comes back for the last of a depot takes what its estimate says" {
   check_draws_against_estimate(3, 3, [46, 1, 46])
 }
 
@@ -237,7 +237,7 @@ fn Expedition.check_rehearsal(edit self, plan: [Step]) -> Bool {
   true
 }
 
-test "while the assumptions hold, the leader's rows come true" (
+test "while a rehearsal's assumptions hold, the leader's rows come true" (
   ground: Ground,
   earlier: List<Task>,
   has_searched: Bool,
@@ -261,7 +261,7 @@ test "while the assumptions hold, the leader's rows come true" (
   }
 }
 
-test "so do they where two depots share a mile, and the newer one was found first" {
+test "a rehearsal comes true where two depots share a mile, and the newer one was found first" {
   var trip = back_after_a_month(0)
   trip.bury(Supplies { food: 5 })
   trip.search(10)

@@ -317,7 +317,7 @@ test "a party that's short searches unasked just when the day's march wouldn't e
   expect trip.follow_orders(:aldous) == if would_be_home { :march(0) } else { :search }
 }
 
-test "an order to take goods makes it search, however near the hut it is" (party: Straggler) {
+test "an order to take goods makes a party search, however near the hut it is" (party: Straggler) {
   var trip = party.expedition()
   trip.party(:aldous).orders = [each(Order.fill_sleds, Order.dig_up(Supplies { food: 1 }))]
   expect trip.follow_orders(:aldous) == :search

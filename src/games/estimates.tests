@@ -66,7 +66,7 @@ test "a depot that's laid behind a party doesn't hide a shortage" {
   expect answer_in(1, "{camp}/plan bury 20 food 6 fuel").ends_with(ahead)
 }
 
-test "nor does refilling one that it has left change what's allowed for it" {
+test "refilling a depot that a party has left doesn't change what's allowed for it" {
   laid = "march 72/bury 60 food 15 fuel 4 flags/march 108/bury 4 food 1 fuel 1 flag"
   camp = "{laid}/split 4 with 4 food 1 fuel/wait 2"
   reply = answer_to("{camp}/{each("look", "bury 20 food 5 fuel")}/estimate")
@@ -100,7 +100,7 @@ test "a leader who can walk home isn't told that a search will strand it" {
   expect answer_in(3, "{camp}/home").starts_with("Day 39, mile 0: Reached the hut")
 }
 
-test "nor that a needless search will leave it short" {
+test "a leader who can get home fed isn't told that a needless search will leave it short" {
   expect answer_to("march 128/bury 8 food 2 fuel/march 144/wait 15/estimate") == """
     Estimate for the Leader's party, from its own records, in fair weather:
       Day 31  mile 128  8 days in hand; go on without the depot, which will have drifted out of sight

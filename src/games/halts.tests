@@ -14,7 +14,7 @@ test "a march stops at a flagged depot that has been refilled" {
   expect answer_to("{camp}/home/home").contains("Day 14, mile 0: Reached the hut after 40 miles")
 }
 
-test "it stops even if the depot has been emptied again, and reads who did that" {
+test "a march stops at a refilled depot that has been emptied again, and reads who did that" {
   reply = answer_to("{flags_left_to_aldous("bury 20 food; wait 1; take 20 food")}/home")
   expect reply.starts_with(
     "Day 10, mile 40: Found the depot, 90 yards off its recorded position. It holds 3 flags."
@@ -22,7 +22,7 @@ test "it stops even if the depot has been emptied again, and reads who did that"
   expect reply.contains("From the notes: Aldous's party took 20 food at mile 40 on day 6.")
 }
 
-test "it passes a depot that has only been given more flags" {
+test "a march passes a depot that has only been given more flags" {
   expect answer_to("{flags_left_to_aldous("bury 1 flag")}/home")
     .contains("Day 13, mile 0: Reached the hut after 70 miles in 6 days.")
 }
@@ -41,7 +41,7 @@ test "an unknown depot that's out of sight doesn't hold up a march" {
     .contains("Day 22, mile 0: Reached the hut after 48 miles in 4 days.")
 }
 
-test "nor does a refilled one" {
+test "a refilled depot that's out of sight doesn't hold up a march" {
   emptied = "march 40/bury 4 food/take 4 food"
   expect answer_to("{emptied}/split 4/tell aldous wait 1; bury 80 food/march 70/wait 16/home")
     .contains("Day 28, mile 0: Reached the hut after 70 miles in 5 days.")

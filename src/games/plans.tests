@@ -82,7 +82,7 @@ test "a wait or a march that news stopped stays, with what's left of it" {
   expect answer_to("{met}/next/next/next/plan") == "You have no plan."
 }
 
-test "a step that ends with news is done" {
+test "a plan's step that ends on a day with news is struck off" {
   camp = "march 24/bury 40 food 1 flag/split 4/tell aldous march 48"
   expect answer_to("{camp}/plan march 12; wait 4; march 24; split 2/next/next")
     .ends_with("Next in the plan: march to mile 24.")

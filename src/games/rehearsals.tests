@@ -28,7 +28,7 @@ test "a plan's rehearsal has a row for each step, each new party's outlook, and 
     """
 }
 
-test "each step says where it first goes short, and hunger doesn't turn the leader back" {
+test "each rehearsed step says where it first goes short, and hunger doesn't turn the leader back" {
   expect answer_to("plan march 48; bury 420 food; rations half; march 84; rations full; march 72")
     == """
       The plan, in fair weather:

@@ -23,7 +23,7 @@ test "a rehearsal's depot is less what others are expected to have taken, and on
     """
 }
 
-test "what's taken on the day that the leader comes is still there, until the next" {
+test "in a rehearsal, what's taken on the day that the leader comes is still there until the next" {
   out = "march 60; bury 300 food 75 fuel 2 flags; march 90; split 4; march 60"
   expect answer_to("plan {out}").contains("march to mile 60: day 9,")
   expect answer_to("plan {out}").contains("Allowing 16 food, 4 fuel at mile 60 for Aldous's party.")
@@ -33,7 +33,7 @@ test "what's taken on the day that the leader comes is still there, until the ne
     .ends_with("holds 284 food, 71 fuel, 2 flags.")
 }
 
-test "a party that comes after the leader has emptied a depot gets nothing" {
+test "in a rehearsal, a party that comes after the leader has emptied a depot gets nothing" {
   out = "march 60; bury 200 food 50 fuel 2 flags; march 90; split 4; bury 100 food; march 60"
   expect answer_to("plan {out}; take all; wait 2; take 1 food").ends_with("holds 2 flags.")
 }

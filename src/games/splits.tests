@@ -24,7 +24,7 @@ test "a party that's given little draws on a depot" {
     )
 }
 
-test "the goods may be too little to get home on, and the party's estimate shows it" {
+test "chosen goods may be too little to get home on, and the party's estimate shows it" {
   formed = "march 48/rations half/march 60/bury 30 food/march 72/split 2 with 1 flag"
   expect answer_to("{formed}/estimate aldous") == """
     Estimate for Aldous's party, from its own records, in fair weather:
