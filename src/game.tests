@@ -11,6 +11,19 @@ test "the list of depots and the map show what was laid" {
     .contains("Hut D___D_______@___________^^^^^^^^^^^^^^^^------------------------- Pole")
 }
 
+test "two depots at one mile are listed apart, and the one that was found first is emptied first" {
+  missed = "march 24/bury 20 food/march 36/wait 28/home"
+  expect answer_to("{missed}/take all") == "You haven't found a depot here."
+  expect answer_to("{missed}/bury 5 food/depots") == """
+    Mile  food  fuel flags  Counted  Likely drift
+       0   320   100     0  day   0  none (the hut)
+      24    20     0     0  day   2  600 yards
+      24     5     0     0  day  32  0 yards
+    """
+  expect answer_to("{missed}/bury 5 food/search 3/take 24 food")
+    .contains("\n   Depot: 1 food.\n   Depot: nothing.\n")
+}
+
 test "each camp shows the estimate for turning back there" {
   outlook = "home on day 10, with 31 days in hand at the tightest (mile 12)."
   script = each("march 60", "march 60/bury 400 food 100 fuel")
@@ -46,6 +59,7 @@ test "a party is in camp until it leaves, and at the hut once it's home" {
 test "a refusal says why" {
   expect answer_to("take 1 food") == "The sleds have room for only 0 rations."
   expect answer_to("take all") == "The sleds are full."
+  expect answer_to("search") == "The hut is in plain sight."
   expect answer_to("march 5/take all") == "You haven't found a depot here."
   expect answer_to("bury 11 flags") == "The sleds hold 480 food, 120 fuel, 10 flags."
   expect answer_to("take 9223372036854775807 food 9223372036854775807 fuel")

@@ -74,6 +74,21 @@ test "refilling a depot that a party has left doesn't change what's allowed for 
   expect reply.contains("Outlook: home on day 20, with 32 days in hand at the tightest (mile 12).")
 }
 
+// The halt at mile 90 would have cost Aldous a day, and so a day's rations more at mile 72.
+test "an estimate has a party halt at a depot that was counted after it was due there" {
+  aldous = "march 72/bury 200 food 50 fuel 4 flags/march 108/split 4 with 20 food 5 fuel"
+  camp = "{aldous}/wait 6/march 90"
+  expect answer_to("{camp}/estimate").contains("Allowing 20 food, 5 fuel at mile 72 for Aldous's")
+  expect answer_to("{camp}/bury 20 food 5 fuel/estimate") == """
+    Estimate for the Leader's party, from its own records, in fair weather:
+      Allowing 24 food, 6 fuel at mile 72 for Aldous's party.
+      Day 17  mile 90   8 days in hand; take 20 food, 5 fuel
+      Day 19  mile 72   9 days in hand; take 176 food, 44 fuel
+      Day 25  the hut   26 days in hand
+      Outlook: home on day 25, with 9 days in hand at the tightest (mile 72).
+    """
+}
+
 test "a leader who can walk home with light sleds isn't told that it will be flown out" {
   camp = "march 72/bury 360 food 80 fuel 3 flags/rations half/wait 5/take 30 food 20 fuel"
   expect answer_to("{camp}/march hut").contains("Day 17, mile 0: Reached the hut")
@@ -107,5 +122,14 @@ test "a leader who can get home fed isn't told that a needless search will leave
       Day 40  the hut   0 days in hand
       Outlook: home on day 40, with 0 days in hand at the tightest (mile 12).
       Blizzards usually cost about 1 day before that point.
+    """
+}
+
+test "the leader's estimate searches if it would go short with or without the search" {
+  expect answer_to("march 48/bury 12 food 3 fuel/march 96/wait 25/estimate") == """
+    Estimate for the Leader's party, from its own records, in fair weather:
+      Day 37  mile 48   2 days in hand; search 1 day; take 12 food, 3 fuel
+      Day 42  the hut   0 days in hand
+      Outlook: SHORT at mile 3, and home on day 42.
     """
 }

@@ -74,6 +74,20 @@ test "give and get move goods in opposite ways, as far as the sleds have room" {
     == "Aldous's sleds have room for only 75 rations."
 }
 
+test "the leader's diary has a split, what was handed over, the player's own line and a join" {
+  handed = "march 60/split 4/give aldous 75 food 1 flag/get aldous 9 food"
+  joined = "{handed}/write Fine day, and Cold./join aldous"
+  expect answer_to("{joined}/join aldous") == "Aldous's party isn't in this camp."
+  expect answer_to("{joined}/diary") == """
+    Day 5, mile 60: Camped after 60 miles in 5 days.
+    Day 5, mile 60: Gave Aldous a party of 4, with 100 food, 25 fuel.
+    Day 5, mile 60: Handed 75 food, 1 flag to Aldous's party.
+    Day 5, mile 60: Had 9 food from Aldous's party.
+    Day 5, mile 60: Fine day, and Cold.
+    Day 5, mile 60: Took in Aldous's party. We are 12.
+    """
+}
+
 test "a stranded party that a join has got moving isn't flown out that night" {
   relief = "split 2/give aldous 20 fuel/tell aldous march 36; wait 12; rations half; march 24"
   stranded = "march 24/{relief}/rations half/wait 30/wait 2"

@@ -65,6 +65,17 @@ test "a draw that the estimate and a rehearsal allow for is made" {
   expect ending.contains(" 28  Aldous    118  Took 14 food, 3 fuel, and left 6 food, 2 fuel,")
 }
 
+// Aldous waits at mile 96, while the leader forms Brandt's party nearer home. Brandt then gets to
+// the depot at mile 48 first.
+test "a party allows nothing for another that it has never heard of" {
+  laid = "march 48/bury 28 food 7 fuel 3 flags/march 96/bury 160 food 40 fuel 3 flags"
+  aldous = "split 4 with 20 food 5 fuel/tell aldous wait 4"
+  ending = answer_to("{laid}/{aldous}/march 72/split 4 with 8 food 2 fuel/quit")
+  expect ending.contains(" 12  Aldous     96  Took 20 food, 5 fuel, and left 140 food, 35 fuel,")
+  expect ending.contains(" 12  Brandt     48  Took 24 food, 6 fuel, and left 4 food, 1 fuel,")
+  expect ending.contains(" 20  Aldous      0  Home, fit (12/12), with nothing on the sleds.")
+}
+
 test "a party that's a day from the hut walks home, and doesn't search until it's stranded" {
   camp = "march 12/bury 40 food 10 fuel/march 152/wait 9/split 4"
   ending = answer_in(337, "{camp}/quit")
@@ -72,4 +83,23 @@ test "a party that's a day from the hut walks home, and doesn't search until it'
   expect ending.contains(" 39  Aldous      0  Home, fit (12/12), with nothing on the sleds.")
   expect answer_in(337, camp)
     .ends_with("Turning back now: home on day 36, with 1 day in hand at the tightest (mile 12).")
+}
+
+test "a party that's short searches for a depot that it expects to be empty, unlike its estimate" {
+  aldous = "march 48/bury 16 food 4 fuel/march 96/wait 14/split 4 with 20 food 5 fuel"
+  camp = "{aldous}/wait 2/split 4 with 32 food 8 fuel"
+  expect answer_to("{camp}/estimate brandt") == """
+    Estimate for Brandt's party, from its own records, in fair weather:
+      Allowing 16 food, 4 fuel at mile 48 for Aldous's party.
+      Day 31  the hut   2 days in hand
+      Outlook: home on day 31, with 2 days in hand at the tightest (mile 6).
+      Blizzards usually cost about 1 day before that point.
+    """
+
+  ending = answer_to("{camp}/quit")
+  expect ending.contains("""
+     28  Brandt     48  The depot should be here, but there's no sign of it.
+     29  Brandt     48  Found the depot, 375 yards off its recorded position. It holds nothing.
+    """)
+  expect ending.contains(" 33  Brandt      0  Home, fit (12/12), with nothing on the sleds.")
 }
