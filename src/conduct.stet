@@ -25,7 +25,7 @@ pub data Situation {
 pub type Activity = march(Mile) | search | rest
 
 // Only `spend_day` takes any time.
-pub type Step =
+pub type Action =
   | bury(Supplies)
   | draw(Supplies)
   | change_diet(Diet)
@@ -34,15 +34,15 @@ pub type Step =
   | finish
   | spend_day(Activity)
 
-// Chooses the next step, and strikes off the orders that it completes. A march or a wait stays
+// Chooses the next action, and strikes off the orders that it completes. A march or a wait stays
 // until its days have passed, so that the orders are true whenever they're reported.
-// `expected` gives its depots less what it allows for other parties. That takes a rehearsal of each
-// of them, so it's asked for only on the way north.
-pub fn next_step(
+// `expected` gives its depots less what it allows for other parties. That takes an estimate for
+// each of them, so it's asked for only on the way north.
+pub fn next_action(
   edit orders: List<Order>,
   here: Situation,
   expected: fn() -> List<Record>,
-) -> Step {
+) -> Action {
   claim if result is :draw(goods) { goods.rations() <= max(here.crew.room(here.load), 0) }
   claim (result == :give_up_half_rations) == here.needs_full_rations()
   claim if result == :finish { here.mile == 0 }
@@ -64,7 +64,7 @@ pub fn next_step(
       else => _ = orders.remove(0)
     }
 
-    if carry_out(order, here) is some(step) { return step }
+    if carry_out(order, here) is some(action) { return action }
   }
 
   if here.mile == 0 { :finish } else { head_north(0, here, expected()) }
@@ -95,11 +95,11 @@ fn would_go_hungry(order: Order, here: Situation) -> Bool {
 }
 
 // Does as much of the order as can be done here, which may be nothing.
-fn carry_out(order: Order, here: Situation) -> Step? {
+fn carry_out(order: Order, here: Situation) -> Action? {
   match order {
     :march(_) | :wait(_) => none
     :rations(diet) => :change_diet(diet)
-    :bury(goods) => unless_empty(goods.up_to(here.load)).map(part => Step.bury(part))
+    :bury(goods) => unless_empty(goods.up_to(here.load)).map(part => Action.bury(part))
     :fill_sleds => draw(here.crew.fill_up(here.load, here.stock))
     :dig_up(goods) => {
       offered = goods.up_to(here.stock)
@@ -112,14 +112,14 @@ fn unless_empty(goods: Supplies) -> Supplies? {
   if goods == nothing { none } else { goods }
 }
 
-fn draw(goods: Supplies) -> Step? { :draw(try unless_empty(goods)) }
+fn draw(goods: Supplies) -> Action? { :draw(try unless_empty(goods)) }
 
 // On the way north, a party takes what it needs to get home, and no more. A support party reckons
 // that at full rations, since it goes back to them when it weakens.
-fn head_north(to: Mile, here: Situation, expected: [Record]) -> Step {
+fn head_north(to: Mile, here: Situation, expected: [Record]) -> Action {
   eaters = if here.keeps_its_diet { here.crew } else { Crew { ..here.crew, diet: :full } }
   days = days_to_carry(eaters, here.mile, expected)
-  if draw(eaters.top_up(here.load, here.stock, days)) is some(step) { return step }
+  if draw(eaters.top_up(here.load, here.stock, days)) is some(action) { return action }
   is_short = eaters.days_on(here.load) < days
   will_search = is_short and here.can_search() and here.end_of_march(to) != 0
   :spend_day(if will_search { :search } else { :march(to) })

@@ -5,11 +5,11 @@ const four = Crew { people: 4 }
 fn depot(mile: Mile, days: Count) -> Record { Record { mile, stock: for_days(days), day: 0 } }
 
 // For a party that allows nothing for others.
-fn decide(edit orders: List<Order>, here: Situation) -> Step {
-  next_step(edit orders, here, () => here.depots)
+fn decide(edit orders: List<Order>, here: Situation) -> Action {
+  next_action(edit orders, here, () => here.depots)
 }
 
-fn first_step(take orders: List<Order>, here: Situation) -> Step { decide(edit orders, here) }
+fn first_action(take orders: List<Order>, here: Situation) -> Action { decide(edit orders, here) }
 
 test "a party carries enough for the next depot, and for what that one lacks" {
   expect days_to_carry(four, 120, []) == 8 + 1 + spare_days
@@ -19,15 +19,15 @@ test "a party carries enough for the next depot, and for what that one lacks" {
 
 test "on the way home a party takes what it needs, and leaves the rest" {
   here = Situation { crew: four, mile: 60, load: for_days(1), stock: for_days(30) }
-  expect first_step([], here) == :draw(for_days(5))
-  expect first_step([], Situation { ..here, load: for_days(6) }) == :spend_day(:march(0))
+  expect first_action([], here) == :draw(for_days(5))
+  expect first_action([], Situation { ..here, load: for_days(6) }) == :spend_day(:march(0))
 }
 
 test "a party searches only for a depot that it needs, and not for ever" {
   here = Situation { crew: four, mile: 60, load: for_days(1), is_missing_a_depot: true }
-  expect first_step([], here) == :spend_day(:search)
-  expect first_step([], Situation { ..here, load: for_days(6) }) == :spend_day(:march(0))
-  expect first_step([], Situation { ..here, days_searched: 4 }) == :spend_day(:march(0))
+  expect first_action([], here) == :spend_day(:search)
+  expect first_action([], Situation { ..here, load: for_days(6) }) == :spend_day(:march(0))
+  expect first_action([], Situation { ..here, days_searched: 4 }) == :spend_day(:march(0))
 }
 
 test "orders are carried out in turn, as far as the sleds allow" {
@@ -52,8 +52,8 @@ const lean_four = Crew { people: 4, strength: 5, diet: :half }
 
 test "half rations end at strength 5, with 1 food a head, away from the hut" {
   here = Situation { crew: lean_four, mile: 1, load: for_days(1) }
-  expect first_step([:wait(1)], here) == :give_up_half_rations
-  expect first_step([], Situation { ..here, load: Supplies { food: 4 } }) == :give_up_half_rations
+  expect first_action([:wait(1)], here) == :give_up_half_rations
+  expect first_action([], Situation { ..here, load: Supplies { food: 4 } }) == :give_up_half_rations
 
   otherwise = each(
     Situation { ..here, crew: Crew { ..lean_four, strength: 6 } },
@@ -61,7 +61,7 @@ test "half rations end at strength 5, with 1 food a head, away from the hut" {
     Situation { ..here, mile: 0 },
     Situation { ..here, keeps_its_diet: true },
   )
-  expect first_step([:wait(1)], otherwise) == :spend_day(:rest)
+  expect first_action([:wait(1)], otherwise) == :spend_day(:rest)
 }
 
 test "on half rations, a support party draws and searches for full ones, but the leader doesn't" {
@@ -73,8 +73,8 @@ test "on half rations, a support party draws and searches for full ones, but the
 
   at_depot = Situation { ..here, stock: for_days(30) }
   out_of_sight = Situation { ..here, is_missing_a_depot: true }
-  expect first_step([], at_depot) == :draw(Supplies { food: 12 })
-  expect first_step([], out_of_sight) == :spend_day(:search)
-  expect first_step([], Situation { ..each(at_depot, out_of_sight), keeps_its_diet: true })
+  expect first_action([], at_depot) == :draw(Supplies { food: 12 })
+  expect first_action([], out_of_sight) == :spend_day(:search)
+  expect first_action([], Situation { ..each(at_depot, out_of_sight), keeps_its_diet: true })
     == :spend_day(:march(0))
 }

@@ -15,8 +15,8 @@ const blizzard_remarks: List<Text> = [
   "Blizzard. Slept, woke, and slept again to cheat the hunger.",
 ]
 
-// A party as it stood in the morning, and what it means to do.
-type Plan { name: Name, activity: Activity, mile: Mile, days_searched: Count }
+// A party as it stood in the morning, and what it means to do with the day.
+type Agenda { name: Name, activity: Activity, mile: Mile, days_searched: Count }
 
 fn Expedition.pass_day(edit self, leaders_activity: Activity) {
   claim news_goes_on_foot(old self, self)
@@ -26,100 +26,100 @@ fn Expedition.pass_day(edit self, leaders_activity: Activity) {
     if @is_out(name) { @has_missed_nothing(name) }
   }
 
-  plans = @break_camp(leaders_activity)
+  agendas = @break_camp(leaders_activity)
   @day += 1
   @leak_fuel()
-  marches = @set_out(plans)
+  marches = @set_out(agendas)
   spec morning = self
   for at, mile in trail.walk(marches) {
     // This is the only time when parties move, and nobody learns anything during it.
     invariant nobody_learned(morning, self) and has_same_parties(morning, self)
     invariant nobody_set_out(morning, self)
 
-    @arrive(plans[at].name, mile)
+    @arrive(agendas[at].name, mile)
   }
 
   spec evening = self
-  @make_camp(plans)
+  @make_camp(agendas)
   proof news_through_a_day(old self, morning, evening, self)
 }
 
 // Sends the searchers out, and returns how far each party would march if it met nobody.
-fn Expedition.set_out(edit self, plans: [Plan]) -> List<March> {
+fn Expedition.set_out(edit self, agendas: [Agenda]) -> List<March> {
   var marches = List<March>()
-  for plan in plans {
+  for agenda in agendas {
     invariant news_stays_in_camp(old self, self) and has_same_parties(old self, self)
 
-    if plan.activity == :search { @search_for_a_day(plan.name) }
-    marches.push(March { from: plan.mile, to: @days_march(plan.name, plan.activity) })
+    if agenda.activity == :search { @search_for_a_day(agenda.name) }
+    marches.push(March { from: agenda.mile, to: @days_march(agenda.name, agenda.activity) })
   }
 
   marches
 }
 
-fn Expedition.make_camp(edit self, plans: [Plan]) {
-  proved require every plan in plans { @is_formed(plan.name) }
-  claim every plan in plans { @has_missed_nothing(plan.name) }
+fn Expedition.make_camp(edit self, agendas: [Agenda]) {
+  proved require every agenda in agendas { @is_formed(agenda.name) }
+  claim every agenda in agendas { @has_missed_nothing(agenda.name) }
   claim if @day >= route.last_day {
-    every plan in plans { not @is_out(plan.name) }
+    every agenda in agendas { not @is_out(agenda.name) }
   }
 
   @record_pole_visit()
-  for plan in plans {
-    @dine(plan.name, not @has_worked(plan))
-    conduct.end_day(edit @party(plan.name).orders)
+  for agenda in agendas {
+    @dine(agenda.name, not @has_worked(agenda))
+    conduct.end_day(edit @party(agenda.name).orders)
   }
 
   @rest_at_home()
-  @greet_newcomers(plans)
-  names = plans.map(plan => plan.name)
+  @greet_newcomers(agendas)
+  names = agendas.map(agenda => agenda.name)
   @exchange_news(names)
-  for at, plan in plans {
+  for at, agenda in agendas {
     invariant news_stays_in_camp(old self, self) and has_same_parties(old self, self)
     invariant if @day >= route.last_day {
-      every earlier in plans[..at] { not @is_out(earlier.name) }
+      every earlier in agendas[..at] { not @is_out(earlier.name) }
     }
 
-    if @has_worked(plan) { @write_if_missing(plan.name) }
-    @rescue_if_due(plan.name)
+    if @has_worked(agenda) { @write_if_missing(agenda.name) }
+    @rescue_if_due(agenda.name)
   }
 
   @exchange_news(names)  // Anyone in the same camp sees a party flown out.
 }
 
-fn Expedition.break_camp(edit self, leaders_activity: Activity) -> List<Plan> {
-  claim every plan in result { @is_formed(plan.name) }
+fn Expedition.break_camp(edit self, leaders_activity: Activity) -> List<Agenda> {
+  claim every agenda in result { @is_formed(agenda.name) }
   claim every name: Name {
-    if @is_out(name) { result.any(plan => plan.name == name) }
+    if @is_out(name) { result.any(agenda => agenda.name == name) }
   }
 
   names = @parties_out()
-  var plans = List<Plan>()
+  var agendas = List<Agenda>()
   for at, name in names {
     invariant nobody_set_out(old self, self)
     invariant every earlier in names[..at] {
-      if @is_out(earlier) { plans.any(plan => plan.name == earlier) }
+      if @is_out(earlier) { agendas.any(agenda => agenda.name == earlier) }
     }
 
     activity = if name == :leader { leaders_activity } else { @follow_orders(name) }
     party = @party(name)
     if party.status == :out {
-      plans.push(Plan { name, activity, mile: party.mile, days_searched: party.days_searched })
+      agendas.push(Agenda { name, activity, mile: party.mile, days_searched: party.days_searched })
     }
   }
 
   @exchange_news(names)
-  plans
+  agendas
 }
 
-fn Expedition.has_worked(self, plan: Plan) -> Bool {
-  party = @party(plan.name)
-  party.mile != plan.mile or party.days_searched != plan.days_searched
+fn Expedition.has_worked(self, agenda: Agenda) -> Bool {
+  party = @party(agenda.name)
+  party.mile != agenda.mile or party.days_searched != agenda.days_searched
 }
 
-fn Expedition.greet_newcomers(edit self, plans: [Plan]) {
-  for ours in plans {
-    for theirs in plans {
+fn Expedition.greet_newcomers(edit self, agendas: [Agenda]) {
+  for ours in agendas {
+    for theirs in agendas {
       other = @party(theirs.name)
       if ours.mile == theirs.mile or other.mile != @party(ours.name).mile { continue }
       state = "{other.crew.describe()}, with {@load_of(other.name).describe()}"
@@ -228,7 +228,7 @@ fn Expedition.dine(edit self, name: Name, is_resting: Bool) {
   }
 }
 
-// A party that has come home makes no plans, but recovers like any other at the hut.
+// A party that has come home has no agenda, but recovers like any other at the hut.
 fn Expedition.rest_at_home(edit self) {
   for name in Name.all {
     if @parties.get(name)?.status == :home { @party(name).crew.live_on_seal() }

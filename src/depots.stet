@@ -220,9 +220,9 @@ fn Expedition.withdraw(edit self, name: Name, goods: Supplies) {
   for id in copy @party(name).found {
     invariant @is_formed(name) and wanted.rations() <= @party(name).crew.room(@load_of(name))
 
-    share = wanted.up_to(@stock_of(id))
-    @stores.move(share, :depot(id), :sleds(name))
-    wanted = wanted.minus(share)
+    portion = wanted.up_to(@stock_of(id))
+    @stores.move(portion, :depot(id), :sleds(name))
+    wanted = wanted.minus(portion)
   }
 
   prove news_stays_in_camp(old self, self)  // Only goods have moved so far.

@@ -143,8 +143,8 @@ pub fn Expedition.leader(self) -> read Party { @party(:leader) }
 pub fn Expedition.load(self) -> Supplies { @load_of(:leader) }
 
 // For a party that first carries out these orders, and then goes home.
-fn Expedition.forecast(self, name: Name, plan: [Order]) -> Forecast {
-  estimate.forecast(@party(name).knowledge, name, plan)
+fn Expedition.forecast(self, name: Name, orders: [Order]) -> Forecast {
+  estimate.forecast(@party(name).knowledge, name, orders)
 }
 
 pub fn Expedition.own_estimate(self, turn_at: Mile) -> Forecast {
@@ -174,11 +174,11 @@ pub fn estimate_uses_only_knowledge(
   a: Expedition,
   b: Expedition,
   name: Name,
-  plan: [Order],
+  orders: [Order],
 ) -> Bool {
   claim if identical(a.parties.get(name)?.knowledge, b.parties.get(name)?.knowledge) { result }
 
-  a.forecast(name, plan) == b.forecast(name, plan)
+  a.forecast(name, orders) == b.forecast(name, orders)
 }
 
 pub fn Expedition.rehearse(self, plan: [Step]) -> Rehearsal {

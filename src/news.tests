@@ -225,10 +225,10 @@ fn could_hear(morning: Expedition, evening: Expedition, listener: Name, stamp: I
 test "news of a withdrawal never crosses open ice" (
   seed: Int,
   ground: Ground,
-  plans: List<(Stage, List<Task>)>,
+  errands: List<(Stage, List<Task>)>,
 ) {
   var trip = ground.expedition(seed)
-  for (stage, tasks) in plans.first_items(4) {
+  for (stage, tasks) in errands.first_items(4) {
     ground.make(edit trip, :act(:march(stage))) catch _ {}
     if trip.leader().status != :out { break }
     ground.make(edit trip, :act(:bury(Parcel { days: 3, fuel: 3, flags: true }))) catch _ {}

@@ -27,37 +27,37 @@ pub data Rehearsal { rows: List<Row>, ending: Ending }
 // `found` has the depots that the party has found at its camp, in the order that it found them.
 pub fn rehearse(known: Knowledge, found: [DepotId], plan: [Step]) -> Rehearsal {
   party = known.parties.get(:leader) else panic("a party keeps a report of itself")
-  var run = Run { party, known, found: copy found }, rows = List<Row>()
+  var journey = RehearsedJourney { party, known, found: copy found }, rows = List<Row>()
   for step in plan {
-    run.first_short = none
-    formed = run.carry_out(step) catch refusal {
+    journey.first_short = none
+    formed = journey.carry_out(step) catch refusal {
       return Rehearsal { rows, ending: :refused(step, refusal) }
     }
 
-    if run.party.status != :out {
-      return Rehearsal { rows, ending: :journey_over(step, run.party) }
+    if journey.party.status != :out {
+      return Rehearsal { rows, ending: :journey_over(step, journey.party) }
     }
 
-    rows.push(Row { step, party: run.party, first_short: run.first_short, formed })
+    rows.push(Row { step, party: journey.party, first_short: journey.first_short, formed })
   }
 
-  Rehearsal { rows, ending: :way_home(run.party.day, run.forecast(:leader)) }
+  Rehearsal { rows, ending: :way_home(journey.party.day, journey.forecast(:leader)) }
 }
 
 // The leader's party as it would be by now, with the records that it would have.
-type Run {
+type RehearsedJourney {
   party: Report,
   known: Knowledge,
   found: List<DepotId>,
   first_short: Mile? = none,  // During this step.
 }
 
-fn Run.forecast(edit self, name: Name) -> Forecast {
+fn RehearsedJourney.forecast(edit self, name: Name) -> Forecast {
   @known.record_party(:leader, @party)
   estimate.forecast(@known, name, [])
 }
 
-fn Run.carry_out(edit self, step: Step) -> NewParty? {
+fn RehearsedJourney.carry_out(edit self, step: Step) -> NewParty? {
   match step {
     :act(order) => @act(order)
     :split(people, chosen) => return @split(people, chosen)
@@ -66,7 +66,7 @@ fn Run.carry_out(edit self, step: Step) -> NewParty? {
   none
 }
 
-fn Run.act(edit self, order: Order) {
+fn RehearsedJourney.act(edit self, order: Order) {
   match order {
     :march(to) => {
       rules.check_march(@party.mile, to)
@@ -89,7 +89,7 @@ fn Run.act(edit self, order: Order) {
   }
 }
 
-fn Run.split(edit self, people: Int, chosen: Supplies?) -> NewParty {
+fn RehearsedJourney.split(edit self, people: Int, chosen: Supplies?) -> NewParty {
   Split { staying, leaving, share } =
     rules.split(@party.crew, people, chosen, @party.load, @party.mile, @known.depots.values())
 
@@ -103,11 +103,11 @@ fn Run.split(edit self, people: Int, chosen: Supplies?) -> NewParty {
 }
 
 // Records the depot's stock, and fixes its position afresh.
-fn Run.count(edit self, id: DepotId, stock: Supplies) {
+fn RehearsedJourney.count(edit self, id: DepotId, stock: Supplies) {
   @known.record_depot(id, Record { mile: @party.mile, stock, day: @party.day })
 }
 
-fn Run.reachable_stock(self) -> Supplies {
+fn RehearsedJourney.reachable_stock(self) -> Supplies {
   rules.check_found(@found)
   var stock = nothing
   for id in @found { stock = stock.plus(@known.depot(id).stock) }
@@ -115,7 +115,7 @@ fn Run.reachable_stock(self) -> Supplies {
 }
 
 // Adds to the depot that the party is at, or else lays a new one.
-fn Run.deposit(edit self, goods: Supplies) {
+fn RehearsedJourney.deposit(edit self, goods: Supplies) {
   if @found.is_empty() {
     newest = @known.depots.keys().max() else panic("every party knows of the hut")
     @found.push(newest + 1)
@@ -126,19 +126,19 @@ fn Run.deposit(edit self, goods: Supplies) {
   @count(@found[0], @known.depot(@found[0]).stock.plus(goods))
 }
 
-fn Run.withdraw(edit self, goods: Supplies) {
+fn RehearsedJourney.withdraw(edit self, goods: Supplies) {
   var wanted = goods
   for id in copy @found {
     stock = @known.depot(id).stock
-    share = wanted.up_to(stock)
-    @count(id, stock.minus(share))
-    wanted = wanted.minus(share)
+    portion = wanted.up_to(stock)
+    @count(id, stock.minus(portion))
+    wanted = wanted.minus(portion)
   }
 
   @party.load = @party.load.plus(goods)
 }
 
-fn Run.spend_day(edit self, activity: Activity) {
+fn RehearsedJourney.spend_day(edit self, activity: Activity) {
   from = @party.mile
   @party.day += 1
   if activity is :march(to) { @party.march(to, @known.depots.values()) }
@@ -149,7 +149,7 @@ fn Run.spend_day(edit self, activity: Activity) {
   @party.end_if_due()
 }
 
-fn Run.look_for_depots(edit self) {
+fn RehearsedJourney.look_for_depots(edit self) {
   for id in @known.depots.keys().sorted() {
     if @known.depot(id).mile != @party.mile { continue }
 

@@ -123,12 +123,12 @@ fn Expedition.follow_orders(edit self, name: Name) -> Activity {
     spec before = self
     here = @situation(name)
     edit party = @party(name)
-    step = conduct.next_step(
+    action = conduct.next_action(
       edit party.orders,
       here,
       () => estimate.expected_depots(party.knowledge, name),
     )
-    match step {
+    match action {
       :bury(goods) => @deposit(name, goods)
       :draw(goods) => @withdraw(name, goods)
       :change_diet(diet) => @change_diet(name, diet)
@@ -144,7 +144,7 @@ fn Expedition.follow_orders(edit self, name: Name) -> Activity {
       :spend_day(activity) => return activity
     }
 
-    // One step at a time.
+    // One action at a time.
     prove news_stays_in_camp(before, self) and has_same_parties(before, self)
   }
 }

@@ -147,8 +147,8 @@ test "in fair weather, a party on half rations does what its estimate and the le
   lean: LeanParty,
   legs: List<(BarrierMile, Few)>,
 ) {
-  plan = legs.first_items(2).flat_map(((mile, days)) => [Order.march(mile), :wait(days)])
-  var trip = lean.send_out(calm_season, plan)
+  errand = legs.first_items(2).flat_map(((mile, days)) => [Order.march(mile), :wait(days)])
+  var trip = lean.send_out(calm_season, errand)
   foretold = trip.forecast(:aldous, trip.party(:aldous).orders).end
   allowed = trip.forecast(:leader, []).expected_withdrawals
   trip.wait_for_the_others()
