@@ -209,6 +209,11 @@ fn Expedition.record_pole_visit(edit self) {
   @pole_visit = PoleVisit { day: @day, people }
 }
 
+fn Expedition.change_diet(edit self, name: Name, diet: crew.Diet) {
+  @party(name).crew.diet = diet
+  @write(name, "On {diet.name} rations from today.")
+}
+
 fn Expedition.dine(edit self, name: Name, is_resting: Bool) {
   load = @load_of(name)
   edit party = @parties.get(name) else panic("only a party that was formed dines")

@@ -43,7 +43,7 @@ pub fn forecast(known: Knowledge, name: Name, orders: [Order]) -> Forecast {
     }
   }
 
-  own = known.parties.get(name) else panic("a party keeps a report of itself")
+  own = known.own_report(name)
   journey = own_journey(name, Report { ..own, orders: copy orders, status: :out }, depots)
   Forecast {
     expected_withdrawals,

@@ -27,6 +27,12 @@ pub fn Record.is_likely_found(self, day: Int, days_searched: Count) -> Bool {
 // A party that has joined the leader's has no people or load of its own any more.
 pub type Status = out | home | rescued | joined
 
+// The name for a new party: the first that has never been used, or whose party has been taken back.
+pub fn unused_name(status_of: fn(Name) -> Status?) -> Name {
+  at = Name.all.find_where(name => (status_of(name) else :joined) == :joined)
+  Name.all[at else panic("there's a name for each of the most parties there can be")]
+}
+
 // A party as it was last heard of.
 pub data Report {
   day: Int,
@@ -97,6 +103,11 @@ pub fn Knowledge.new() -> Knowledge { Knowledge {} }
 
 pub fn Knowledge.depot(self, id: DepotId) -> Record {
   @depots.get(id) else panic("only a depot that's on record is asked for")
+}
+
+// A party's report of itself, as of the last time that it took stock.
+pub fn Knowledge.own_report(self, name: Name) -> Report {
+  @parties.get(name) else panic("a party keeps a report of itself")
 }
 
 pub fn Knowledge.record_depot(edit self, id: DepotId, record: Record) { @depots[id] = record }

@@ -105,11 +105,6 @@ fn Expedition.set_diet(edit self, diet: crew.Diet) {
   @update_camp(:leader)
 }
 
-fn Expedition.change_diet(edit self, name: Name, diet: crew.Diet) {
-  @party(name).crew.diet = diet
-  @write(name, "On {diet.name} rations from today.")
-}
-
 pub fn Expedition.add_to_diary(edit self, text: Str) { @write(:leader, text) }
 
 // Anywhere but at the hut, this calls the airplane.

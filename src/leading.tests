@@ -13,7 +13,7 @@ fn Expedition.check_parties(self) {
     }
 
     expect load.food + load.fuel <= 50 * party.crew.people
-    own = party.knowledge.parties.get(name) else panic("a party knows itself")
+    own = party.knowledge.own_report(name)
     expect own.day == @day and own.mile == party.mile and own.load == load
     expect own.crew == party.crew and own.orders == party.orders
     _ = @forecast(name, party.orders)

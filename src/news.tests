@@ -269,14 +269,9 @@ test "in fair weather, whatever is heard of a party foretells the end of its jou
     trip.pass_day(:rest)
   }
 
-  end = trip.party(name).last_report()
+  end = trip.party(name).knowledge.own_report(name)
   for known in heard {
-    report = known.parties.get(name) else panic("a party knows itself")
-    foretold = estimate.forecast(known, name, report.orders).end
+    foretold = estimate.forecast(known, name, known.own_report(name).orders).end
     expect (foretold.status, foretold.day, foretold.mile) == (end.status, end.day, end.mile)
   }
-}
-
-fn Party.last_report(self) -> Report {
-  @knowledge.parties.get(@name) else panic("a party knows itself")
 }

@@ -26,7 +26,7 @@ pub data Rehearsal { rows: List<Row>, ending: Ending }
 
 // `found` has the depots that the party has found at its camp, in the order that it found them.
 pub fn rehearse(known: Knowledge, found: [DepotId], plan: [Step]) -> Rehearsal {
-  party = known.parties.get(:leader) else panic("a party keeps a report of itself")
+  party = known.own_report(:leader)
   var journey = RehearsedJourney { party, known, found: copy found }, rows = List<Row>()
   for step in plan {
     journey.first_short = none
@@ -94,8 +94,7 @@ fn RehearsedJourney.split(edit self, people: Int, chosen: Supplies?) -> NewParty
     rules.split(@party.crew, people, chosen, @party.load, @party.mile, @known.depots.values())
 
   // Only the leader forms parties and takes them back, so it knows which names are free.
-  name = Name.all.first_where(name => (@known.parties.get(name)?.status else :joined) == :joined)
-    else panic("there's a name for each of the most parties there can be")
+  name = knowledge.unused_name(other => @known.parties.get(other)?.status)
   @known.record_party(name, Report { ..@party, crew: leaving, load: share })
   @party.crew = staying
   @party.load = @party.load.minus(share)

@@ -24,7 +24,7 @@ pub fn Expedition.split(edit self, people: Int, chosen: Supplies? = none) -> Nam
   Split { staying, leaving, share } =
     rules.split(@leader().crew, people, chosen, @load(), @leader().mile, records)
 
-  name = @unused_name()
+  name = knowledge.unused_name(other => @parties.get(other)?.status)
   prove @load_of(name) == nothing  // A party that isn't formed carries nothing.
   earlier_diary = @parties.get(name)?.diary else []
   @parties[name] = Party { ..@leader(), name, crew: leaving, diary: earlier_diary }
@@ -35,11 +35,6 @@ pub fn Expedition.split(edit self, people: Int, chosen: Supplies? = none) -> Nam
   prove @is_out(:leader) == (old self).is_out(:leader)  // This keeps the proof quick.
   @update_camp(:leader)
   name
-}
-
-fn Expedition.unused_name(self) -> Name {
-  at = Name.all.find_where(name => (@parties.get(name)?.status else :joined) == :joined)
-  Name.all[at else panic("there's a name for each of the most parties there can be")]
 }
 
 pub fn Expedition.tell(edit self, name: Name, new_orders: [Order]) {

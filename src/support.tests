@@ -154,7 +154,7 @@ test "in fair weather, a party on half rations does what its estimate and the le
   trip.wait_for_the_others()
 
   known = trip.party(:aldous).knowledge
-  end = known.parties.get(:aldous) else panic("a party knows itself")
+  end = known.own_report(:aldous)
   expect (foretold.status, foretold.day, foretold.mile, foretold.crew)
     == (end.status, end.day, end.mile, end.crew)
   expect allowed == known.withdrawals.values().filter(withdrawal => withdrawal.mile > 0)
