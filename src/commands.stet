@@ -15,9 +15,8 @@ pub type Command =
   | estimate_of(Name)
   | quit
   | home
-  | act(Order)  // The leader can do whatever another party can be told to.
+  | step(Step)  // Any step of a plan can be typed by hand.
   | search(Days)
-  | split(Int, Supplies?)  // With these goods, or else with the usual share.
   | tell(Name, List<Order>)
   | give(Name, Supplies)
   | get(Name, Supplies)
@@ -48,10 +47,6 @@ pub fn parse(line: Str) -> Command {
     ["home"] | ["go", "home"] => :home
     ["search"] => :search(1)
     ["search", days] => :search(parse_days(days))
-    ["split", ..] => {
-      (people, chosen) = parse_split(words) else fail NotUnderstood { hint: usage("split") }
-      :split(people, chosen)
-    }
     ["tell", name, _, ..] => :tell(parse_name(name), parse_orders(words[2..]))
     ["give", name, _, ..] => :give(parse_name(name), parse_supplies(words[2..]))
     ["get", name, _, ..] => :get(parse_name(name), parse_supplies(words[2..]))
@@ -61,7 +56,7 @@ pub fn parse(line: Str) -> Command {
     ["plan"] => :rehearse
     ["next"] => :next
     ["skip"] => :skip
-    [verb, ..] => :act(parse_order(words) else fail NotUnderstood { hint: usage(verb) })
+    [verb, ..] => :step(parse_step(words) else fail NotUnderstood { hint: usage(verb) })
   }
 }
 
@@ -85,12 +80,12 @@ fn parse_order(words: [Str]) -> Order? {
   }
 }
 
-// Returns none if the words don't have the shape of a split.
-fn parse_split(words: [Str]) -> (Int, Supplies?)? {
+// Returns none if the words don't have the shape of a step.
+fn parse_step(words: [Str]) -> Step? {
   match words {
-    ["split", people] => (try people.to_int(), none)
-    ["split", people, "with", _, ..] => (try people.to_int(), parse_supplies(words[3..]))
-    else => none
+    ["split", people] => :split(try people.to_int(), none)
+    ["split", people, "with", _, ..] => :split(try people.to_int(), parse_supplies(words[3..]))
+    else => :act(try parse_order(words))
   }
 }
 
@@ -109,11 +104,6 @@ fn parse_orders(words: [Str]) -> List<Order> {
 fn parse_steps(words: [Str]) -> List<Step> {
   hint = "Steps are march, wait, bury, take, rations and split, with ; between them, and home last."
   clauses(words).map(clause => parse_step(clause) else fail NotUnderstood { hint })
-}
-
-fn parse_step(words: [Str]) -> Step? {
-  if parse_split(words) is some((people, chosen)) { return :split(people, chosen) }
-  :act(try parse_order(words))
 }
 
 fn parse_name(word: Str) -> Name {

@@ -1,17 +1,17 @@
-expect parse("  March  to POLE ") == :act(:march(route.pole))
-expect parse("march 0") == :act(:march(0))
-expect parse("wait") == :act(:wait(1))
-expect parse("rations half") == :act(:rations(:half))
+expect parse("  March  to POLE ") == :step(:act(:march(route.pole)))
+expect parse("march 0") == :step(:act(:march(0)))
+expect parse("wait") == :step(:act(:wait(1)))
+expect parse("rations half") == :step(:act(:rations(:half)))
 expect parse(" WRITE  Fine Day, but cold ") == :write("Fine Day, but cold")
-expect parse("bury 1 flag, 40 food") == :act(:bury(Supplies { food: 40, flags: 1 }))
-expect parse("take all") == :act(:fill_sleds)
-expect parse("take 3 fuel") == :act(:dig_up(Supplies { fuel: 3 }))
+expect parse("bury 1 flag, 40 food") == :step(:act(:bury(Supplies { food: 40, flags: 1 })))
+expect parse("take all") == :step(:act(:fill_sleds))
+expect parse("take 3 fuel") == :step(:act(:dig_up(Supplies { fuel: 3 })))
 expect parse(", write x") == :write("x")
 expect parse("give dahl 2 food") == :give(:dahl, Supplies { food: 2 })
 expect parse("get dahl 1 flag") == :get(:dahl, Supplies { flags: 1 })
 expect parse("tell Dahl home") == :tell(:dahl, [])
-expect parse("split 4") == :split(4, none)
-expect parse("SPLIT 4 WITH 22 fuel, 20 food") == :split(4, Supplies { food: 20, fuel: 22 })
+expect parse("split 4") == :step(:split(4, none))
+expect parse("SPLIT 4 WITH 22 fuel, 20 food") == :step(:split(4, Supplies { food: 20, fuel: 22 }))
 
 expect parse("tell dahl march 9;bury 2 food, 1 flag; home")
   == :tell(:dahl, [:march(9), :bury(Supplies { food: 2, flags: 1 })])

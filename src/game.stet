@@ -70,9 +70,8 @@ fn obey(edit trip: Expedition, edit plan: List<Step>, command: Command) -> List<
     :skip => _ = plan.remove(0)
     :quit => trip.end_journey()
     :home => trip.go_home()
-    :act(order) => trip.act(order)
+    :step(step) => take_step(edit trip, step)
     :search(days) => trip.search(days)
-    :split(people, chosen) => _ = trip.split(people, chosen)
     :tell(name, new_orders) => trip.tell(name, new_orders)
     :give(name, goods) => trip.give(name, goods)
     :get(name, goods) => trip.get(name, goods)
@@ -101,8 +100,7 @@ fn follow(edit trip: Expedition, edit plan: List<Step>) {
 
 spec fn step_of(command: Command, plan: [Step]) -> Step? {
   match command {
-    :act(order) => :act(order)
-    :split(people, chosen) => :split(people, chosen)
+    :step(step) => step
     :next => plan.first()
     else => none
   }

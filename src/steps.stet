@@ -1,9 +1,11 @@
-// The steps of the player's plan.
+// The steps of the player's plan, which are also commands by themselves.
 import ./orders { Order }
 import ./route { Mile }
 import ./supplies { Supplies }
 
-pub type Step = act(Order) | split(Int, Supplies?)
+pub type Step =
+  | act(Order)             // The leader can do whatever another party can be told to.
+  | split(Int, Supplies?)  // With these goods, or else with the usual share.
 
 pub fn Step.describe(self) -> Text {
   match self {
