@@ -1,6 +1,7 @@
 import ./crew { Crew }
 import ./helpers { for_days }
 import ./rehearsal
+import ./supplies { Count, Supplies }
 
 fn four_at(mile: Mile, day: Int, days: Count) -> Report {
   Report { day, mile, crew: Crew { people: 4 }, load: for_days(days) }

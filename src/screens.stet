@@ -3,8 +3,9 @@ import ./commands
 import ./conduct
 import ./crew { Name }
 import ./diary { Entry }
-import ./estimate { Forecast, Stop }
+import ./estimate { Forecast }
 import ./expedition { Outcome }
+import ./journey { Stop }
 import ./knowledge { Knowledge, Report }
 import ./orders
 import ./party { Party }
