@@ -2,7 +2,7 @@
 // This module mustn't import the expedition or the ice, which hold the truth.
 import ./crew { Name }
 import ./journey { EstimatedJourney, Night, Stop, estimate_journey }
-import ./knowledge { Knowledge, Record, Report, Withdrawal }
+import ./knowledge { Knowledge, Record, Records, Report, Withdrawal }
 import ./orders { Order }
 import ./route { Mile }
 import ./stores { DepotId }
@@ -16,10 +16,10 @@ pub data Forecast {
 }
 
 pub fn forecast(known: Knowledge, name: Name, orders: [Order]) -> Forecast {
-  var depots = known.depots.values(), expected_withdrawals = List<Withdrawal>()
+  var depots = copy known.depots, expected_withdrawals = List<Withdrawal>()
   for other in others_journeys(known, name, edit depots) {
     for draw in other.draws {
-      mile = depots[draw.depot].mile
+      mile = known.depot(draw.depot).mile
       if mile == 0 { continue }
       expected_withdrawals.push(Withdrawal {
         day: draw.day,
@@ -45,16 +45,16 @@ pub fn forecast(known: Knowledge, name: Name, orders: [Order]) -> Forecast {
 
 // The party's records, less what its estimate allows for other parties.
 pub fn expected_depots(known: Knowledge, name: Name) -> List<Record> {
-  var depots = known.depots.values()
+  var depots = copy known.depots
   _ = others_journeys(known, name, edit depots)
-  depots
+  depots.values()
 }
 
 // Other support parties are expected to reach each depot first, so their draws come off its stock.
 fn others_journeys(
   known: Knowledge,
   name: Name,
-  edit depots: List<Record>,
+  edit depots: Records,
   notes_at: Mile? = none,
 ) -> List<EstimatedJourney> {
   var journeys = List<EstimatedJourney>()
@@ -62,7 +62,8 @@ fn others_journeys(
     if other == name or other == :leader or report.status != :out { continue }
     journey = estimate_journey(other, report, depots, :what_it_needs, notes_at: notes_at)
     for draw in journey.draws {
-      depots[draw.depot].stock = depots[draw.depot].stock.minus(draw.goods)
+      edit record = depots.get(draw.depot) else panic("a draw is on a depot that's on record")
+      record.stock = record.stock.minus(draw.goods)
     }
 
     journeys.push(journey)
@@ -75,20 +76,16 @@ fn others_journeys(
 // has been taken from it, and how far each party that has called there since the last count had
 // got. Without that, those parties would be estimated again on what they had left behind.
 pub fn after_finding(known: Knowledge, id: DepotId, day: Int) -> Knowledge {
-  ids = known.depots.keys()
   counted = known.depot(id)
-  var later = copy known, depots = known.depots.values()
+  var later = copy known, depots = copy known.depots
   for other in others_journeys(known, :leader, edit depots, counted.mile) {
     at = other.notes.find_last_where(note => counted.day <= note.day < day)
     if at is some(last) { later.record_party(other.name, other.notes[last]) }
     for draw in other.draws {
       is_noted = at is some(last) and draw.day <= other.notes[last].day
-      if is_noted or (ids[draw.depot] == id and draw.day < day) {
-        record = later.depot(ids[draw.depot])
-        later.record_depot(ids[draw.depot], Record {
-          ..record,
-          stock: record.stock.minus(draw.goods),
-        })
+      if is_noted or (draw.depot == id and draw.day < day) {
+        record = later.depot(draw.depot)
+        later.record_depot(draw.depot, Record { ..record, stock: record.stock.minus(draw.goods) })
       }
     }
   }
@@ -100,7 +97,7 @@ pub fn after_finding(known: Knowledge, id: DepotId, day: Int) -> Knowledge {
 pub fn usual_blizzards(fair_days: Int) -> Int { (fair_days + 4) / 9 }
 
 // The leader searches as a support party would, unless making no search at all ends better.
-fn own_journey(name: Name, party: Report, depots: [Record]) -> EstimatedJourney {
+fn own_journey(name: Name, party: Report, depots: Records) -> EstimatedJourney {
   // The leader's estimate never ends worse than it would with no search, laden or light.
   claim if name == :leader {
     trouble(result)
@@ -117,7 +114,7 @@ fn own_journey(name: Name, party: Report, depots: [Record]) -> EstimatedJourney 
 }
 
 // The leader comes last, and so fills the sleds, unless their weight makes for a worse end.
-fn leaders_journey(party: Report, depots: [Record], may_search: Bool) -> EstimatedJourney {
+fn leaders_journey(party: Report, depots: Records, may_search: Bool) -> EstimatedJourney {
   light = estimate_journey(:leader, party, depots, :what_it_needs, may_search)
   laden = estimate_journey(:leader, party, depots, :full_sleds, may_search)
   if trouble(light) < trouble(laden) { light } else { laden }

@@ -2,8 +2,9 @@
 // This module mustn't import the expedition or the ice, which hold the truth.
 import ./conduct { Activity, Situation }
 import ./crew { Name }
-import ./knowledge { Record, Report }
+import ./knowledge { Record, Records, Report }
 import ./route { Mile }
+import ./stores { DepotId }
 import ./supplies { Count, Supplies, nothing }
 
 // A camp at a depot, at the end of an order's march or at the hut.
@@ -19,14 +20,22 @@ pub data Stop {
 pub data Night { day: Int, mile: Mile, days_in_hand: Int }
 
 // What a party takes from a depot, beyond what it has put there itself.
-pub data Draw { day: Int, depot: Int, goods: Supplies }
+pub data Draw { day: Int, depot: DepotId, goods: Supplies }
+
+// A depot as the party can expect it to stand.
+type EstimatedDepot {
+  id: DepotId?,  // One that the party lays on this journey has none, and is in nobody's records.
+  record: Record,  // The stock changes as the party works there, but the day of the count doesn't.
+  fixed_on: Int,  // It drifts from this day, which is that of the count until the party finds it.
+  is_found: Bool,  // The party is at it now.
+  buried: Supplies = nothing,  // What the party has put in it, and not taken back.
+}
 
 pub type EstimatedJourney {
   pub readonly name: Name,
   pub readonly party: Report,
   may_search: Bool,
-  depots: List<Record>,                // Those that it lays itself come last.
-  buried: Map<Int, Supplies> = Map(),  // What it has put in each depot, and not taken back.
+  depots: List<EstimatedDepot>,  // Those that it lays itself come last.
   pub readonly draws: List<Draw> = [],
   notes_at: Mile?,
   // The party as it ends each morning's work at a depot there.
@@ -36,7 +45,6 @@ pub type EstimatedJourney {
   pub readonly nights: List<Night> = [],
   pub readonly first_short: Night? = none,
 }
-  claim every method { is_no_older(@depots, old @depots) }
 
 // What a party takes from each depot on its way north.
 pub type Loading = what_it_needs | full_sleds
@@ -44,21 +52,29 @@ pub type Loading = what_it_needs | full_sleds
 pub fn estimate_journey(
   name: Name,
   party: Report,
-  depots: [Record],
+  records: Records,
   loading: Loading,
   may_search: Bool = true,
   notes_at: Mile? = none,
 ) -> EstimatedJourney {
   // Whatever a count shows may have been buried that day, so nobody draws on it any earlier.
-  claim result.draws_after_counts(depots)
+  claim result.draws_after_counts(records)
   claim if not may_search { EstimatedJourney.search never called }
 
-  var journey = EstimatedJourney { name, party, may_search, depots: copy depots, notes_at }
+  // A party that's at a depot on the day of its count, or earlier, can't have lost sight of it.
+  depots = records.map((id, record) => EstimatedDepot {
+    id,
+    record,
+    fixed_on: record.day,
+    is_found: record.mile == party.mile and record.day >= party.day,
+  })
+
+  var journey = EstimatedJourney { name, party, may_search, depots, notes_at }
   while journey.party.status == :out {
-    invariant journey.draws_after_counts(depots) and is_no_older(journey.depots, depots)
+    invariant journey.keeps_to_counts(records)
 
     if loading == :full_sleds and journey.is_heading_north() {
-      journey.draw(journey.party.crew.fill_up(journey.party.load, journey.situation().stock))
+      journey.draw(journey.party.crew.fill_up(journey.party.load, journey.stock_within_reach()))
     }
 
     here = journey.situation()
@@ -82,14 +98,16 @@ pub fn estimate_journey(
   journey
 }
 
-spec fn EstimatedJourney.draws_after_counts(self, depots: [Record]) -> Bool {
+spec fn EstimatedJourney.draws_after_counts(self, records: Records) -> Bool {
   every draw in @draws {
-    if 0 <= draw.depot < depots.size { draw.day >= depots[draw.depot].day }
+    records.get(draw.depot) is some(record) and draw.day >= record.day
   }
 }
 
-spec fn is_no_older(later: [Record], depots: [Record]) -> Bool {
-  later.size >= depots.size and every at in 0..depots.size { later[at].day >= depots[at].day }
+spec fn EstimatedJourney.keeps_to_counts(self, records: Records) -> Bool {
+  @draws_after_counts(records) and every depot in @depots {
+    if depot.id is some(id) { records.get(id)?.day == depot.record.day }
+  }
 }
 
 fn EstimatedJourney.is_heading_north(self) -> Bool {
@@ -97,35 +115,37 @@ fn EstimatedJourney.is_heading_north(self) -> Bool {
   @party.mile > 0 and not is_going_south
 }
 
-fn EstimatedJourney.has_found(self, depot: Record) -> Bool {
-  depot.mile == @party.mile and depot.day >= @party.day
+fn EstimatedJourney.records(self) -> List<Record> { @depots.map(depot => depot.record) }
+
+// What the party can get from it on that day. A count from a later day doesn't say what was there
+// for the party, so then it gets back only what it has buried itself.
+fn EstimatedDepot.within_reach(self, day: Int) -> Supplies {
+  if not @is_found { return nothing }
+  if @record.day > day { @buried } else { @record.stock }
 }
 
-// What the party can get from this depot today. A count from a later day doesn't say what was there
-// for it, so then it gets back only what it has buried itself.
-fn EstimatedJourney.within_reach(self, at: Int) -> Supplies {
-  depot = @depots[at]
-  if not @has_found(depot) { return nothing }
-  if depot.day > @party.day { @buried_in(at) } else { depot.stock }
+fn EstimatedJourney.stock_within_reach(self) -> Supplies {
+  var stock = nothing
+  for depot in @depots { stock = stock.plus(depot.within_reach(@party.day)) }
+  stock
+}
+
+fn EstimatedJourney.is_missing_a_depot(self) -> Bool {
+  @depots.any(depot => depot.record.is_stocked_at(@party.mile) and not depot.is_found)
 }
 
 fn EstimatedJourney.leave_note(edit self) {
-  if @notes_at == @party.mile and @depots.any(depot => @has_found(depot)) { @notes.push(@party) }
+  if @notes_at == @party.mile and @depots.any(depot => depot.is_found) { @notes.push(@party) }
 }
 
 fn EstimatedJourney.situation(self) -> Situation {
-  var stock = nothing
-  for at in 0..@depots.size { stock = stock.plus(@within_reach(at)) }
-
   Situation {
     crew: @party.crew,
     mile: @party.mile,
     load: @party.load,
-    depots: @depots,
-    stock,
-    is_missing_a_depot: @depots.any(
-      depot => depot.is_stocked_at(@party.mile) and not @has_found(depot)
-    ),
+    depots: @records(),
+    stock: @stock_within_reach(),
+    is_missing_a_depot: @is_missing_a_depot(),
     days_searched: @party.days_searched,
     may_search: @may_search,
     keeps_its_diet: @name == :leader,
@@ -149,41 +169,35 @@ fn EstimatedJourney.stop_here(edit self) -> Int {
 
 // Adds to the depot that the party is at, or else lays a new one.
 fn EstimatedJourney.bury(edit self, goods: Supplies) {
-  at = @depots.find_where(depot => @has_found(depot)) else @depots.size
+  at = @depots.find_where(depot => depot.is_found) else @depots.size
   if at == @depots.size {
-    @depots.push(Record { mile: @party.mile, stock: nothing, day: @party.day })
+    record = Record { mile: @party.mile, stock: nothing, day: @party.day }
+    @depots.push(EstimatedDepot { id: none, record, fixed_on: record.day, is_found: true })
   }
 
   @party.load = @party.load.minus(goods)
-  @depots[at].stock = @depots[at].stock.plus(goods)
-  @buried[at] = @buried_in(at).plus(goods)
+  edit depot = @depots[at]
+  depot.record.stock = depot.record.stock.plus(goods)
+  depot.buried = depot.buried.plus(goods)
 }
 
-fn EstimatedJourney.buried_in(self, depot: Int) -> Supplies { @buried.get(depot) else nothing }
-
 fn EstimatedJourney.draw(edit self, goods: Supplies) {
-  claim every draw in @draws {
-    (old @draws).has(draw)
-      or (0 <= draw.depot < @depots.size and draw.day >= @depots[draw.depot].day)
-  }
-
   if goods == nothing { return }
   stop = @stop_here()
   @stops[stop].taken = @stops[stop].taken.plus(goods)
   @party.load = @party.load.plus(goods)
 
   var wanted = goods
-  for at in 0..@depots.size {
-    portion = wanted.up_to(@within_reach(at))
-    if portion == nothing { continue }
-    @depots[at].stock = @depots[at].stock.minus(portion)
-    own = portion.up_to(@buried_in(at))
-    @buried[at] = @buried_in(at).minus(own)
+  for edit depot in @depots {
+    portion = wanted.up_to(depot.within_reach(@party.day))
+    own = portion.up_to(depot.buried)
+    depot.record.stock = depot.record.stock.minus(portion)
+    depot.buried = depot.buried.minus(own)
 
     // No record counts on what it buried, so going on from an earlier note would leave it short.
     if own != nothing { @notes.clear() }
-    if own != portion {
-      @draws.push(Draw { day: @party.day, depot: at, goods: portion.minus(own) })
+    if own != portion and depot.id is some(id) {
+      @draws.push(Draw { day: @party.day, depot: id, goods: portion.minus(own) })
     }
 
     wanted = wanted.minus(portion)
@@ -203,12 +217,12 @@ fn EstimatedJourney.spend_day(edit self, activity: Activity) {
   @dine(is_resting)
   conduct.end_day(edit @party.orders)
   is_at_a_stop =
-    activity == :march(@party.mile) or @depots.any(depot => depot.is_stocked_at(@party.mile))
+    activity == :march(@party.mile) or @depots.any(depot => depot.record.is_stocked_at(@party.mile))
   if @party.mile != from and is_at_a_stop { _ = @stop_here() }
   @look_for_depots()
   if @is_camp_listed {
     stop = @stop_here()
-    @stops[stop].is_depot_missed = @situation().is_missing_a_depot
+    @stops[stop].is_depot_missed = @is_missing_a_depot()
   }
 
   @party.end_if_due()
@@ -216,7 +230,7 @@ fn EstimatedJourney.spend_day(edit self, activity: Activity) {
 
 fn EstimatedJourney.march(edit self, to: Mile) {
   from = @party.mile
-  @party.march(to, @depots)
+  @party.march(to, @records())
   if @party.mile != from { @is_camp_listed = false }
 }
 
@@ -235,8 +249,8 @@ fn EstimatedJourney.dine(edit self, is_resting: Bool) {
 fn EstimatedJourney.look_for_depots(edit self) {
   Report { day, mile, days_searched, .. } = copy @party
   for edit depot in @depots {
-    if depot.mile == mile and depot.is_likely_found(day, days_searched) {
-      depot.day = max(depot.day, day)
-    }
+    depot.is_found = depot.record.mile == mile
+      and depot.record.is_likely_found(day - depot.fixed_on, days_searched)
+    if depot.is_found { depot.fixed_on = max(depot.fixed_on, day) }
   }
 }

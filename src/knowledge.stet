@@ -12,16 +12,16 @@ pub type Stamp = Int
 // A depot as it was last seen. Whoever counted its stock also fixed its position that day.
 pub data Record { mile: Mile, stock: Supplies, day: Count, stamp: Stamp = 0 }
 
+pub type Records = Map<DepotId, Record>
+
 pub fn Record.is_stocked_at(self, mile: Mile) -> Bool { @mile == mile and @stock.rations() > 0 }
 
-// In yards, if its ice moves at the usual speed. The hut is on rock.
-pub fn Record.likely_drift(self, day: Int) -> Int {
-  if @mile == 0 { 0 } else { (day - @day) * route.region_at(@mile).drift }
-}
+// In yards by that day, if its ice moves at the usual speed.
+pub fn Record.likely_drift(self, day: Int) -> Int { route.usual_drift(@mile, day - @day) }
 
-// In clear weather, with the usual drift.
-pub fn Record.is_likely_found(self, day: Int, days_searched: Count) -> Bool {
-  search.is_found(@likely_drift(day), @stock.flags, :clear, days_searched)
+// In clear weather, with the usual drift for so many days since its position was fixed.
+pub fn Record.is_likely_found(self, days_adrift: Int, days_searched: Count) -> Bool {
+  search.is_found(route.usual_drift(@mile, days_adrift), @stock.flags, :clear, days_searched)
 }
 
 // A party that has joined the leader's has no people or load of its own any more.
@@ -74,7 +74,7 @@ pub fn Report.end_if_due(edit self) {
 pub data Withdrawal { day: Int, taker: Name, mile: Mile, goods: Supplies }
 
 pub type Knowledge {
-  pub readonly depots: Map<DepotId, Record> = Map(),
+  pub readonly depots: Records = Map(),
   pub readonly parties: Map<Name, Report> = Map(),
   pub readonly withdrawals: Map<Stamp, Withdrawal> = Map(),
 }

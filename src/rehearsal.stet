@@ -154,7 +154,8 @@ fn RehearsedJourney.look_for_depots(edit self) {
 
     // Others may have taken its flags, so it's sighted as it would stand by now.
     later = estimate.after_finding(@known, id, @party.day)
-    if @found.has(id) or later.depot(id).is_likely_found(@party.day, @party.days_searched) {
+    record = later.depot(id)
+    if @found.has(id) or record.is_likely_found(@party.day - record.day, @party.days_searched) {
       @known = later
       @found.push_unique(id)
       @count(id, @known.depot(id).stock)

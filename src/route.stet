@@ -25,6 +25,11 @@ pub fn region_ahead(from: Mile, to: Mile) -> Region {
   region_at(if to < from { from - 1 } else { from })
 }
 
+// In yards. The hut is on rock.
+pub fn usual_drift(mile: Mile, days: Int) -> Int {
+  if mile == 0 { 0 } else { days * region_at(mile).drift }
+}
+
 // Where a march of at most `miles` ends.
 pub fn advance(from: Mile, to: Mile, miles: Size) -> Mile {
   claim min(from, to) <= result <= max(from, to)
