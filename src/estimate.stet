@@ -4,8 +4,6 @@ import ./crew { Name }
 import ./journey { EstimatedJourney, Night, Stop, estimate_journey }
 import ./knowledge { Knowledge, Record, Records, Report, Withdrawal }
 import ./orders { Order }
-import ./route { Mile }
-import ./stores { DepotId }
 
 pub data Forecast {
   expected_withdrawals: List<Withdrawal>,  // By other parties, which nothing has confirmed.
@@ -16,24 +14,11 @@ pub data Forecast {
 }
 
 pub fn forecast(known: Knowledge, name: Name, orders: [Order]) -> Forecast {
-  var depots = copy known.depots, expected_withdrawals = List<Withdrawal>()
-  for other in others_journeys(known, name, edit depots) {
-    for draw in other.draws {
-      mile = known.depot(draw.depot).mile
-      if mile == 0 { continue }
-      expected_withdrawals.push(Withdrawal {
-        day: draw.day,
-        taker: other.name,
-        mile,
-        goods: draw.goods,
-      })
-    }
-  }
-
+  Allowance { withdrawals, depots } = allow_for_others(known, name)
   own = known.own_report(name)
   journey = own_journey(name, Report { ..own, orders: copy orders, status: :out }, depots)
   Forecast {
-    expected_withdrawals,
+    expected_withdrawals: withdrawals,
     stops: journey.stops,
     tightest: journey.nights.min_by(
       night => night.days_in_hand - usual_blizzards(night.day - own.day)
@@ -45,52 +30,33 @@ pub fn forecast(known: Knowledge, name: Name, orders: [Order]) -> Forecast {
 
 // The party's records, less what its estimate allows for other parties.
 pub fn expected_depots(known: Knowledge, name: Name) -> List<Record> {
-  var depots = copy known.depots
-  _ = others_journeys(known, name, edit depots)
-  depots.values()
+  allow_for_others(known, name).depots.values()
 }
 
-// Other support parties are expected to reach each depot first, so their draws come off its stock.
-fn others_journeys(
-  known: Knowledge,
-  name: Name,
-  edit depots: Records,
-  notes_at: Mile? = none,
-) -> List<EstimatedJourney> {
-  var journeys = List<EstimatedJourney>()
-  for other, report in known.parties {
-    if other == name or other == :leader or report.status != :out { continue }
-    journey = estimate_journey(other, report, depots, :what_it_needs, notes_at: notes_at)
-    for draw in journey.draws {
-      edit record = depots.get(draw.depot) else panic("a draw is on a depot that's on record")
-      record.stock = record.stock.minus(draw.goods)
-    }
-
-    journeys.push(journey)
-  }
-
-  journeys
+// Other support parties are expected to reach each depot first, in this order.
+pub fn parties_allowed_for(known: Knowledge, name: Name) -> List<(Name, Report)> {
+  known.parties.filter_map((other, report) => {
+    if other == name or other == :leader or report.status != :out { none } else { (other, report) }
+  })
 }
 
-// The leader's records, with what it can expect to learn by finding this depot on that day: what
-// has been taken from it, and how far each party that has called there since the last count had
-// got. Without that, those parties would be estimated again on what they had left behind.
-pub fn after_finding(known: Knowledge, id: DepotId, day: Int) -> Knowledge {
-  counted = known.depot(id)
-  var later = copy known, depots = copy known.depots
-  for other in others_journeys(known, :leader, edit depots, counted.mile) {
-    at = other.notes.find_last_where(note => counted.day <= note.day < day)
-    if at is some(last) { later.record_party(other.name, other.notes[last]) }
+// What other parties are expected to take, and the records without it.
+type Allowance { withdrawals: List<Withdrawal>, depots: Records }
+
+fn allow_for_others(known: Knowledge, name: Name) -> Allowance {
+  var withdrawals = List<Withdrawal>(), depots = copy known.depots
+  for (taker, report) in parties_allowed_for(known, name) {
+    other = estimate_journey(taker, report, depots, :what_it_needs)
+    other.take_draws_from(edit depots)
     for draw in other.draws {
-      is_noted = at is some(last) and draw.day <= other.notes[last].day
-      if is_noted or (draw.depot == id and draw.day < day) {
-        record = later.depot(draw.depot)
-        later.record_depot(draw.depot, Record { ..record, stock: record.stock.minus(draw.goods) })
+      mile = known.depot(draw.depot).mile
+      if mile > 0 {
+        withdrawals.push(Withdrawal { day: draw.day, taker, mile, goods: draw.goods })
       }
     }
   }
 
-  later
+  Allowance { withdrawals, depots }
 }
 
 // The days that blizzards usually add to so many fair ones.

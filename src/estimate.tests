@@ -1,6 +1,7 @@
 import ./crew { Crew }
 import ./helpers { for_days }
 import ./rehearsal
+import ./route { Mile }
 import ./supplies { Count, Supplies }
 
 fn four_at(mile: Mile, day: Int, days: Count) -> Report {

@@ -1,6 +1,6 @@
 // Carries one party forward to the end of its journey, in fair weather, for an estimate.
 // This module mustn't import the expedition or the ice, which hold the truth.
-import ./conduct { Activity, Situation }
+import ./conduct { Action, Activity, Situation }
 import ./crew { Name }
 import ./knowledge { Record, Records, Report }
 import ./route { Mile }
@@ -37,8 +37,6 @@ pub type EstimatedJourney {
   may_search: Bool,
   depots: List<EstimatedDepot>,  // Those that it lays itself come last.
   pub readonly draws: List<Draw> = [],
-  notes_at: Mile?,
-  // The party as it ends each morning's work at a depot there.
   pub readonly notes: List<Report> = [],
   pub readonly stops: List<Stop> = [],
   is_camp_listed: Bool = false,  // The last of the stops is where it is now.
@@ -55,12 +53,32 @@ pub fn estimate_journey(
   records: Records,
   loading: Loading,
   may_search: Bool = true,
-  notes_at: Mile? = none,
 ) -> EstimatedJourney {
   // Whatever a count shows may have been buried that day, so nobody draws on it any earlier.
   claim result.draws_after_counts(records)
   claim if not may_search { EstimatedJourney.search never called }
 
+  var journey = EstimatedJourney.new(name, party, records, may_search)
+  while journey.party.status == :out {
+    invariant journey.keeps_to_counts(records)
+
+    if loading == :full_sleds and journey.is_heading_north() {
+      journey.draw(journey.party.crew.fill_up(journey.party.load, journey.stock_within_reach()))
+    }
+
+    action = journey.next_action()
+    journey.carry_out(action)
+  }
+
+  journey
+}
+
+pub fn EstimatedJourney.new(
+  name: Name,
+  take party: Report,
+  records: Records,
+  may_search: Bool = true,
+) -> EstimatedJourney {
   // A party that's at a depot on the day of its count, or earlier, can't have lost sight of it.
   depots = records.map((id, record) => EstimatedDepot {
     id,
@@ -69,33 +87,43 @@ pub fn estimate_journey(
     is_found: record.mile == party.mile and record.day >= party.day,
   })
 
-  var journey = EstimatedJourney { name, party, may_search, depots, notes_at }
-  while journey.party.status == :out {
-    invariant journey.keeps_to_counts(records)
+  EstimatedJourney { name, party, may_search, depots }
+}
 
-    if loading == :full_sleds and journey.is_heading_north() {
-      journey.draw(journey.party.crew.fill_up(journey.party.load, journey.stock_within_reach()))
-    }
+pub fn EstimatedJourney.next_action(edit self) -> Action {
+  here = @situation()
+  conduct.next_action(edit @party.orders, here, () => here.depots)
+}
 
-    here = journey.situation()
-    match conduct.next_action(edit journey.party.orders, here, () => here.depots) {
-      :bury(goods) => journey.bury(goods)
-      :draw(goods) => journey.draw(goods)
-      :change_diet(diet) => journey.party.crew.diet = diet
-      :give_up_half_rations => journey.party.crew.diet = :full
-      :turn_back => if journey.first_short is none { journey.first_short = journey.tonight() }
-      :finish => {
-        journey.party.status = :home
-        journey.leave_note()
-      }
-      :spend_day(activity) => {
-        journey.leave_note()
-        journey.spend_day(activity)
-      }
-    }
+pub fn EstimatedJourney.carry_out(edit self, action: Action) {
+  match action {
+    :bury(goods) => @bury(goods)
+    :draw(goods) => @draw(goods)
+    :change_diet(diet) => @party.crew.diet = diet
+    :give_up_half_rations => @party.crew.diet = :full
+    :turn_back => if @first_short is none { @first_short = @tonight() }
+    :finish => @party.status = :home
+    :spend_day(activity) => @spend_day(activity)
   }
+}
 
-  journey
+// Leaves in the records what this journey would leave for a party that comes after it.
+pub fn EstimatedJourney.take_draws_from(self, edit records: Records) {
+  for draw in @draws {
+    edit record = records.get(draw.depot) else panic("a draw is on a depot that's on record")
+    record.stock = record.stock.minus(draw.goods)
+  }
+}
+
+pub fn EstimatedJourney.is_at_a_depot(self, mile: Mile) -> Bool {
+  @party.mile == mile and @depots.any(depot => depot.is_found)
+}
+
+// All that the party has buried on this journey, and not taken back.
+pub fn EstimatedJourney.still_buried(self) -> Supplies {
+  var goods = nothing
+  for depot in @depots { goods = goods.plus(depot.buried) }
+  goods
 }
 
 spec fn EstimatedJourney.draws_after_counts(self, records: Records) -> Bool {
@@ -132,10 +160,6 @@ fn EstimatedJourney.stock_within_reach(self) -> Supplies {
 
 fn EstimatedJourney.is_missing_a_depot(self) -> Bool {
   @depots.any(depot => depot.record.is_stocked_at(@party.mile) and not depot.is_found)
-}
-
-fn EstimatedJourney.leave_note(edit self) {
-  if @notes_at == @party.mile and @depots.any(depot => depot.is_found) { @notes.push(@party) }
 }
 
 fn EstimatedJourney.situation(self) -> Situation {
@@ -193,9 +217,6 @@ fn EstimatedJourney.draw(edit self, goods: Supplies) {
     own = portion.up_to(depot.buried)
     depot.record.stock = depot.record.stock.minus(portion)
     depot.buried = depot.buried.minus(own)
-
-    // No record counts on what it buried, so going on from an earlier note would leave it short.
-    if own != nothing { @notes.clear() }
     if own != portion and depot.id is some(id) {
       @draws.push(Draw { day: @party.day, depot: id, goods: portion.minus(own) })
     }

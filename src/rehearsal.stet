@@ -4,6 +4,7 @@ import ./conduct { Activity }
 import ./crew { Name }
 import ./estimate { Forecast }
 import ./knowledge { Knowledge, Record, Report }
+import ./notes
 import ./orders { Order }
 import ./route { Mile }
 import ./rules { Refusal, Split }
@@ -153,7 +154,7 @@ fn RehearsedJourney.look_for_depots(edit self) {
     if @known.depot(id).mile != @party.mile { continue }
 
     // Others may have taken its flags, so it's sighted as it would stand by now.
-    later = estimate.after_finding(@known, id, @party.day)
+    later = notes.after_finding(@known, id, @party.day)
     record = later.depot(id)
     if @found.has(id) or record.is_likely_found(@party.day - record.day, @party.days_searched) {
       @known = later
