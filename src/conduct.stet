@@ -17,8 +17,6 @@ pub data Situation {
   stock: Supplies = nothing,  // In the depots that it has found here.
   is_missing_a_depot: Bool = false,
   days_searched: Count = 0,
-  may_search: Bool = true,       // The leader's estimate tries the way home without, too.
-  keeps_its_diet: Bool = false,  // The leader's party does, until the player changes it.
 }
 
 // What a party does with a whole day.
@@ -34,6 +32,18 @@ pub type Action =
   | finish
   | spend_day(Activity)
 
+// A support party goes back to full rations when it weakens, so it always reckons at those.
+pub fn support_action(
+  edit orders: List<Order>,
+  here: Situation,
+  expected: fn() -> List<Record>,
+) -> Action {
+  claim (result == :give_up_half_rations) == here.needs_full_rations()
+
+  if here.needs_full_rations() { return :give_up_half_rations }
+  next_action(edit orders, here, :full, expected)
+}
+
 // Chooses the next action, and strikes off the orders that it completes. A march or a wait stays
 // until its days have passed, so that the orders are true whenever they're reported.
 // `expected` gives its depots less what it allows for other parties. That takes an estimate for
@@ -41,14 +51,14 @@ pub type Action =
 pub fn next_action(
   edit orders: List<Order>,
   here: Situation,
+  reckons_at: Diet,
   expected: fn() -> List<Record>,
 ) -> Action {
   claim if result is :draw(goods) { goods.rations() <= max(here.crew.room(here.load), 0) }
-  claim (result == :give_up_half_rations) == here.needs_full_rations()
+  claim result != :give_up_half_rations
   claim if result == :finish { here.mile == 0 }
-  claim if result == :spend_day(:search) { here.may_search }
+  claim if result == :spend_day(:search) { here.is_missing_a_depot }
 
-  if here.needs_full_rations() { return :give_up_half_rations }
   while orders.first() is some(first) {
     order = copy first
     if would_go_hungry(order, here) {
@@ -58,7 +68,7 @@ pub fn next_action(
 
     match order {
       :march(to) if to > here.mile => return :spend_day(:march(to))
-      :march(to) if to < here.mile => return head_north(to, here, expected())
+      :march(to) if to < here.mile => return head_north(to, here, reckons_at, expected())
       :dig_up(_) | :fill_sleds if here.can_search() => return :spend_day(:search)
       :wait(_) => return :spend_day(:rest)
       else => _ = orders.remove(0)
@@ -67,7 +77,7 @@ pub fn next_action(
     if carry_out(order, here) is some(action) { return action }
   }
 
-  if here.mile == 0 { :finish } else { head_north(0, here, expected()) }
+  if here.mile == 0 { :finish } else { head_north(0, here, reckons_at, expected()) }
 }
 
 // Counts a day that has passed against the order to wait, if that's what the party was doing.
@@ -76,12 +86,10 @@ pub fn end_day(edit orders: List<Order>) {
   if days > 1 { orders[0] = :wait(days - 1) } else { _ = orders.remove(0) }
 }
 
-fn Situation.can_search(self) -> Bool {
-  @may_search and @is_missing_a_depot and @days_searched < longest_search
-}
+fn Situation.can_search(self) -> Bool { @is_missing_a_depot and @days_searched < longest_search }
 
 fn Situation.needs_full_rations(self) -> Bool {
-  if @keeps_its_diet or @mile == 0 or @crew.diet == :full { return false }
+  if @mile == 0 or @crew.diet == :full { return false }
   @crew.strength <= too_weak_for_half_rations and @load.food >= @crew.people
 }
 
@@ -114,10 +122,9 @@ fn unless_empty(goods: Supplies) -> Supplies? {
 
 fn draw(goods: Supplies) -> Action? { :draw(try unless_empty(goods)) }
 
-// On the way north, a party takes what it needs to get home, and no more. A support party reckons
-// that at full rations, since it goes back to them when it weakens.
-fn head_north(to: Mile, here: Situation, expected: [Record]) -> Action {
-  eaters = if here.keeps_its_diet { here.crew } else { Crew { ..here.crew, diet: :full } }
+// On the way north, a party takes what it needs to get home, and no more.
+fn head_north(to: Mile, here: Situation, reckons_at: Diet, expected: [Record]) -> Action {
+  eaters = Crew { ..here.crew, diet: reckons_at }
   days = days_to_carry(eaters, here.mile, expected)
   if draw(eaters.top_up(here.load, here.stock, days)) is some(action) { return action }
   is_short = eaters.days_on(here.load) < days

@@ -4,12 +4,17 @@ const four = Crew { people: 4 }
 
 fn depot(mile: Mile, days: Count) -> Record { Record { mile, stock: for_days(days), day: 0 } }
 
-// For a party that allows nothing for others.
+// For a support party that allows nothing for others.
 fn decide(edit orders: List<Order>, here: Situation) -> Action {
-  next_action(edit orders, here, () => here.depots)
+  support_action(edit orders, here, () => here.depots)
 }
 
 fn first_action(take orders: List<Order>, here: Situation) -> Action { decide(edit orders, here) }
+
+// As the leader's estimate asks for it.
+fn leaders_action(take orders: List<Order>, here: Situation) -> Action {
+  next_action(edit orders, here, here.crew.diet, () => here.depots)
+}
 
 test "a party carries enough for the next depot, and for what that one lacks" {
   expect days_to_carry(four, 120, []) == 8 + 1 + spare_days
@@ -59,9 +64,9 @@ test "half rations end at strength 5, with 1 food a head, away from the hut" {
     Situation { ..here, crew: Crew { ..lean_four, strength: 6 } },
     Situation { ..here, load: Supplies { food: 3, fuel: 1 } },
     Situation { ..here, mile: 0 },
-    Situation { ..here, keeps_its_diet: true },
   )
   expect first_action([:wait(1)], otherwise) == :spend_day(:rest)
+  expect leaders_action([:wait(1)], here) == :spend_day(:rest)
 }
 
 test "on half rations, a support party draws and searches for full ones, but the leader doesn't" {
@@ -75,6 +80,5 @@ test "on half rations, a support party draws and searches for full ones, but the
   out_of_sight = Situation { ..here, is_missing_a_depot: true }
   expect first_action([], at_depot) == :draw(Supplies { food: 12 })
   expect first_action([], out_of_sight) == :spend_day(:search)
-  expect first_action([], Situation { ..each(at_depot, out_of_sight), keeps_its_diet: true })
-    == :spend_day(:march(0))
+  expect leaders_action([], each(at_depot, out_of_sight)) == :spend_day(:march(0))
 }

@@ -1,7 +1,7 @@
 // The return estimate: the way home in fair weather, on what one party knows.
 // This module mustn't import the expedition or the ice, which hold the truth.
 import ./crew { Name }
-import ./journey { EstimatedJourney, Night, Stop, estimate_journey }
+import ./journey { EstimatedJourney, Night, Stop, Way, leaders_journey, support_journey }
 import ./knowledge { Knowledge, Record, Records, Report, Withdrawal }
 import ./orders { Order }
 
@@ -46,7 +46,7 @@ type Allowance { withdrawals: List<Withdrawal>, depots: Records }
 fn allow_for_others(known: Knowledge, name: Name) -> Allowance {
   var withdrawals = List<Withdrawal>(), depots = copy known.depots
   for (taker, report) in parties_allowed_for(known, name) {
-    other = estimate_journey(taker, report, depots, :what_it_needs)
+    other = support_journey(report, depots)
     other.take_draws_from(edit depots)
     for draw in other.draws {
       mile = known.depot(draw.depot).mile
@@ -62,33 +62,36 @@ fn allow_for_others(known: Knowledge, name: Name) -> Allowance {
 // The days that blizzards usually add to so many fair ones.
 pub fn usual_blizzards(fair_days: Int) -> Int { (fair_days + 4) / 9 }
 
-// The leader searches as a support party would, unless making no search at all ends better.
+// The leader goes by the first of the ways that end best.
 fn own_journey(name: Name, party: Report, depots: Records) -> EstimatedJourney {
-  // The leader's estimate never ends worse than it would with no search, laden or light.
+  // So its estimate never ends worse than it would with no search, laden or light.
   claim if name == :leader {
-    trouble(result)
-        <= trouble(estimate_journey(name, party, depots, :what_it_needs, may_search: false))
-      and trouble(result)
-        <= trouble(estimate_journey(name, party, depots, :full_sleds, may_search: false))
+    every way: Way {
+      trouble(result) <= trouble(leaders_journey(party, depots, way))
+    }
   }
 
-  if name != :leader { return estimate_journey(name, party, depots, :what_it_needs) }
-  searching = leaders_journey(party, depots, may_search: true)
-  if trouble(searching) == no_trouble { return searching }
-  direct = leaders_journey(party, depots, may_search: false)
-  if trouble(direct) < trouble(searching) { direct } else { searching }
+  if name != :leader { return support_journey(party, depots) }
+  var best = leaders_journey(party, depots, Way.all[0])
+  for way in Way.all[1..] {
+    if trouble(best) == no_trouble { break }
+    other = leaders_journey(party, depots, way)
+    if trouble(other) < trouble(best) { best = other }
+  }
+
+  best
 }
 
-// The leader comes last, and so fills the sleds, unless their weight makes for a worse end.
-fn leaders_journey(party: Report, depots: Records, may_search: Bool) -> EstimatedJourney {
-  light = estimate_journey(:leader, party, depots, :what_it_needs, may_search)
-  laden = estimate_journey(:leader, party, depots, :full_sleds, may_search)
-  if trouble(light) < trouble(laden) { light } else { laden }
-}
+// How badly a journey ends. Being flown out is worse than going short, since it's compared first.
+type Trouble { is_flown_out: Bool = false, goes_short: Bool = false }
 
-const no_trouble = (false, false)
+Trouble is Ordered
 
-// Being flown out is worse than going short.
-fn trouble(journey: EstimatedJourney) -> (Bool, Bool) {
-  (journey.party.status != :home, journey.first_short is not none)
+const no_trouble = Trouble {}
+
+fn trouble(journey: EstimatedJourney) -> Trouble {
+  Trouble {
+    is_flown_out: journey.party.status != :home,
+    goes_short: journey.first_short is not none,
+  }
 }

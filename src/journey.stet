@@ -1,7 +1,6 @@
 // Carries one party forward to the end of its journey, in fair weather, for an estimate.
 // This module mustn't import the expedition or the ice, which hold the truth.
 import ./conduct { Action, Activity, Situation }
-import ./crew { Name }
 import ./knowledge { Record, Records, Report }
 import ./route { Mile }
 import ./stores { DepotId }
@@ -32,9 +31,7 @@ type EstimatedDepot {
 }
 
 pub type EstimatedJourney {
-  pub readonly name: Name,
   pub readonly party: Report,
-  may_search: Bool,
   depots: List<EstimatedDepot>,  // Those that it lays itself come last.
   pub readonly draws: List<Draw> = [],
   pub readonly notes: List<Report> = [],
@@ -44,41 +41,56 @@ pub type EstimatedJourney {
   pub readonly first_short: Night? = none,
 }
 
-// What a party takes from each depot on its way north.
-pub type Loading = what_it_needs | full_sleds
+// The ways in which the leader might go home. It comes last, so it's free to fill the sleds at each
+// depot on the way north, or else it takes what it needs. Of two that end alike, the earlier is
+// used.
+pub table Way          | fills_sleds: Bool | may_search: Bool {
+  laden                | true              | true
+  light                | false             | true
+  laden_without_search | true              | false
+  light_without_search | false             | false
+}
 
-pub fn estimate_journey(
-  name: Name,
-  party: Report,
-  records: Records,
-  loading: Loading,
-  may_search: Bool = true,
-) -> EstimatedJourney {
-  // Whatever a count shows may have been buried that day, so nobody draws on it any earlier.
+pub fn support_journey(take party: Report, records: Records) -> EstimatedJourney {
   claim result.draws_after_counts(records)
-  claim if not may_search { EstimatedJourney.search never called }
 
-  var journey = EstimatedJourney.new(name, party, records, may_search)
+  var journey = EstimatedJourney.new(party, records)
   while journey.party.status == :out {
     invariant journey.keeps_to_counts(records)
 
-    if loading == :full_sleds and journey.is_heading_north() {
-      journey.draw(journey.party.crew.fill_up(journey.party.load, journey.stock_within_reach()))
-    }
-
-    action = journey.next_action()
+    action = journey.support_action()
     journey.carry_out(action)
   }
 
   journey
 }
 
-pub fn EstimatedJourney.new(
-  name: Name,
-  take party: Report,
-  records: Records,
-  may_search: Bool = true,
-) -> EstimatedJourney {
+// The leader keeps to its diet, which only the player changes, and reckons its needs at that.
+pub fn leaders_journey(party: Report, records: Records, way: Way) -> EstimatedJourney {
+  claim result.draws_after_counts(records)
+  claim if way is :laden_without_search | :light_without_search {
+    EstimatedJourney.search never called
+  }
+
+  var journey = EstimatedJourney.new(party, records)
+  while journey.party.status == :out {
+    invariant journey.keeps_to_counts(records)
+
+    if way.fills_sleds and journey.is_heading_north() {
+      journey.draw(journey.party.crew.fill_up(journey.party.load, journey.stock_within_reach()))
+    }
+
+    // A party searches only for a depot that it misses.
+    var here = journey.situation()
+    if not way.may_search { here.is_missing_a_depot = false }
+    action = conduct.next_action(edit journey.party.orders, here, here.crew.diet, () => here.depots)
+    journey.carry_out(action)
+  }
+
+  journey
+}
+
+pub fn EstimatedJourney.new(take party: Report, records: Records) -> EstimatedJourney {
   // A party that's at a depot on the day of its count, or earlier, can't have lost sight of it.
   depots = records.map((id, record) => EstimatedDepot {
     id,
@@ -87,12 +99,12 @@ pub fn EstimatedJourney.new(
     is_found: record.mile == party.mile and record.day >= party.day,
   })
 
-  EstimatedJourney { name, party, may_search, depots }
+  EstimatedJourney { party, depots }
 }
 
-pub fn EstimatedJourney.next_action(edit self) -> Action {
+pub fn EstimatedJourney.support_action(edit self) -> Action {
   here = @situation()
-  conduct.next_action(edit @party.orders, here, () => here.depots)
+  conduct.support_action(edit @party.orders, here, () => here.depots)
 }
 
 pub fn EstimatedJourney.carry_out(edit self, action: Action) {
@@ -126,6 +138,7 @@ pub fn EstimatedJourney.still_buried(self) -> Supplies {
   goods
 }
 
+// Whatever a count shows may have been buried that day, so nobody draws on it any earlier.
 spec fn EstimatedJourney.draws_after_counts(self, records: Records) -> Bool {
   every draw in @draws {
     records.get(draw.depot) is some(record) and draw.day >= record.day
@@ -171,8 +184,6 @@ fn EstimatedJourney.situation(self) -> Situation {
     stock: @stock_within_reach(),
     is_missing_a_depot: @is_missing_a_depot(),
     days_searched: @party.days_searched,
-    may_search: @may_search,
-    keeps_its_diet: @name == :leader,
   }
 }
 

@@ -13,7 +13,7 @@ pub fn after_finding(known: Knowledge, id: DepotId, day: Int) -> Knowledge {
   counted = known.depot(id)
   var later = copy known, depots = copy known.depots
   for (name, report) in estimate.parties_allowed_for(known, :leader) {
-    var other = EstimatedJourney.new(name, report, depots)
+    var other = EstimatedJourney.new(report, depots)
     notes = notes_left_at(counted.mile, edit other)
     other.take_draws_from(edit depots)
 
@@ -36,7 +36,7 @@ pub fn after_finding(known: Knowledge, id: DepotId, day: Int) -> Knowledge {
 fn notes_left_at(mile: Mile, edit other: EstimatedJourney) -> List<Report> {
   var notes = List<Report>()
   while other.party.status == :out {
-    action = other.next_action()
+    action = other.support_action()
     if action is :spend_day(_) and other.is_at_a_depot(mile) { notes.push(other.party) }
     buried = other.still_buried()
     other.carry_out(action)

@@ -118,7 +118,7 @@ fn Expedition.follow_orders(edit self, name: Name) -> Activity {
     spec before = self
     here = @situation(name)
     edit party = @party(name)
-    action = conduct.next_action(
+    action = conduct.support_action(
       edit party.orders,
       here,
       () => estimate.expected_depots(party.knowledge, name),
@@ -150,7 +150,6 @@ fn Expedition.situation(self, name: Name) -> Situation {
   claim result.is_missing_a_depot == @party(name).is_missing_a_depot()
   claim result.stock == @stock_within_reach(name) and result.load == @load_of(name)
   claim result.crew == @party(name).crew and result.mile == @party(name).mile
-  claim not result.keeps_its_diet
 
   party = @party(name)
   Situation {
