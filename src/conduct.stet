@@ -9,14 +9,15 @@ pub const spare_days = 2
 pub const longest_search = 4
 const too_weak_for_half_rations = 5  // At this strength or less.
 
+// What a party can tell at its camp.
 pub data Situation {
   crew: Crew,
   mile: Mile,
   load: Supplies,
-  depots: List<Record> = [],
   stock: Supplies = nothing,  // In the depots that it has found here.
   is_missing_a_depot: Bool = false,
   days_searched: Count = 0,
+  has_a_halt_ahead: Bool = false,  // Its records put rations between here and the hut.
 }
 
 // What a party does with a whole day.
@@ -46,8 +47,9 @@ pub fn support_action(
 
 // Chooses the next action, and strikes off the orders that it completes. A march or a wait stays
 // until its days have passed, so that the orders are true whenever they're reported.
-// `expected` gives its depots less what it allows for other parties. That takes an estimate for
-// each of them, so it's asked for only on the way north.
+// `expected` gives the depots that it counts on, less what it allows for other parties. That takes
+// an estimate for each of them, so it's asked for only on the way north, with something to take or
+// search for.
 pub fn next_action(
   edit orders: List<Order>,
   here: Situation,
@@ -68,7 +70,7 @@ pub fn next_action(
 
     match order {
       :march(to) if to > here.mile => return :spend_day(:march(to))
-      :march(to) if to < here.mile => return head_north(to, here, reckons_at, expected())
+      :march(to) if to < here.mile => return head_north(to, here, reckons_at, expected)
       :dig_up(_) | :fill_sleds if here.can_search() => return :spend_day(:search)
       :wait(_) => return :spend_day(:rest)
       else => _ = orders.remove(0)
@@ -77,7 +79,7 @@ pub fn next_action(
     if carry_out(order, here) is some(action) { return action }
   }
 
-  if here.mile == 0 { :finish } else { head_north(0, here, reckons_at, expected()) }
+  if here.mile == 0 { :finish } else { head_north(0, here, reckons_at, expected) }
 }
 
 // Counts a day that has passed against the order to wait, if that's what the party was doing.
@@ -123,18 +125,25 @@ fn unless_empty(goods: Supplies) -> Supplies? {
 fn draw(goods: Supplies) -> Action? { :draw(try unless_empty(goods)) }
 
 // On the way north, a party takes what it needs to get home, and no more.
-fn head_north(to: Mile, here: Situation, reckons_at: Diet, expected: [Record]) -> Action {
+fn head_north(
+  to: Mile,
+  here: Situation,
+  reckons_at: Diet,
+  expected: fn() -> List<Record>,
+) -> Action {
+  would_search = here.can_search() and not here.would_reach_the_hut(to)
+  if here.stock.rations() == 0 and not would_search { return :spend_day(:march(to)) }
+
   eaters = Crew { ..here.crew, diet: reckons_at }
-  days = days_to_carry(eaters, here.mile, expected)
+  days = days_to_carry(eaters, here.mile, expected())
   if draw(eaters.top_up(here.load, here.stock, days)) is some(action) { return action }
   is_short = eaters.days_on(here.load) < days
-  will_search = is_short and here.can_search() and here.end_of_march(to) != 0
-  :spend_day(if will_search { :search } else { :march(to) })
+  :spend_day(if is_short and would_search { :search } else { :march(to) })
 }
 
-// Where today's march would end, in fair weather.
-fn Situation.end_of_march(self, to: Mile) -> Mile {
-  knowledge.fair_march(@crew, @load, @depots, @mile, to)
+// By today's march, in fair weather.
+fn Situation.would_reach_the_hut(self, to: Mile) -> Bool {
+  to == 0 and not @has_a_halt_ahead and @mile <= @crew.pace(route.region_ahead(@mile, to), @load)
 }
 
 // The days of rations to set off with, trusting these depots to be there on the way.

@@ -4,16 +4,16 @@ const four = Crew { people: 4 }
 
 fn depot(mile: Mile, days: Count) -> Record { Record { mile, stock: for_days(days), day: 0 } }
 
-// For a support party that allows nothing for others.
+// For a support party that counts on no depot ahead.
 fn decide(edit orders: List<Order>, here: Situation) -> Action {
-  support_action(edit orders, here, () => here.depots)
+  support_action(edit orders, here, () => [])
 }
 
 fn first_action(take orders: List<Order>, here: Situation) -> Action { decide(edit orders, here) }
 
 // As the leader's estimate asks for it.
 fn leaders_action(take orders: List<Order>, here: Situation) -> Action {
-  next_action(edit orders, here, here.crew.diet, () => here.depots)
+  next_action(edit orders, here, here.crew.diet, () => [])
 }
 
 test "a party carries enough for the next depot, and for what that one lacks" {

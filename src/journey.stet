@@ -34,7 +34,6 @@ pub type EstimatedJourney {
   pub readonly party: Report,
   depots: List<EstimatedDepot>,  // Those that it lays itself come last.
   pub readonly draws: List<Draw> = [],
-  pub readonly notes: List<Report> = [],
   pub readonly stops: List<Stop> = [],
   is_camp_listed: Bool = false,  // The last of the stops is where it is now.
   pub readonly nights: List<Night> = [],
@@ -83,7 +82,12 @@ pub fn leaders_journey(party: Report, records: Records, way: Way) -> EstimatedJo
     // A party searches only for a depot that it misses.
     var here = journey.situation()
     if not way.may_search { here.is_missing_a_depot = false }
-    action = conduct.next_action(edit journey.party.orders, here, here.crew.diet, () => here.depots)
+    action = conduct.next_action(
+      edit journey.party.orders,
+      here,
+      here.crew.diet,
+      () => records_of(journey.depots),
+    )
     journey.carry_out(action)
   }
 
@@ -104,7 +108,7 @@ pub fn EstimatedJourney.new(take party: Report, records: Records) -> EstimatedJo
 
 pub fn EstimatedJourney.support_action(edit self) -> Action {
   here = @situation()
-  conduct.support_action(edit @party.orders, here, () => here.depots)
+  conduct.support_action(edit @party.orders, here, () => records_of(@depots))
 }
 
 pub fn EstimatedJourney.carry_out(edit self, action: Action) {
@@ -156,7 +160,7 @@ fn EstimatedJourney.is_heading_north(self) -> Bool {
   @party.mile > 0 and not is_going_south
 }
 
-fn EstimatedJourney.records(self) -> List<Record> { @depots.map(depot => depot.record) }
+fn records_of(depots: [EstimatedDepot]) -> List<Record> { depots.map(depot => depot.record) }
 
 // What the party can get from it on that day. A count from a later day doesn't say what was there
 // for the party, so then it gets back only what it has buried itself.
@@ -180,10 +184,10 @@ fn EstimatedJourney.situation(self) -> Situation {
     crew: @party.crew,
     mile: @party.mile,
     load: @party.load,
-    depots: @records(),
     stock: @stock_within_reach(),
     is_missing_a_depot: @is_missing_a_depot(),
     days_searched: @party.days_searched,
+    has_a_halt_ahead: @depots.any(depot => depot.record.halts_march(@party.mile, 0)),
   }
 }
 
@@ -262,7 +266,7 @@ fn EstimatedJourney.spend_day(edit self, activity: Activity) {
 
 fn EstimatedJourney.march(edit self, to: Mile) {
   from = @party.mile
-  @party.march(to, @records())
+  @party.march(to, records_of(@depots))
   if @party.mile != from { @is_camp_listed = false }
 }
 

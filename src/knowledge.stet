@@ -164,19 +164,23 @@ pub fn Report.describe(self, name: Name) -> Text {
 }
 
 // Where a day's march ends in fair weather.
-pub fn fair_march(haulers: Crew, load: Supplies, depots: [Record], from: Mile, to: Mile) -> Mile {
+fn fair_march(haulers: Crew, load: Supplies, depots: [Record], from: Mile, to: Mile) -> Mile {
   pace = haulers.pace(route.region_ahead(from, to), load)
   route.advance(from, next_stop(depots, from, to), pace)
 }
 
 // A march halts at each depot that's believed to hold rations.
+pub fn Record.halts_march(self, from: Mile, to: Mile) -> Bool {
+  route.is_between(@mile, from, to) and @stock.rations() > 0
+}
+
 pub fn next_stop(depots: [Record], from: Mile, to: Mile) -> Mile {
   claim min(from, to) <= result <= max(from, to)
   claim result != from or from == to
 
   var stop = to
   for depot in depots {
-    if route.is_between(depot.mile, from, stop) and depot.stock.rations() > 0 { stop = depot.mile }
+    if depot.halts_march(from, stop) { stop = depot.mile }
   }
 
   stop

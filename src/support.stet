@@ -146,19 +146,20 @@ fn Expedition.follow_orders(edit self, name: Name) -> Activity {
 
 fn Expedition.situation(self, name: Name) -> Situation {
   // A support party sees the true stock only of the depots that it has found at this camp.
-  claim result.depots == @party(name).knowledge.depots.values()
   claim result.is_missing_a_depot == @party(name).is_missing_a_depot()
   claim result.stock == @stock_within_reach(name) and result.load == @load_of(name)
   claim result.crew == @party(name).crew and result.mile == @party(name).mile
+  claim result.has_a_halt_ahead
+    == @party(name).knowledge.depots.any((_, record) => record.halts_march(result.mile, 0))
 
   party = @party(name)
   Situation {
     crew: party.crew,
     mile: party.mile,
     load: @load_of(name),
-    depots: party.knowledge.depots.values(),
     stock: @stock_within_reach(name),
     is_missing_a_depot: party.is_missing_a_depot(),
     days_searched: party.days_searched,
+    has_a_halt_ahead: party.knowledge.depots.any((_, record) => record.halts_march(party.mile, 0)),
   }
 }
