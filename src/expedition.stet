@@ -1,7 +1,7 @@
 // The true state of the expedition, which no party sees whole.
 part days, depots, leading, news, support
 
-import ./conduct { Activity, Situation }
+import ./conduct { Action, Activity, Situation }
 import ./crew { Crew, Name }
 import ./diary { Entry }
 import ./estimate { Forecast }

@@ -1,5 +1,7 @@
+import ./conduct { Action, Situation }
 import ./crew { Crew, Name }
 import ./diary { Entry }
+import ./estimate
 import ./knowledge { Knowledge, Status }
 import ./orders { Order }
 import ./route { Mile }
@@ -42,4 +44,15 @@ pub fn Party.next_stop(self, to: Mile) -> Mile {
 // Whether its records put rations at this mile that it hasn't found.
 pub fn Party.is_missing_a_depot(self) -> Bool {
   @knowledge.depots.any((id, record) => record.is_stocked_at(@mile) and not @found.has(id))
+}
+
+// Whether its records would halt a march from here to the hut.
+pub fn Party.has_a_halt_ahead(self) -> Bool {
+  @knowledge.depots.any((_, record) => record.halts_march(@mile, 0))
+}
+
+// A support party counts on the depots in its own records, less what its own estimate allows for
+// other parties.
+pub fn Party.decide(edit self, here: Situation) -> Action {
+  conduct.support_action(edit @orders, here, () => estimate.expected_depots(@knowledge, @name))
 }

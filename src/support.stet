@@ -114,16 +114,17 @@ fn Expedition.follow_orders(edit self, name: Name) -> Activity {
     @party(name).crew.strength > 5 or @load_of(name).food < @party(name).crew.people
   }
 
+  // What it draws and how it spends the day are as `choose_action` decided.
+  claim never uses conduct.next_action except [Expedition.choose_action]
+  claim before Expedition.withdraw(_, _, goods) {
+    last Expedition.choose_action(_, name) returned :draw(goods)
+  }
+
+  claim result == :rest or last Expedition.choose_action(_, name) returned :spend_day(result)
+
   loop {
     spec before = self
-    here = @situation(name)
-    edit party = @party(name)
-    action = conduct.support_action(
-      edit party.orders,
-      here,
-      () => estimate.expected_depots(party.knowledge, name),
-    )
-    match action {
+    match @choose_action(name) {
       :bury(goods) => @deposit(name, goods)
       :draw(goods) => @withdraw(name, goods)
       :change_diet(diet) => @change_diet(name, diet)
@@ -144,13 +145,41 @@ fn Expedition.follow_orders(edit self, name: Name) -> Activity {
   }
 }
 
+fn Expedition.choose_action(edit self, name: Name) -> Action {
+  // The party decides for itself, and is told nothing but its situation.
+  claim (result, @party(name).orders)
+    == decision((old self).party(name), (old self).situation(name))
+  claim if result is :draw(goods) { goods.rations() <= @party(name).crew.room(@load_of(name)) }
+
+  here = @situation(name)
+  @party(name).decide(here)
+}
+
+// What the party would do next, and the orders that it would have left.
+fn decision(take party: Party, here: Situation) -> (Action, List<Order>) {
+  action = party.decide(here)
+  (action, party.orders)
+}
+
+// The claims on `situation` go field by field, so this one also covers a field that's added later.
+// The two expeditions may differ in all else: the ice, the other depots and the other parties.
+pub proof fn decision_uses_only_knowledge(a: Expedition, b: Expedition, name: Name) {
+  require a.is_formed(name), identical(a.parties.get(name), b.parties.get(name))
+  require a.load_of(name) == b.load_of(name),
+    a.stock_within_reach(name) == b.stock_within_reach(name)
+
+  claim if a.situation(name) returns in_a and b.situation(name) returns in_b {
+    decision(a.party(name), in_a) == decision(b.party(name), in_b)
+  }
+}
+
 fn Expedition.situation(self, name: Name) -> Situation {
   // A support party sees the true stock only of the depots that it has found at this camp.
   claim result.is_missing_a_depot == @party(name).is_missing_a_depot()
   claim result.stock == @stock_within_reach(name) and result.load == @load_of(name)
   claim result.crew == @party(name).crew and result.mile == @party(name).mile
-  claim result.has_a_halt_ahead
-    == @party(name).knowledge.depots.any((_, record) => record.halts_march(result.mile, 0))
+  claim result.days_searched == @party(name).days_searched
+  claim result.has_a_halt_ahead == @party(name).has_a_halt_ahead()
 
   party = @party(name)
   Situation {
@@ -160,6 +189,6 @@ fn Expedition.situation(self, name: Name) -> Situation {
     stock: @stock_within_reach(name),
     is_missing_a_depot: party.is_missing_a_depot(),
     days_searched: party.days_searched,
-    has_a_halt_ahead: party.knowledge.depots.any((_, record) => record.halts_march(party.mile, 0)),
+    has_a_halt_ahead: party.has_a_halt_ahead(),
   }
 }
