@@ -24,6 +24,8 @@ fn Expedition.can_find(self, name: Name, id: DepotId, days_searched: Count) -> B
     result == search.is_found(@drift_for(name, id), @stock_of(id).flags, light, days_searched)
   }
 
+  // Unlike `search.long_search_succeeds`, these give the help's 500 yards a day, and the second
+  // holds wherever the depot lies, since no ice moves more than 75 yards a day.
   claim if days_searched * 500 >= @drift_for(name, id) { result }
   claim if days_searched * 500 >= @day * 75 { result }
 
@@ -31,7 +33,8 @@ fn Expedition.can_find(self, name: Name, id: DepotId, days_searched: Count) -> B
   search.is_found(@drift_for(name, id), @stock_of(id).flags, weather, days_searched)
 }
 
-// The two expeditions are alike in their ice and in what the party knows.
+// This adds to `search.flags_never_hurt` that flags count in no other way toward finding a real
+// depot. The two expeditions are alike in their ice and in what the party knows.
 pub proof fn flags_never_hide_a_depot(
   few: Expedition,
   many: Expedition,

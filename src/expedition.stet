@@ -169,16 +169,20 @@ pub fn Expedition.ask_for_estimate(self, name: Name) -> Forecast {
   @forecast(name, @party(name).orders)
 }
 
-// The two expeditions may differ in all else: the ice, the real stocks and the other parties.
-pub fn estimate_uses_only_knowledge(
+// The claims above say which call gives an estimate, and would be edited along with that call. This
+// says what it may depend on, for any party and orders. The two expeditions may differ in all else:
+// the ice, the real stocks and the other parties. Nothing has to call a proof.
+pub proof fn estimate_uses_only_knowledge(
   a: Expedition,
   b: Expedition,
   name: Name,
   orders: [Order],
-) -> Bool {
-  claim if identical(a.parties.get(name)?.knowledge, b.parties.get(name)?.knowledge) { result }
+) {
+  require identical(a.parties.get(name)?.knowledge, b.parties.get(name)?.knowledge)
 
-  a.forecast(name, orders) == b.forecast(name, orders)
+  claim if a.forecast(name, orders) returns in_a and b.forecast(name, orders) returns in_b {
+    in_a == in_b
+  }
 }
 
 pub fn Expedition.rehearse(self, plan: [Step]) -> Rehearsal {
@@ -187,14 +191,12 @@ pub fn Expedition.rehearse(self, plan: [Step]) -> Rehearsal {
   rehearsal.rehearse(@leader().knowledge, @leader().found, plan)
 }
 
-// Again, the two expeditions may differ in all else.
-pub fn rehearsal_uses_only_knowledge(a: Expedition, b: Expedition, plan: [Step]) -> Bool {
-  claim if identical(a.leader().knowledge, b.leader().knowledge)
-      and a.leader().found == b.leader().found {
-    result
-  }
+// In the same way, this says what a rehearsal may depend on, however it comes to be worked out.
+pub proof fn rehearsal_uses_only_knowledge(a: Expedition, b: Expedition, plan: [Step]) {
+  require identical(a.leader().knowledge, b.leader().knowledge),
+    a.leader().found == b.leader().found
 
-  a.rehearse(plan) == b.rehearse(plan)
+  claim if a.rehearse(plan) returns in_a and b.rehearse(plan) returns in_b { in_a == in_b }
 }
 
 pub data Outcome { pole_visit: PoleVisit?, rescued: Int, diary: List<Entry>, accounts: Accounts }

@@ -28,10 +28,17 @@ spec fn nothing_moved(was: Expedition, now: Expedition) -> Bool {
   now.depots.size == was.depots.size
     and (every id in 0..now.depots.size { now.depots[id].mile == was.depots[id].mile })
     and (every name: Name { now.mile_of(name) == was.mile_of(name) })
-    and (every name: Name {
-      now.parties.get(name)?.status == was.parties.get(name)?.status
-    })
-    and (every name: Name { now.days_searched(name) == was.days_searched(name) })
+}
+
+spec fn has_same_statuses(was: Expedition, now: Expedition) -> Bool {
+  every name: Name {
+    now.parties.get(name)?.status == was.parties.get(name)?.status
+  }
+}
+
+// No party has searched any longer, or lost a depot that it had found.
+spec fn searches_stand(was: Expedition, now: Expedition) -> Bool {
+  (every name: Name { now.days_searched(name) == was.days_searched(name) })
     and (every name: Name {
       every id: DepotId {
         if was.has_found(name, id) { now.has_found(name, id) }
@@ -39,16 +46,27 @@ spec fn nothing_moved(was: Expedition, now: Expedition) -> Bool {
     })
 }
 
+// What an exchange of news leaves alone. The proofs about searching and about the ending rely on
+// it.
+spec fn camps_stand(was: Expedition, now: Expedition) -> Bool {
+  nothing_moved(was, now) and has_same_statuses(was, now) and searches_stand(was, now)
+}
+
+// `news_stays_in_camp` is the main rule, but it takes all the parties and notes at a mile as one,
+// and is silent on what happened at that mile. The next three go party by party, for withdrawals
+// only. This one says that the party has neither heard of one nor forgotten one.
 spec fn heard_nothing(was: Expedition, now: Expedition, name: Name) -> Bool {
   every stamp: Stamp { now.has_heard(name, stamp) == was.has_heard(name, stamp) }
 }
 
+// Not even the listener's company has heard, so each party needs its own meeting or reading.
 spec fn only_one_heard(was: Expedition, now: Expedition, listener: Name) -> Bool {
-  nothing_moved(was, now) and every name: Name { name == listener or heard_nothing(was, now, name) }
+  camps_stand(was, now) and every name: Name { name == listener or heard_nothing(was, now, name) }
 }
 
+// A party with no company and no depot at its mile hears of no withdrawal, even one made there.
 spec fn cut_off_heard_nothing(was: Expedition, now: Expedition) -> Bool {
-  nothing_moved(was, now) and every name: Name {
+  camps_stand(was, now) and every name: Name {
     if was.is_cut_off(name) { heard_nothing(was, now, name) }
   }
 }
@@ -66,6 +84,7 @@ spec fn Expedition.is_unknown_at(self, mile: Int, news: News) -> Bool {
     })
 }
 
+// No news of any kind reaches a mile where it was unknown, and no party changes its camp.
 spec fn news_stays_in_camp(was: Expedition, now: Expedition) -> Bool {
   (every name: Name {
     if now.is_formed(name) == was.is_formed(name) { now.mile_of(name) == was.mile_of(name) }
@@ -92,6 +111,7 @@ spec fn news_goes_on_foot(was: Expedition, now: Expedition) -> Bool {
   }
 }
 
+// No party's knowledge and no note has changed at all, wherever the parties may have moved.
 spec fn nobody_learned(was: Expedition, now: Expedition) -> Bool {
   identical(now.depots, was.depots) and every name: Name {
     if now.parties.get(name) is some(party) {
@@ -115,7 +135,6 @@ proof fn news_through_a_day(
 
 // Brings these parties up to date with themselves, their company and the depots at their camps.
 fn Expedition.exchange_news(edit self, names: [Name]) {
-  // A party with no company and no depot at its mile hears of no withdrawal.
   claim cut_off_heard_nothing(old self, self)
   claim every name in names { @has_missed_nothing(name) }
 
@@ -140,7 +159,7 @@ fn Expedition.exchange_news(edit self, names: [Name]) {
 
 // Follows whatever this party has done in camp, which all who are there have seen.
 fn Expedition.update_camp(edit self, name: Name) {
-  claim nothing_moved(old self, self)
+  claim camps_stand(old self, self)
 
   @exchange_news(@parties_in_camp(name))
 }

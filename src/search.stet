@@ -16,6 +16,9 @@ pub fn is_found(drift: Int, flags: Count, weather: Weather, days_searched: Count
   drift <= sight + days_searched * sweep_per_day
 }
 
+// These two are about the formula, for any drift and weather, so they also cover the sightings that
+// estimates and rehearsals expect. The claims on `can_find`, in depots.stet, cover only real
+// depots, but add that the formula is given the true drift, flags and weather.
 pub proof fn flags_never_hurt(drift: Int, few: Count, many: Count, weather: Weather, days: Count) {
   require few <= many
 

@@ -62,7 +62,7 @@ pub fn Expedition.get(edit self, name: Name, goods: Supplies) {
 
 fn Expedition.hand_over(edit self, goods: Supplies, from: Name, to: Name) {
   proved require @is_formed(to)
-  claim nothing_moved(old self, self)
+  claim camps_stand(old self, self)
 
   rules.check_carried(from, @load_of(from), goods)
   rules.check_room(to, @party(to).crew.room(@load_of(to)), goods)
