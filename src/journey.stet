@@ -143,13 +143,13 @@ pub fn EstimatedJourney.still_buried(self) -> Supplies {
 }
 
 // Whatever a count shows may have been buried that day, so nobody draws on it any earlier.
-spec fn EstimatedJourney.draws_after_counts(self, records: Records) -> Bool {
+pub spec fn EstimatedJourney.draws_after_counts(self, records: Records) -> Bool {
   every draw in @draws {
     records.get(draw.depot) is some(record) and draw.day >= record.day
   }
 }
 
-spec fn EstimatedJourney.keeps_to_counts(self, records: Records) -> Bool {
+pub spec fn EstimatedJourney.keeps_to_counts(self, records: Records) -> Bool {
   @draws_after_counts(records) and every depot in @depots {
     if depot.id is some(id) { records.get(id)?.day == depot.record.day }
   }

@@ -2,7 +2,7 @@
 // This module mustn't import the expedition or the ice, which hold the truth.
 import ./estimate
 import ./journey { EstimatedJourney }
-import ./knowledge { Knowledge, Record, Report }
+import ./knowledge { Knowledge, Record, Records, Report }
 import ./route { Mile }
 import ./stores { DepotId }
 
@@ -13,8 +13,7 @@ pub fn after_finding(known: Knowledge, id: DepotId, day: Int) -> Knowledge {
   counted = known.depot(id)
   var later = copy known, depots = copy known.depots
   for (name, report) in estimate.parties_allowed_for(known, :leader) {
-    var other = EstimatedJourney.new(report, depots)
-    notes = notes_left_at(counted.mile, edit other)
+    (other, notes) = journey_with_notes(report, depots, counted.mile)
     other.take_draws_from(edit depots)
 
     latest = notes.last_where(note => counted.day <= note.day < day)
@@ -31,21 +30,34 @@ pub fn after_finding(known: Knowledge, id: DepotId, day: Int) -> Knowledge {
   later
 }
 
-// Takes a support party to the end of its journey, and returns it as it ends each morning's work
-// at a depot at this mile.
-fn notes_left_at(mile: Mile, edit other: EstimatedJourney) -> List<Report> {
-  var notes = List<Report>()
+// A support party's journey, and the party as it ends each morning's work at a depot at this mile.
+fn journey_with_notes(
+  take party: Report,
+  records: Records,
+  mile: Mile,
+) -> (EstimatedJourney, List<Report>) {
+  claim result.0.draws_after_counts(records)
+
+  var other = EstimatedJourney.new(party, records), notes = List<Report>()
   while other.party.status == :out {
+    invariant other.keeps_to_counts(records)
+
     action = other.support_action()
     if action is :spend_day(_) and other.is_at_a_depot(mile) { notes.push(other.party) }
-    buried = other.still_buried()
-    other.carry_out(action)
-    if action == :finish and other.is_at_a_depot(mile) { notes.push(other.party) }
 
-    // It has taken back goods of its own. No record counts on those, so going on from an earlier
-    // note would leave it short.
-    if not other.still_buried().covers(buried) { notes.clear() }
+    if action is :draw(_) {
+      buried = other.still_buried()
+      other.carry_out(action)
+
+      // No record counts on goods of its own that it has taken back, so going on from an earlier
+      // note would leave it short.
+      if other.still_buried() != buried { notes.clear() }
+    } else {
+      other.carry_out(action)
+    }
+
+    if action == :finish and other.is_at_a_depot(mile) { notes.push(other.party) }
   }
 
-  notes
+  (other, notes)
 }
