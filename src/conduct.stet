@@ -76,7 +76,7 @@ pub fn next_action(
       else => _ = orders.remove(0)
     }
 
-    if carry_out(order, here) is some(action) { return action }
+    if action_for(order, here) is some(action) { return action }
   }
 
   if here.mile == 0 { :finish } else { head_north(0, here, reckons_at, expected) }
@@ -104,8 +104,8 @@ fn would_go_hungry(order: Order, here: Situation) -> Bool {
   }
 }
 
-// Does as much of the order as can be done here, which may be nothing.
-fn carry_out(order: Order, here: Situation) -> Action? {
+// As much of the order as can be done here, which may be nothing.
+fn action_for(order: Order, here: Situation) -> Action? {
   match order {
     :march(_) | :wait(_) => none
     :rations(diet) => :change_diet(diet)
