@@ -183,3 +183,26 @@ test "no estimate has a party search within a day's march of the hut" {
   known.record_depot(1, Record { mile, stock: for_days(10), day: 30 })
   expect forecast(known, name, []).stops.any(stop => stop.days_searched > 0) == (mile > 15)
 }
+
+test "an estimate has a party search near the hut only if a nearer depot would halt its march" {
+  name = each(Name.leader, Name.aldous)
+  days_nearer = each(0, 1)
+  var known = Knowledge.new()
+  known.record_party(name, four_at(12, 60, 2))
+  known.record_depot(1, Record { mile: 12, stock: for_days(10), day: 30 })
+  known.record_depot(2, Record { mile: 6, stock: for_days(days_nearer), day: 60 })
+  expect forecast(known, name, []).stops.any(stop => stop.days_searched > 0) == (days_nearer > 0)
+}
+
+// The depot is counted on day 5 and passed on day 10, and a cairn stays in sight for 12 days.
+test "an estimate has a depot drift only from the day when the party last found it" {
+  (days_waited, days_searched) = each((8, 0), (9, 1))
+  var known = one_depot(5, 0)
+  known.record_party(:aldous, four_at(45, 9, 16))
+  ahead = forecast(known, :aldous, [:march(90), :wait(days_waited)])
+  expect ahead.stops.last_where(stop => stop.mile == 60)?.days_searched == days_searched
+}
+
+test "being flown out is a worse end than going short" {
+  expect no_trouble < Trouble { goes_short: true } < Trouble { is_flown_out: true }
+}

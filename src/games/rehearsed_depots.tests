@@ -72,3 +72,10 @@ test "a party that's expected to have emptied one depot is still expected at the
   expect refusal == "The depot holds 78 food, 3 flags."
   expect answer_to("{camp}/plan {steps}").ends_with("REFUSED. {refusal}")
 }
+
+// The depot has no flags, so the leader goes by it unseen.
+test "a rehearsal expects a note at the hut from a party that has come home" {
+  camp = "march 60/bury 100 food 25 fuel/march 90/split 4"
+  expect answer_to("{camp}/plan wait 12; march 10").contains("Allowing 16 food, 4 fuel at mile 60")
+  expect not answer_to("{camp}/plan wait 12; march hut").contains("Allowing")
+}
