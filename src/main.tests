@@ -42,3 +42,17 @@ test "the end of the input calls the airplane" with scenarios {
 test "a season has to be a number" with scenarios {
   with_game(() => { expect run_command("--season winter").exit_code == 2 })
 }
+
+const readme: [u8] = embed "../README.md"
+
+test "the example in README.md runs as shown" with scenarios {
+  page = readme.utf8() else panic("it's text")
+  example = page.cut_text("## An example").1 else panic("it has an example")
+  shown = example.cut_text("\n## ").0.lines().filter_map(line => line.strip_prefix("    "))
+  typed = shown.filter_map(line => line.strip_prefix("> "))
+  expect typed.size > 0
+  with_game(() => {
+    run = run_command("--season 1912", input: typed.join("\n"))
+    expect run.stdout.contains("\n{shown.join("\n")}\n> quit\n")
+  })
+}
